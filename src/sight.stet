@@ -1,5 +1,7 @@
 // Works out which ground a sight line passes over while it climbs through each layer of cloud.
 
+import json { Json }
+
 const earth_radius_km = 6371.0
 
 // A line is followed in pieces that are short enough to be straight on a map.
@@ -10,6 +12,8 @@ pub table Layer | bottom_km: F64 | top_km: F64 {
   middle        | 2.0            | 6.0
   high          | 6.0            | 12.0
 }
+
+pub Layer is Json
 
 // All four are in degrees. No sight line from these latitudes reaches a pole, where a grid of
 // latitudes and longitudes stops making sense.
