@@ -1,0 +1,89 @@
+// The forecast server, which publishes each new run gradually: an hour or a layer may not be there
+// yet, and a grid that is there may have cells missing.
+import error
+import json { Json }
+import settings
+import tasks
+import web
+import ./clouds { Grid, Sky }
+import ./outlook { Hour, Outlook }
+import ./sight { Area, Layer }
+import ./tour { Stop }
+
+const hours_at_once = 4
+
+pub type Server { api: web.Client }
+
+// Reading a forecast changes nothing, so a call that fails can simply be made again.
+pub fn from_settings() -> Server {
+  url = settings.url("FORECAST_URL") else fail error.bad_request("FORECAST_URL isn't set")
+  Server { api: web.Client { site: web.site(url), retry: web.Retry { max_attempts: 3 } } }
+}
+
+// `last_hour` is how far the run will reach once it's all published.
+data Run { issued: Moment, last_hour: Moment }
+data RunList { runs: List<Run> }
+RunList is Json
+
+// Returns what each stop will see in each of the hours.
+pub fn Server.outlook(self, stops: [Stop], hours: [Moment]) -> Outlook {
+  lines = stops.map(stop => stop.sight_line())
+  area = sight.area_around(lines)
+  newest_first = @api.get_json<RunList>("/runs").runs.sorted_by(run => run.issued).reversed()
+  found = tasks.map(hours, max_tasks: hours_at_once, hour => {
+    (hour, @best_forecast(newest_first, hour, area, lines))
+  })
+
+  Outlook { hours: Map.of_pairs(found) }
+}
+
+// Takes the whole hour from the run that has the fewest sight lines with a cell missing, and from
+// the newest if several tie. Nothing is ever filled in from another run.
+fn Server.best_forecast(
+  self,
+  newest_first: [Run],
+  hour: Moment,
+  area: Area,
+  lines: [sight.Line],
+) -> Hour? {
+  var candidates = List<Hour>()
+  for run in newest_first {
+    if hour > run.last_hour { continue }
+    candidate = Hour.of(@sky(run.issued, hour, area) else continue, lines)
+    if candidate.unknown_views() == 0 { return candidate }
+    candidates.push(candidate)
+  }
+
+  candidates.min_by(candidate => candidate.unknown_views())
+}
+
+// Returns none unless the run has published all three layers of the hour.
+fn Server.sky(self, run: Moment, hour: Moment, area: Area) -> Sky? {
+  claim if succeeds and result is some(sky) { sky.low.run == run and sky.low.hour == hour }
+
+  low = try @grid(run, hour, :low, area)
+  middle = try @grid(run, hour, :middle, area)
+  high = try @grid(run, hour, :high, area)
+  Sky(low, middle, high)
+}
+
+// Returns none if the grid isn't published. A server or a cache might send its latest grid in place
+// of the one that was asked for, so the grid's own labels have to agree.
+fn Server.grid(self, run: Moment, hour: Moment, layer: Layer, area: Area) -> Grid? {
+  claim if succeeds and result is some(grid) {
+    grid.run == run and grid.hour == hour and grid.layer == layer
+  }
+
+  Area { south, north, west, east } = area
+  grid = @api.get_json<Grid>(
+    "/clouds?run={run}&hour={hour}&layer={layer.name}&south={south}&north={north}&west={west}&east={east}"
+  ) catch error.Error { cause: :missing, .. } {
+    return none
+  }
+
+  if grid.run != run or grid.hour != hour or grid.layer != layer {
+    fail error.other("it sent another grid in place of run {run}'s {layer.name} cloud for {hour}")
+  }
+
+  grid
+}

@@ -1,0 +1,164 @@
+// These tests run the real main against fake servers, on a simulated network and clock. Each test
+// begins on 2027-03-01 at 11:00 in Finland, which is two hours ahead of UTC.
+import server/scenarios {
+  Behavior, CommandResult, FakeResponse, PeerRequest, Peers, checkpoint, peer_address, run_command,
+  set_peer, set_peer_behavior, write_file,
+}
+import ./clouds
+import ./fake_forecast { FakeRun, Patch }
+import ./helpers { utc }
+import ./sight
+
+with scenarios
+
+// Each sight line is in the high cloud from 0.3 to 0.6 degrees north of its stop.
+const tour_file: Str = """
+  \{"base": "Ivalo", "set_up_minutes": 15, "pack_minutes": 10, "stops": [
+    \{"place": "Inari", "latitude": 69.05, "longitude": 27.05, "bearing": 0, "elevation": 10\},
+    \{"place": "Kiilopää", "latitude": 68.05, "longitude": 27.45, "bearing": 0, "elevation": 10\}
+  ]\}
+  """
+
+fn today(time_of_day: Str) -> Moment { utc("2027-03-01T{time_of_day}") }
+
+fn run_at(issued: Str) -> FakeRun { FakeRun { issued: today(issued), last_hour: today("23:00") } }
+
+fn north_of_inari(cover: clouds.Percent?) -> Patch {
+  Patch { layer: :high, south: 69.5, north: 69.6, cover }
+}
+
+shared type Servers { runs: List<FakeRun> }
+
+Servers is Peers {
+  fn respond(edit self, request: PeerRequest) -> FakeResponse {
+    fake_forecast.respond(@runs, request)
+  }
+}
+
+with Peers = Servers { runs: [run_at("00:00")] }
+
+fn with_servers(scene: fn()) {
+  variables: [Str] = ["FORECAST_URL={peer_address("forecast")}"]
+  scenarios.run(
+    main,
+    autostart: false,
+    settings: variables,
+    files: [("tour.json", tour_file)],
+    scene,
+  )
+}
+
+fn plan_evening() -> CommandResult { run_command("tour.json --leave 20:00 --back-by 23:00") }
+
+// Returns the sky table's row with this name, with a bar between its cells.
+fn row(result: CommandResult, name: Str) -> Text {
+  lines = result.stdout.lines()
+  line = lines.first_where(each => each.trim().starts_with(name)) else return result.stderr
+  line.split_text("  ").map(cell => cell.trim()).filter(cell => cell != "")[1..].join(" | ")
+}
+
+// ## The forecast
+
+test "distant cloud on the sight line spoils a stop that's clear overhead" {
+  Peers.runs[0].patches = [north_of_inari(90)]
+  with_servers(() => {
+    result = plan_evening()
+    expect row(result, "Inari") == "10% H | 10% H | 10% H"
+    expect row(result, "Kiilopää") == "100% | 100% | 100%"
+  })
+}
+
+test "an hour that the newest run has only partly published comes wholly from the run before" {
+  // Any mix of the two runs' layers gives some other chance than these two.
+  older = FakeRun { ..run_at("00:00"), cover: [10, 20, 30] }
+  unpublished = [(today("19:00"), each(sight.Layer.all))]
+  newer = FakeRun { ..run_at("06:00"), cover: [50, 0, 10], unpublished }
+  Peers.runs = if each(true, false) { [older, newer] } else { [newer, older] }
+  with_servers(() => {
+    result = plan_evening()
+    expect row(result, "Inari") == "45% L | 50% H | 45% L"
+    expect row(result, "Forecast run") == "Mon 08:00 | Mon 02:00 | Mon 08:00"
+  })
+}
+
+test "a newer run with a cell missing on a sight line gives way to a whole one" {
+  hole = Patch { ..north_of_inari(none), hour: today("18:00") }
+  hole_off_the_lines = Patch { ..north_of_inari(none), layer: :low }
+  Peers.runs.push(FakeRun { ..run_at("06:00"), patches: [hole, hole_off_the_lines] })
+  with_servers(() => {
+    expect row(plan_evening(), "Forecast run") == "Mon 02:00 | Mon 08:00 | Mon 08:00"
+  })
+}
+
+test "a cell that every run lacks is unknown, and the newest run is used for the rest" {
+  patches = [north_of_inari(none)]
+  Peers.runs = [FakeRun { ..run_at("00:00"), patches }, FakeRun { ..run_at("06:00"), patches }]
+  with_servers(() => {
+    result = plan_evening()
+    expect row(result, "Inari") == "? | ? | ?" and row(result, "Kiilopää") == "100% | 100% | 100%"
+    expect row(result, "Forecast run") == "Mon 08:00 | Mon 08:00 | Mon 08:00"
+  })
+}
+
+test "an hour is unknown if no one run has all of its layers, or reaches it" {
+  Peers.runs =
+    ["00:00", "06:00"].map(issued => FakeRun { ..run_at(issued), last_hour: today("19:00") })
+  Peers.runs[0].unpublished = [(today("18:00"), :low)]
+  Peers.runs[1].unpublished = [(today("18:00"), :high)]
+  with_servers(() => {
+    result = plan_evening()
+    expect row(result, "Inari") == "? | 100% | ?"
+    expect row(result, "Forecast run") == "none | Mon 08:00 | none"
+  })
+}
+
+test "a grid from another run than the one that was asked for is refused" {
+  with_servers(() => {
+    body = `{"run": "2027-03-01T06:00:00Z", "hour": "2027-03-01T18:00:00Z", "layer": "low", "south": 0, "west": 0, "latitude_step": 90, "longitude_step": 90, "cover": [[0]]}`
+    set_peer_behavior("forecast", Behavior { path: "/clouds", body })
+    result = plan_evening()
+    expect result.exit_code == 3 and result.stdout == "" and result.stderr.contains("another grid")
+  })
+}
+
+test "a forecast server that's failing isn't taken for one that hasn't published yet" {
+  with_servers(() => {
+    set_peer_behavior("forecast", Behavior {
+      path: each("/runs", "/clouds"),
+      response: :status(503),
+    })
+
+    result = plan_evening()
+    expect result.exit_code == 3 and result.stdout == ""
+    expect result.stderr.contains("can't get the forecast")
+  })
+}
+
+// ## The command line
+
+test "no server is called for an evening with no dark" {
+  with_servers(() => {
+    since = checkpoint()
+    result = run_command("tour.json --leave 20:00 --back-by 03:00 --date 2027-06-21")
+    expect result.exit_code == 1 and result.stderr.contains("isn't dark")
+    expect since.outgoing_calls("GET").is_empty()
+  })
+}
+
+test "a mistake in the command line or the tour file is explained" {
+  (arguments, message) = each(
+    ("tour.json --leave 20:00", "--back-by"),
+    ("tour.json --leave 20:00 --back-by 20:00", "the same time"),
+    ("tour.json --leave 20:00 --back-by 23:00 --date 2027-02-28", "no time is left"),
+    ("tour.json --leave 20:00 --back-by 01:00 --date 9999-12-31", "too far ahead"),
+    ("absent.json --leave 20:00 --back-by 23:00", "absent.json"),
+    ("typo.json --leave 20:00 --back-by 23:00", "pack_minutes"),
+    ("zone.json --leave 20:00 --back-by 23:00", "Lapland"),
+  )
+  with_servers(() => {
+    write_file("typo.json", tour_file.replace("pack_minutes", "pak_minutes"))
+    write_file("zone.json", tour_file.replace(`"base"`, `"time_zone": "Lapland", "base"`))
+    result = run_command(arguments)
+    expect result.exit_code == 2 and result.stdout == "" and result.stderr.contains(message)
+  })
+}

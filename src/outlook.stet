@@ -1,0 +1,54 @@
+// What the guide can expect to see from each stop, minute by minute.
+import ./clouds { Percent, Sky, View }
+import ./evening { Evening }
+import ./sight
+import ./sun
+import ./tour { Stop, Tour }
+
+// One run's forecast for one hour, with a view for each stop, in the tour's order.
+pub data Hour { run: Moment, views: List<View?> }
+
+pub fn Hour.of(sky: Sky, lines: [sight.Line]) -> Hour {
+  Hour { run: sky.low.run, views: lines.map(line => sky.view(line)) }
+}
+
+pub fn Hour.unknown_views(self) -> Size { @views.count(view => view is none) }
+
+// Each dark hour is listed by its start, in order. It's none if no run has all three layers.
+pub data Outlook { hours: Map<Moment, Hour?> }
+
+pub fn Outlook.view(self, stop: Size, at: Moment) -> View? {
+  hour = try try @hours.get(at.round_down(1h))
+  hour.views[stop]
+}
+
+// Returns the chance of a clear view from a stop in the minute that begins at `at`, or none if that
+// minute is no good for photography.
+pub fn Outlook.chance(self, trip: Tour, stop: Size, at: Moment) -> Percent? {
+  claim if result is some(percent) {
+    sun.is_dark(trip.stops[stop].point(), at)
+      and sun.is_dark(trip.stops[stop].point(), at + 1m)
+      and @view(stop, at) is some(view)
+      and view.clear() == percent
+      and percent >= trip.min_clear_percent
+  }
+
+  percent = (try @view(stop, at)).clear()
+  is_good = percent >= trip.min_clear_percent and is_dark_minute(trip.stops[stop], at)
+  if is_good { percent } else { none }
+}
+
+fn is_dark_minute(stop: Stop, at: Moment) -> Bool {
+  sun.is_dark(stop.point(), at) and sun.is_dark(stop.point(), at + 1m)
+}
+
+// Returns the start of each hour, in UTC, in which some stop is dark for some of the evening.
+pub fn dark_hours(stops: [Stop], night: Evening) -> List<Moment> {
+  var hours = List<Moment>()
+  for minute in 0..night.minutes() {
+    at = night.at(minute)
+    if stops.any(stop => is_dark_minute(stop, at)) { hours.push_unique(at.round_down(1h)) }
+  }
+
+  hours
+}
