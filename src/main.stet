@@ -1,10 +1,11 @@
 // gap-in-the-clouds TOUR --leave HH:MM --back-by HH:MM [--date YYYY-MM-DD]
 //
-// Plans an aurora tour's evening. FORECAST_URL says where the forecast server is.
+// Plans an aurora tour's evening. FORECAST_URL and ROADS_URL say where the two servers are.
 import cli
 import clock
 import io
 import settings
+import tasks
 import time
 import tzdata
 import zone { Zone }
@@ -12,6 +13,7 @@ import ./evening { Evening }
 import ./forecast
 import ./outlook
 import ./report
+import ./roads { Road }
 import ./tour { Tour }
 
 // Plans an evening of aurora photography around the clouds and the closed roads.
@@ -53,24 +55,39 @@ fn still_to_come(night: Evening) -> Evening {
   night.left_at(Clock.now()) else fail failure(:bad_input, "no time is left before --back-by")
 }
 
+// A misspelled stop would otherwise just look unreachable, every evening.
+fn check_places(trip: Tour, network: [Road]) {
+  for place in [trip.base] + trip.stops.map(stop => stop.place) {
+    if not network.any(road => road.from == place or road.to == place) {
+      fail failure(:bad_input, "the road server has no road to {place}")
+    }
+  }
+}
+
 fn run(options: Options) {
   trip = settings.json_file<Tour>(options.file.path()) catch e { fail failure(:bad_input, "{e}") }
   local = tzdata.load(trip.time_zone)
     else fail failure(:bad_input, "no time zone is named {trip.time_zone}")
   night = still_to_come(requested_evening(options, local))
   weather = forecast.from_settings() catch e { fail failure(:bad_input, "{e}") }
+  traffic = roads.from_settings() catch e { fail failure(:bad_input, "{e}") }
 
   hours = outlook.dark_hours(trip.stops, night)
   if hours.is_empty() {
     fail failure(:no_route, "no route: it isn't dark at any stop that evening")
   }
 
-  skies = weather.outlook(trip.stops, hours) catch e {
-    fail failure(:no_answer, "can't get the forecast: {e}")
-  }
+  (skies, network) = tasks.all(
+    () => weather.outlook(trip.stops, hours) catch e {
+      fail failure(:no_answer, "can't get the forecast: {e}")
+    },
+    () => traffic.roads(night) catch e { fail failure(:no_answer, "can't get the roads: {e}") },
+  )
+  check_places(trip, network)
 
   Console.print(report.heading(trip, night, local))
   Console.print(report.sky_table(trip, skies, local))
+  Console.print(report.closures(network, night, local))
 }
 
 fn main() -> u8 {

@@ -27,18 +27,31 @@ fn north_of_inari(cover: clouds.Percent?) -> Patch {
   Patch { layer: :high, south: 69.5, north: 69.6, cover }
 }
 
-shared type Servers { runs: List<FakeRun> }
+const road_list: Str = """
+  \{"roads": [
+    \{"name": "E75", "from": "Ivalo", "to": "Inari", "minutes": 35, "closures": [CLOSURES]\},
+    \{"name": "E75", "from": "Kiilopää", "to": "Ivalo", "minutes": 45, "closures": []\}
+  ]\}
+  """
+
+// `closures` is the JSON for those of the road to Inari.
+shared type Servers { runs: List<FakeRun>, closures: Text = "" }
 
 Servers is Peers {
   fn respond(edit self, request: PeerRequest) -> FakeResponse {
-    fake_forecast.respond(@runs, request)
+    if request.peer == "forecast" { return fake_forecast.respond(@runs, request) }
+    expect request.route == ["GET", "roads"]
+    FakeResponse { body: road_list.replace("CLOSURES", @closures) }
   }
 }
 
 with Peers = Servers { runs: [run_at("00:00")] }
 
 fn with_servers(scene: fn()) {
-  variables: [Str] = ["FORECAST_URL={peer_address("forecast")}"]
+  variables: [Str] = [
+    "FORECAST_URL={peer_address("forecast")}",
+    "ROADS_URL={peer_address("roads")}",
+  ]
   scenarios.run(
     main,
     autostart: false,
@@ -134,6 +147,49 @@ test "a forecast server that's failing isn't taken for one that hasn't published
   })
 }
 
+// ## The roads
+
+test "the evening's closures are asked for and listed, with the server's text made safe" {
+  Peers.closures = [
+    `{"from": "2027-03-01T06:00:00Z", "until": "2027-03-01T18:00:00Z", "reason": "over by then"}`,
+    `{"from": "2027-02-01T00:00:00Z", "until": "2027-03-01T18:29:30Z", "reason": "snow\u001b"}`,
+    `{"from": "2027-03-01T22:30:00+02:00"}`,
+  ].join(",")
+  with_servers(() => {
+    since = checkpoint()
+    expect plan_evening().stdout.contains("""
+      Closed roads
+        20:00-20:30  E75, Ivalo to Inari  snow\u{fffd}
+        from 22:30   E75, Ivalo to Inari
+      """)
+    [call] = since.outgoing_calls("GET /roads") else panic("the roads are asked for once")
+    expect call.contains("from=2027-03-01T18") and call.contains("until=2027-03-01T21")
+  })
+}
+
+test "roads are never taken to be open because the server's reply is missing or unsound" {
+  behavior = each(
+    Behavior { response: :status(404) },
+    Behavior { response: :status(503) },
+    Behavior { body: "<html>" },
+    Behavior { body: road_list.replace(`, "closures": [CLOSURES]`, "") },
+    Behavior { body: road_list.replace("[CLOSURES]", "null") },
+    Behavior { body: road_list.replace("CLOSURES", "").replace("35", "0") },
+    Behavior {
+      body: road_list.replace(
+        "CLOSURES",
+        `{"from": "2027-03-02T00:00:00Z", "until": "2027-03-01T00:00:00Z"}`,
+      ),
+    },
+  )
+  with_servers(() => {
+    set_peer_behavior("roads", behavior)
+    result = plan_evening()
+    expect result.exit_code == 3 and result.stdout == ""
+    expect result.stderr.contains("can't get the roads")
+  })
+}
+
 // ## The command line
 
 test "no server is called for an evening with no dark" {
@@ -154,10 +210,12 @@ test "a mistake in the command line or the tour file is explained" {
     ("absent.json --leave 20:00 --back-by 23:00", "absent.json"),
     ("typo.json --leave 20:00 --back-by 23:00", "pack_minutes"),
     ("zone.json --leave 20:00 --back-by 23:00", "Lapland"),
+    ("place.json --leave 20:00 --back-by 23:00", "no road to Enare"),
   )
   with_servers(() => {
     write_file("typo.json", tour_file.replace("pack_minutes", "pak_minutes"))
     write_file("zone.json", tour_file.replace(`"base"`, `"time_zone": "Lapland", "base"`))
+    write_file("place.json", tour_file.replace("Inari", "Enare"))
     result = run_command(arguments)
     expect result.exit_code == 2 and result.stdout == "" and result.stderr.contains(message)
   })

@@ -5,6 +5,7 @@ import zone { Zone }
 import ./clouds { View }
 import ./evening { Evening }
 import ./outlook { Outlook }
+import ./roads { Road }
 import ./tour { Stop, Tour }
 
 pub fn heading(trip: Tour, night: Evening, local: Zone) -> Text {
@@ -42,6 +43,24 @@ const compass: [Str; 8] = ["N", "NE", "E", "SE", "S", "SW", "W", "NW"]
 fn direction(stop: Stop) -> Text {
   eighths = (stop.bearing / 45.0).round().to_int(0, 8) else panic("a bearing is at most 360")
   "({compass[eighths % 8]}, {stop.elevation.to_fixed(0)}° up)"
+}
+
+pub fn closures(network: [Road], night: Evening, local: Zone) -> Text {
+  var rows = List<List<Text>>()
+  for road in network {
+    for closure in road.closures {
+      if not closure.overlaps(night.leave, night.back_by) { continue }
+      from = clock_time(local, max(closure.from, night.leave))
+      span = match closure.until {
+        some(until) if until < night.back_by => "{from}-{clock_time(local, until.round_up(1m))}"
+        else => "from {from}"
+      }
+
+      rows.push([span, "{road.name}, {road.from} to {road.to}", closure.reason else ""])
+    }
+  }
+
+  if rows.is_empty() { "No roads are closed.\n" } else { "Closed roads\n" + indented(rows) }
 }
 
 fn clock_time(local: Zone, at: Moment) -> Text { local.format("%H:%M", at) }

@@ -1,0 +1,20 @@
+import ./helpers { tonight }
+
+fn road_with(closure: Closure) -> Road {
+  Road { name: "E75", from: "Base", to: "Fell", minutes: 30, closures: [closure] }
+}
+
+test "a drive may end as a closure begins, or begin as it ends, but not a minute closer" {
+  road = road_with(Closure { from: tonight("19:00"), until: tonight("20:00") })
+  expect road.is_open(tonight("18:30"), tonight("19:00"))
+  expect not road.is_open(tonight("18:31"), tonight("19:01"))
+  expect not road.is_open(tonight("18:00"), tonight("21:00"))
+  expect not road.is_open(tonight("19:59"), tonight("20:29"))
+  expect road.is_open(tonight("20:00"), tonight("20:30"))
+}
+
+test "a closure with no end never reopens" {
+  road = road_with(Closure { from: tonight("19:00") })
+  expect road.is_open(tonight("18:30"), tonight("19:00"))
+  expect not road.is_open(tonight("19:00") + 9_000h, tonight("19:30") + 9_000h)
+}
