@@ -2,6 +2,7 @@ import time
 import ./clouds { Percent, View }
 import ./evening { Evening }
 import ./outlook { Hour, Outlook }
+import ./roads { Closure, Road }
 import ./tour { Stop, Tour }
 
 // Reads a time in UTC that's written as in "2027-03-01T18:00".
@@ -35,4 +36,12 @@ pub fn outlook_of(first: Str, chances: [List<Percent?>]) -> Outlook {
   }
 
   Outlook { hours }
+}
+
+pub fn road(from: Str, to: Str, minutes: Int, closures: [Closure] = []) -> Road {
+  Road { name: "{from}-{to}", from, to, minutes, closures }
+}
+
+pub fn closed(from: Str, until: Str) -> Closure {
+  Closure { from: tonight(from), until: tonight(until) }
 }

@@ -1,0 +1,115 @@
+// A route, and the rules that every route has to pass before it can be printed. The check works
+// from the servers' own times and names, and shares none of the planner's tables.
+import ./evening { Evening }
+import ./outlook { Outlook }
+import ./roads { Road }
+import ./tour { Tour }
+
+// All that's known about an evening.
+pub data Conditions { trip: Tour, night: Evening, network: List<Road>, skies: Outlook }
+
+// Any time between two steps is spent waiting.
+pub data Step { start: Moment, end: Moment, from: Text, to: Text, activity: Activity }
+
+// `road` is a position in the network.
+pub type Activity = drive(road: Size) | visit(Visit)
+
+// `stop` is a position in the tour. The step begins with setting up, and ends with packing.
+pub data Visit { stop: Size, photo_start: Moment, photo_minutes: Size }
+
+pub fn Visit.photo_end(self) -> Moment { @photo_start + 1m * @photo_minutes }
+
+// Only `checked` makes one.
+pub type Route { pub readonly steps: List<Step> }
+
+// Returns the steps as a route, or none if they break a rule.
+pub fn checked(steps: [Step], conditions: Conditions) -> Route? {
+  spec trip = conditions.trip
+  claim if result is some(route) { route.steps == steps }
+
+  // **Back by the promised minute.** The van goes from the base to the base, is never in two places
+  // at once, and does nothing outside the evening.
+  claim if result is not none {
+    steps.size > 0
+      and steps[0].from == trip.base
+      and steps[steps.size - 1].to == trip.base
+      and (every i in 1..steps.size {
+        steps[i].from == steps[i - 1].to and steps[i].start >= steps[i - 1].end
+      })
+      and (every step in steps {
+        conditions.night.leave <= step.start <= step.end <= conditions.night.back_by
+      })
+  }
+
+  // **No closed roads,** and each drive has its full time on a road that goes there.
+  claim if result is not none {
+    every step in steps {
+      if step.activity is :drive(index) {
+        index < conditions.network.size and is_safe_drive(step, conditions.network[index])
+      }
+    }
+  }
+
+  // **Time to set up and pack,** and photography only under a dark sky that's known to be clear
+  // enough.
+  claim if result is not none {
+    every step in steps {
+      if step.activity is :visit(visit) { is_worthwhile_visit(step, visit, conditions) }
+    }
+  }
+
+  (some(first), some(last)) = (steps.first(), steps.last()) else return none
+  if first.from != conditions.trip.base or last.to != conditions.trip.base { return none }
+  for i in 1..steps.size {
+    if steps[i].from != steps[i - 1].to or steps[i].start < steps[i - 1].end { return none }
+  }
+
+  if steps.all(step => step.is_allowed(conditions)) { Route { steps } } else { none }
+}
+
+spec fn is_safe_drive(step: Step, road: Road) -> Bool {
+  ((step.from, step.to) == (road.from, road.to) or (step.from, step.to) == (road.to, road.from))
+    and step.end - step.start >= 1m * road.minutes
+    and every at: Moment {
+      if step.start <= at < step.end { not road.is_closed_at(at) }
+    }
+}
+
+spec fn is_worthwhile_visit(step: Step, visit: Visit, conditions: Conditions) -> Bool {
+  trip = conditions.trip
+  visit.stop < trip.stops.size
+    and step.from == trip.stops[visit.stop].place
+    and step.to == step.from
+    and visit.photo_start - step.start >= 1m * trip.set_up_minutes
+    and step.end - (visit.photo_start + 1m * visit.photo_minutes) >= 1m * trip.pack_minutes
+    and visit.photo_minutes >= trip.min_photo_minutes
+    and every minute in 0..visit.photo_minutes {
+      conditions.skies.chance(trip, visit.stop, visit.photo_start + 1m * minute) is not none
+    }
+}
+
+fn Step.is_allowed(self, conditions: Conditions) -> Bool {
+  if not conditions.night.leave <= @start <= @end <= conditions.night.back_by { return false }
+  match @activity {
+    :drive(index) => conditions.network.get(index) is some(road) and @can_drive(road)
+    :visit(visit) => @can_visit(visit, conditions.trip, conditions.skies)
+  }
+}
+
+fn Step.can_drive(self, road: Road) -> Bool {
+  joins = (@from == road.from and @to == road.to) or (@from == road.to and @to == road.from)
+  joins and @end - @start >= 1m * road.minutes and road.is_open(@start, @end)
+}
+
+fn Step.can_visit(self, visit: Visit, trip: Tour, skies: Outlook) -> Bool {
+  stop = trip.stops.get(visit.stop) else return false
+  if @from != stop.place or @to != stop.place { return false }
+  if visit.photo_start - @start < 1m * trip.set_up_minutes { return false }
+  if @end - visit.photo_end() < 1m * trip.pack_minutes { return false }
+  if visit.photo_minutes < trip.min_photo_minutes { return false }
+  for minute in 0..visit.photo_minutes {
+    if skies.chance(trip, visit.stop, visit.photo_start + 1m * minute) is none { return false }
+  }
+
+  true
+}

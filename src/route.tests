@@ -1,0 +1,64 @@
+import ./helpers { closed, evening_of, outlook_of, road, tonight, tour_of }
+
+fn fair_evening() -> Conditions {
+  Conditions {
+    trip: tour_of(["Fell", "Lake"]),
+    night: evening_of("18:00", "20:00"),
+    network: [road("Base", "Fell", 30), road("Base", "Lake", 30)],
+    skies: outlook_of("18:00", [[80, 80], [80, 80]]),
+  }
+}
+
+fn step(start: Str, end: Str, from: Str, to: Str, activity: Activity) -> Step {
+  Step { start: tonight(start), end: tonight(end), from, to, activity }
+}
+
+// This has no minute to spare anywhere.
+fn out_and_back() -> List<Step> {
+  visit = Visit { stop: 0, photo_start: tonight("18:45"), photo_minutes: 35 }
+  [
+    step("18:00", "18:30", "Base", "Fell", :drive(0)),
+    step("18:30", "19:30", "Fell", "Fell", :visit(visit)),
+    step("19:30", "20:00", "Fell", "Base", :drive(0)),
+  ]
+}
+
+test "a route that only just keeps every rule is accepted" {
+  var conditions = fair_evening()
+  conditions.network[0].closures = [closed("18:30", "19:30")]
+  expect checked(out_and_back(), conditions)?.steps == out_and_back()
+}
+
+test "the same route is refused if any one condition is a little worse" {
+  var conditions = fair_evening()
+  match each(0..10) {
+    0 => conditions.night.leave = tonight("18:01")
+    1 => conditions.night.back_by = tonight("19:59")
+    2 => conditions.network[0].minutes = 31
+    3 => conditions.network[0].closures = [closed("19:59", "21:00")]
+    4 => conditions.trip.set_up_minutes = 16
+    5 => conditions.trip.pack_minutes = 11
+    6 => conditions.trip.min_photo_minutes = 36
+    7 => conditions.skies = outlook_of("18:00", [[80, 80], [none, 80]])
+    8 => conditions.trip.stops[0].longitude = -60.0  // It's still twilight there.
+    else => conditions.trip.base = "Lake"
+  }
+
+  expect checked(out_and_back(), conditions) is none
+}
+
+test "steps that don't make a journey are refused" {
+  var steps = out_and_back()
+  match each(0..7) {
+    0 => steps.clear()
+    1 => steps.truncate(2)
+    2 => steps[2] = step("19:29", "19:59", "Fell", "Base", :drive(0))
+    3 => steps[2] = step("19:30", "20:00", "Lake", "Base", :drive(1))
+    4 => steps[2].activity = :drive(1)
+    5 => steps[2].activity = :drive(2)
+    else => steps[1].activity =
+      :visit(Visit { stop: 1, photo_start: tonight("18:45"), photo_minutes: 35 })
+  }
+
+  expect checked(steps, fair_evening()) is none
+}
