@@ -1,0 +1,190 @@
+// Finds the best route. It works back from the end of the evening a minute at a time, and notes the
+// most that the rest of the evening is worth from each place. That's exact, even where the best
+// plan is to wait for a road to open, or to go round it.
+import ./clouds { Percent }
+import ./route { Conditions, Route, Step, Visit }
+
+// Returns the route with the most clear sky to photograph, or none if no visit fits in the evening.
+pub fn best_route(conditions: Conditions) -> Route? {
+  claim if result is some(found) { route.checked(found.steps, conditions) is not none }
+
+  var search = Search.new(conditions)
+  search.fill()
+  steps = search.best_steps()
+  if steps.is_empty() { return none }
+  some(route.checked(steps, conditions) else panic("the planner made a route that breaks a rule"))
+}
+
+// `clear` adds up the chance of a clear view over each minute of photography. `home` is the minute
+// of return. There's one of these for each place and minute, so its fields are small.
+data Worth { clear: i32 = 0, driving: u16 = 0, home: u16 }
+
+fn Worth.beats(self, other: Worth) -> Bool {
+  if @clear != other.clear { return @clear > other.clear }
+  if @driving != other.driving { return @driving < other.driving }
+  @home < other.home
+}
+
+fn Worth.with_clear(self, more: Int) -> Worth { Worth { ..self, clear: i32(@clear + more) } }
+
+// `road` is a position in the network, and `to` in the list of places.
+data Exit { road: Size, to: Size }
+
+data Place { name: Text, exits: List<Exit> = [], stops: List<Size> = [] }
+
+// For each minute, `chances` has what photography would gain, and `first_gains` what the shortest
+// visit's photography would if it began then. They're none where that isn't possible.
+data Viewpoint { place: Size, chances: List<Percent?>, first_gains: List<Int?> }
+
+type Move = go_home | wait | drive(Exit) | set_up(stop: Size)
+
+// The base is the first of `places`. `free[minute][place]` is the worth of being there with the
+// cameras packed, and `shooting[minute][stop]` that of being there with them out, and free to stay
+// or pack. They're none where there's no way home in time.
+type Search {
+  conditions: read Conditions,
+  places: List<Place>,
+  viewpoints: List<Viewpoint>,
+  free: List<List<Worth?>>,
+  shooting: List<List<Worth?>>,
+}
+
+const base = 0
+
+fn Search.new(conditions: Conditions) -> Search {
+  var places = Map<Text, Place>()
+  _ = place_index(edit places, conditions.trip.base)
+  for index, road in conditions.network {
+    from = place_index(edit places, road.from)
+    to = place_index(edit places, road.to)
+    places[road.from].exits.push(Exit { road: index, to })
+    places[road.to].exits.push(Exit { road: index, to: from })
+  }
+
+  var viewpoints = List<Viewpoint>()
+  for index, stop in conditions.trip.stops {
+    viewpoints.push(viewpoint(conditions, index, place_index(edit places, stop.place)))
+    places[stop.place].stops.push(index)
+  }
+
+  times = conditions.night.minutes() + 1
+  no_way: Worth? = none
+  free = List.filled(times, List.filled(places.size, no_way))
+  shooting = List.filled(times, List.filled(viewpoints.size, no_way))
+  Search { conditions, places: places.values(), viewpoints, free, shooting }
+}
+
+fn place_index(edit places: Map<Text, Place>, name: Str) -> Size {
+  places.position_or_insert(name, Place { name })
+}
+
+fn viewpoint(conditions: Conditions, stop: Size, place: Size) -> Viewpoint {
+  Conditions { trip, night, skies, .. } = conditions
+  chances = List.filled_by(night.minutes(), minute => skies.chance(trip, stop, night.at(minute)))
+  first_gains = List.filled_by(night.minutes(), minute => {
+    var gain = 0
+    for later in minute..minute + trip.min_photo_minutes { gain += try try chances.get(later) }
+    some(gain)
+  })
+
+  Viewpoint { place, chances, first_gains }
+}
+
+fn Search.fill(edit self) {
+  for minute in reverse 0..@free.size {
+    // Packing may take no time, so `shooting` can depend on `free` in the same minute.
+    for place in 0..@places.size { @free[minute][place] = @best_move(minute, place)?.1 }
+    for stop in 0..@viewpoints.size {
+      @shooting[minute][stop] = if @should_stay(minute, stop) {
+        @worth_of_staying(minute, stop)
+      } else {
+        @worth_of_packing(minute, stop)
+      }
+    }
+  }
+}
+
+// Waiting wins a tie, so that the guests spend spare time at the base and not by the road.
+fn Search.best_move(self, minute: Int, place: Size) -> (Move, Worth)? {
+  var best: (Move, Worth)? = none
+  if place == base { best = (:go_home, Worth { home: u16(minute) }) }
+  consider(edit best, :wait, @worth_if_free(minute + 1, place))
+  for stop in @places[place].stops {
+    consider(edit best, :set_up(stop), @worth_of_setting_up(minute, stop))
+  }
+
+  for exit in @places[place].exits {
+    consider(edit best, :drive(exit), @worth_of_driving(minute, exit))
+  }
+
+  best
+}
+
+fn consider(edit best: (Move, Worth)?, move: Move, outcome: Worth?) {
+  worth = outcome else return
+  if best is some((_, so_far)) and not worth.beats(so_far) { return }
+  best = (move, worth)
+}
+
+fn Search.worth_if_free(self, minute: Int, place: Size) -> Worth? { (try @free.get(minute))[place] }
+
+fn Search.worth_of_driving(self, minute: Int, exit: Exit) -> Worth? {
+  road = @conditions.network[exit.road]
+  arrival = try minute.checked_add(road.minutes)
+  rest = try @worth_if_free(arrival, exit.to)
+  if not road.is_open(@conditions.night.at(minute), @conditions.night.at(arrival)) { return none }
+  Worth { ..rest, driving: u16(rest.driving + road.minutes) }
+}
+
+fn Search.worth_of_setting_up(self, minute: Int, stop: Size) -> Worth? {
+  ready = minute + @conditions.trip.set_up_minutes
+  gain = try try @viewpoints[stop].first_gains.get(ready)
+  (try @shooting[ready + @conditions.trip.min_photo_minutes][stop]).with_clear(gain)
+}
+
+fn Search.worth_of_staying(self, minute: Int, stop: Size) -> Worth? {
+  gain = try try @viewpoints[stop].chances.get(minute)
+  (try @shooting[minute + 1][stop]).with_clear(gain)
+}
+
+fn Search.worth_of_packing(self, minute: Int, stop: Size) -> Worth? {
+  @worth_if_free(minute + @conditions.trip.pack_minutes, @viewpoints[stop].place)
+}
+
+fn Search.should_stay(self, minute: Int, stop: Size) -> Bool {
+  staying = @worth_of_staying(minute, stop) else return false
+  packing = @worth_of_packing(minute, stop) else return true
+  not packing.beats(staying)
+}
+
+// Follows the best moves from the start of the evening.
+fn Search.best_steps(self) -> List<Step> {
+  Conditions { trip, night, network, .. } = @conditions
+  var steps = List<Step>(), minute = 0, place: Size = base
+  loop {
+    (move, _) = @best_move(minute, place) else panic("every move that's chosen leads home")
+    start = night.at(minute)
+    from = @places[place].name
+    activity: route.Activity = match move {
+      :go_home => return steps
+      :wait => {
+        minute += 1
+        continue
+      }
+      :drive(exit) => {
+        minute += network[exit.road].minutes
+        place = exit.to
+        :drive(exit.road)
+      }
+      :set_up(stop) => {
+        ready = minute + trip.set_up_minutes
+        var done = ready + trip.min_photo_minutes
+        while @should_stay(done, stop) { done += 1 }
+        minute = done + trip.pack_minutes
+        :visit(Visit { stop, photo_start: night.at(ready), photo_minutes: done - ready })
+      }
+    }
+
+    steps.push(Step { start, end: night.at(minute), from, to: @places[place].name, activity })
+  }
+}

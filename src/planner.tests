@@ -1,0 +1,205 @@
+import arrays
+import random
+import zone
+import ./helpers { closed, evening_of, outlook_of, road, tonight, tour_of }
+import ./roads { Closure, Road }
+
+// Setting up takes 15 minutes, and packing 10.
+fn conditions_of(network: [Road], chances: [List<Percent?>]) -> Conditions {
+  Conditions {
+    trip: tour_of(["Fell", "Lake"]),
+    night: evening_of("18:00", "22:00"),
+    network,
+    skies: outlook_of("18:00", chances),
+  }
+}
+
+fn summary(found: Route?) -> Text {
+  (found else return "none").steps
+    .map(step => {
+      what = if step.activity is :visit(visit) { "{visit.photo_minutes} min at" } else { "to" }
+      "{zone.format("%H:%M", step.start)} {what} {step.to}"
+    })
+    .join(", ")
+}
+
+test "a clearer stop is worth a longer drive, but not any drive" {
+  sky: List<List<Percent?>> = List.filled(4, [60, 90])
+  near = [road("Base", "Fell", 10), road("Base", "Lake", 30)]
+  expect summary(best_route(conditions_of(near, sky)))
+    == "18:00 to Lake, 18:30 155 min at Lake, 21:30 to Base"
+
+  far = [road("Base", "Fell", 10), road("Base", "Lake", 60)]
+  expect summary(best_route(conditions_of(far, sky)))
+    == "18:00 to Fell, 18:10 195 min at Fell, 21:50 to Base"
+}
+
+test "the route follows a gap as it moves, leaving no earlier and returning no later than it must" {
+  network = [road("Base", "Fell", 20), road("Fell", "Lake", 5), road("Lake", "Base", 20)]
+  conditions = conditions_of(network, [[0, 0], [90, 0], [0, 80], [none, none]])
+  expect summary(best_route(conditions))
+    == "18:25 to Fell, 18:45 60 min at Fell, 20:10 to Lake, 20:15 30 min at Lake, 21:10 to Base"
+}
+
+test "a closure is waited out, driven round, or beaten home" {
+  (closure, expected) = each(
+    (closed("12:00", "18:10"), "18:10 to Fell, 18:30 165 min at Fell, 21:40 to Base"),
+    (
+      closed("12:00", "19:00"),
+      "18:00 to Lake, 18:20 to Fell, 18:40 155 min at Fell, 21:40 to Base",
+    ),
+    (closed("21:55", "23:00"), "18:00 to Fell, 18:20 170 min at Fell, 21:35 to Base"),
+  )
+  network = [
+    road("Base", "Fell", 20, [closure]),
+    road("Base", "Lake", 20),
+    road("Lake", "Fell", 20),
+  ]
+  expect summary(best_route(conditions_of(network, List.filled(4, [90, 0])))) == expected
+}
+
+test "there's no route to a clear stop that can't be left again, or reached in any time" {
+  only_road = each(
+    road("Base", "Fell", 20, [Closure { from: tonight("19:34") }]),
+    road("Base", "Fell", Int.max_value()),
+  )
+  expect best_route(conditions_of([only_road], List.filled(4, [90, 90]))) is none
+}
+
+test "the base can be a stop" {
+  var conditions = conditions_of([], List.filled(4, [90, 90]))
+  conditions.trip.base = "Lake"
+  expect summary(best_route(conditions)) == "18:00 215 min at Lake"
+}
+
+// ## A model that tries every route, forward, in a small world
+// The evening is 18:54 to 19:06, so that the sky changes halfway. Place 0 is the base.
+
+const names: [Str; 4] = ["Base", "Fell", "Lake", "Junction"]
+const length = 12
+
+type PlaceNumber = Int where 0 <= it <= 3
+type Brief = Int where 0 <= it <= 2
+type Minute = Int where 0 <= it <= 12
+type Weather = unknown | overcast | hazy | clear
+
+// A closure begins at a minute, and lasts for 1 to 3.
+data SmallRoad { from: PlaceNumber, to: PlaceNumber, extra: Brief, closure: (Minute, Brief)? }
+
+data World {
+  roads: [SmallRoad; 4],
+  weather: [[Weather; 2]; 2],
+  set_up: Brief,
+  pack: Brief,
+  extra_photo: Brief,
+}
+
+table chance_in(weather: Weather) -> Percent? {
+  :unknown  => none
+  :overcast => 20
+  :hazy     => 50
+  :clear    => 90
+}
+
+fn World.conditions(self) -> Conditions {
+  night = evening_of("18:54", "19:06")
+  network = @roads.map(small => {
+    var closures = List<Closure>()
+    if small.closure is some((from, extra)) {
+      closures.push(Closure { from: night.at(from), until: night.at(from + 1 + extra) })
+    }
+
+    road(names[small.from], names[small.to], 1 + small.extra, closures)
+  })
+
+  var trip = tour_of(["Fell", "Lake"])
+  trip.set_up_minutes = @set_up
+  trip.pack_minutes = @pack
+  trip.min_photo_minutes = 1 + @extra_photo
+  skies = outlook_of("18:00", @weather.map(hour => hour.map(weather => chance_in(weather))))
+  Conditions { trip, night, network, skies }
+}
+
+fn World.gain(self, place: Int, minute: Int) -> Int {
+  match @weather[if minute < 6 { 0 } else { 1 }][place - 1] {
+    :unknown | :overcast => 0
+    :hazy => 50
+    :clear => 90
+  }
+}
+
+// Returns the best (clear sky, -driving, -time of return) of any route.
+fn World.best(self) -> (Int, Int, Int) {
+  // Each of these is a place, and the clear sky and the driving so far.
+  var reached = List.filled(2 * length, Set<(Int, Int, Int)>()), best = (0, 0, 0)
+  reached[0].add((0, 0, 0))
+  for now in 0..=length {
+    for (place, clear, driving) in reached[now].keys() {
+      if place == 0 and (clear, -driving, -now) > best { best = (clear, -driving, -now) }
+      reached[now + 1].add((place, clear, driving))
+      for small in @roads {
+        arrival = now + 1 + small.extra
+        if small.closure is some((from, extra)) and now <= from + extra and arrival > from {
+          continue
+        }
+
+        if place == small.from {
+          reached[arrival].add((small.to, clear, driving + arrival - now))
+        }
+
+        if place == small.to {
+          reached[arrival].add((small.from, clear, driving + arrival - now))
+        }
+      }
+
+      if place is not 1 | 2 { continue }
+      var gained = 0
+      for minute in now + @set_up..length {
+        if @gain(place, minute) == 0 { break }
+        gained += @gain(place, minute)
+        if minute - now - @set_up >= @extra_photo {
+          reached[minute + 1 + @pack].add((place, clear + gained, driving))
+        }
+      }
+    }
+  }
+
+  best
+}
+
+fn World.score(self, found: Route?) -> (Int, Int, Int) {
+  var clear = 0, driving = 0, home = 0
+  for step in (found else return (0, 0, 0)).steps {
+    home = (step.end - tonight("18:54")).seconds() / 60
+    match step.activity {
+      :drive(_) => driving += (step.end - step.start).seconds() / 60
+      :visit(visit) => {
+        first = (visit.photo_start - tonight("18:54")).seconds() / 60
+        for minute in first..first + visit.photo_minutes { clear += @gain(visit.stop + 1, minute) }
+      }
+    }
+  }
+
+  (clear, -driving, -home)
+}
+
+test "no route has more clear sky, or as much with less driving or an earlier return" (seed: u64) {
+  var rng = random.new(seed)
+  for _ in 0..20 {
+    world = random_world(edit rng)
+    expect world.score(best_route(world.conditions())) == world.best()
+  }
+}
+
+// Generated records lean toward zeros, and most such worlds would have no route at all.
+fn random_world(edit rng: random.Rng) -> World {
+  roads = arrays.map([0; 4], _ => SmallRoad {
+    from: rng.below(4),
+    to: rng.below(4),
+    extra: rng.below(3),
+    closure: if rng.below(2) == 0 { (rng.below(13), rng.below(3)) } else { none },
+  })
+
+  weather = arrays.map([0; 2], _ => arrays.map([0; 2], _ => Weather.all[rng.below(4)]))
+  World { roads, weather, set_up: rng.below(3), pack: rng.below(3), extra_photo: rng.below(3) }
+}
