@@ -12,8 +12,10 @@ import zone { Zone }
 import ./evening { Evening }
 import ./forecast
 import ./outlook
+import ./planner
 import ./report
 import ./roads { Road }
+import ./route { Conditions }
 import ./tour { Tour }
 
 // Plans an evening of aurora photography around the clouds and the closed roads.
@@ -85,9 +87,13 @@ fn run(options: Options) {
   )
   check_places(trip, network)
 
-  Console.print(report.heading(trip, night, local))
-  Console.print(report.sky_table(trip, skies, local))
-  Console.print(report.closures(network, night, local))
+  // The servers may have been slow, and a route that should have left already can't be followed.
+  conditions = Conditions { trip, night: still_to_come(night), network, skies }
+  page = report.Report { conditions, local }
+  Console.print(page.overview())
+  best = planner.best_route(conditions)
+    else fail failure(:no_route, "no route: no stop in reach is dark and clear for long enough")
+  Console.print("\n" + page.itinerary("Route", best))
 }
 
 fn main() -> u8 {

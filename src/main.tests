@@ -2,7 +2,7 @@
 // begins on 2027-03-01 at 11:00 in Finland, which is two hours ahead of UTC.
 import server/scenarios {
   Behavior, CommandResult, FakeResponse, PeerRequest, Peers, checkpoint, peer_address, run_command,
-  set_peer, set_peer_behavior, write_file,
+  set_peer, set_peer_behavior, wait, write_file,
 }
 import ./clouds
 import ./fake_forecast { FakeRun, Patch }
@@ -187,6 +187,84 @@ test "roads are never taken to be open because the server's reply is missing or 
     result = plan_evening()
     expect result.exit_code == 3 and result.stdout == ""
     expect result.stderr.contains("can't get the roads")
+  })
+}
+
+// ## The route
+
+test "the route follows the clear sky, and waits for a road to open" {
+  Peers.runs[0].cover = [0, 10, 0]
+  for hour in ["20:00", "21:00", "22:00", "23:00"] {
+    Peers.runs[0].patches.push(Patch { ..north_of_inari(100), hour: today(hour) })
+  }
+
+  for hour in ["18:00", "19:00", "20:00"] {
+    fog = Patch { layer: :low, south: 68.0, north: 68.1, cover: 80, hour: today(hour) }
+    Peers.runs[0].patches.push(fog)
+  }
+
+  Peers.closures =
+    `{"from": "2027-03-01T19:30:00Z", "until": "2027-03-01T20:20:00Z", "reason": "ice"}`
+  with_servers(() => {
+    result = run_command("tour.json --leave 20:00 --back-by 02:00")
+    expect result.exit_code == 0 and result.stderr == ""
+    expect result.stdout == """
+      From Ivalo, Mon 1 Mar 2027 20:00 EET, back by Tue 02:00 EET
+
+      Chance of a clear sight line (L, M, H: the thickest layer; ?: cells missing)
+                              20:00      21:00      22:00      23:00      00:00      01:00
+        Inari (N, 10° up)     90% M      90% M      0% H       0% H       0% H       0% H
+        Kiilopää (N, 10° up)  18% L      18% L      18% L      90% M      90% M      90% M
+        Forecast run          Mon 02:00  Mon 02:00  Mon 02:00  Mon 02:00  Mon 02:00  Mon 02:00
+
+      Closed roads
+        21:30-22:20  E75, Ivalo to Inari  ice
+
+      Route: 140 min of photography, about 126 of them clear
+        20:00-20:35  Drive to Inari by E75
+        20:35-20:50  Set up at Inari
+        20:50-22:00  Photograph (N, 10° up) for 70 min, 90% clear
+        22:00-22:10  Pack
+        22:10-22:20  Wait at Inari
+        22:20-22:55  Drive to Ivalo by E75
+        22:55-23:40  Drive to Kiilopää by E75
+        23:40-23:55  Set up at Kiilopää
+        23:55-01:05  Photograph (N, 10° up) for 70 min, 90% clear
+        01:05-01:15  Pack
+        01:15-02:00  Drive to Ivalo by E75
+        02:00        Back at Ivalo
+
+      """
+  })
+}
+
+test "with no known clear sky there's no route, and the guide is shown why" {
+  Peers.runs[0].patches = [
+    Patch { layer: :middle, south: 60.0, north: 80.0, cover: each(none, 71) },
+  ]
+  with_servers(() => {
+    result = plan_evening()
+    expect result.exit_code == 1 and result.stderr.contains("no route")
+    expect result.stdout.contains("Forecast run") and not result.stdout.contains("Drive")
+  })
+}
+
+test "a route never leaves before the slow servers have answered" {
+  with_servers(() => {
+    wait(10h - 5s)  // It's now just before 21:00.
+    set_peer_behavior("roads", Behavior { delay: 8s })
+    result = run_command("tour.json --leave 20:00 --back-by 23:30")
+    expect result.stdout.contains("21:01-21:36  Drive to Inari")
+  })
+}
+
+test "on a night when the clocks change, each time says which clock it's on" {
+  Peers.runs[0].last_hour = utc("2027-03-29T00:00")
+  with_servers(() => {
+    result = run_command("tour.json --date 2027-03-27 --leave 23:00 --back-by 04:20")
+    expect result.stdout.contains("23:00 EET-23:35 EET")
+    expect result.stdout.contains("02:35 EET-02:45 EET   Pack")
+    expect result.stdout.contains("02:45 EET-04:20 EEST  Drive to Ivalo")
   })
 }
 

@@ -3,31 +3,35 @@ import printf
 import unicode
 import zone { Zone }
 import ./clouds { View }
-import ./evening { Evening }
-import ./outlook { Outlook }
-import ./roads { Road }
-import ./tour { Stop, Tour }
+import ./route { Conditions, Route, Step }
+import ./tour { Stop }
 
-pub fn heading(trip: Tour, night: Evening, local: Zone) -> Text {
-  leave = local.format("%a %-d %b %Y %H:%M %Z", night.leave)
-  back_by = local.format("%a %H:%M %Z", night.back_by)
-  printf.replace_control_chars("From {trip.base}, {leave}, back by {back_by}") + "\n"
+pub data Report { conditions: read Conditions, local: read Zone }
+
+// Says what the plan is based on.
+pub fn Report.overview(self) -> Text { [@heading(), @sky_table(), @closures()].join("\n\n") }
+
+fn Report.heading(self) -> Text {
+  leave = @local.format("%a %-d %b %Y %H:%M %Z", @conditions.night.leave)
+  back_by = @local.format("%a %H:%M %Z", @conditions.night.back_by)
+  printf.replace_control_chars("From {@conditions.trip.base}, {leave}, back by {back_by}")
 }
 
 // Has a row for each stop and a column for each dark hour.
-pub fn sky_table(trip: Tour, skies: Outlook, local: Zone) -> Text {
+fn Report.sky_table(self) -> Text {
+  Conditions { trip, skies, .. } = @conditions
   hours = skies.hours.keys()
-  var rows: List<List<Text>> = [[Text()] + hours.map(hour => clock_time(local, hour))]
+  var rows: List<List<Text>> = [[Text()] + hours.map(hour => @time(hour))]
   for i, stop in trip.stops {
-    rows.push(["{stop.place} {direction(stop)}"] + hours.map(hour => score(skies.view(i, hour))))
+    rows.push(["{stop.place} ({direction(stop)})"] + hours.map(hour => score(skies.view(i, hour))))
   }
 
   runs = skies.hours.values().map(hour => {
-    if hour is some(known) { local.format("%a %H:%M", known.run) } else { "none" }
+    if hour is some(known) { @local.format("%a %H:%M", known.run) } else { "none" }
   })
 
   rows.push(["Forecast run"] + runs)
-  "Chance of a clear sight line (L, M, H: the thickest layer; ?: cells missing)\n" + indented(rows)
+  section("Chance of a clear sight line (L, M, H: the thickest layer; ?: cells missing)", rows)
 }
 
 fn score(view: View?) -> Text {
@@ -42,30 +46,73 @@ const compass: [Str; 8] = ["N", "NE", "E", "SE", "S", "SW", "W", "NW"]
 
 fn direction(stop: Stop) -> Text {
   eighths = (stop.bearing / 45.0).round().to_int(0, 8) else panic("a bearing is at most 360")
-  "({compass[eighths % 8]}, {stop.elevation.to_fixed(0)}° up)"
+  "{compass[eighths % 8]}, {stop.elevation.to_fixed(0)}° up"
 }
 
-pub fn closures(network: [Road], night: Evening, local: Zone) -> Text {
+fn Report.closures(self) -> Text {
+  night = @conditions.night
   var rows = List<List<Text>>()
-  for road in network {
+  for road in @conditions.network {
     for closure in road.closures {
       if not closure.overlaps(night.leave, night.back_by) { continue }
-      from = clock_time(local, max(closure.from, night.leave))
-      span = match closure.until {
-        some(until) if until < night.back_by => "{from}-{clock_time(local, until.round_up(1m))}"
-        else => "from {from}"
+      from = max(closure.from, night.leave)
+      when = match closure.until {
+        some(until) if until < night.back_by => @span(from, until.round_up(1m))
+        else => "from {@time(from)}"
       }
 
-      rows.push([span, "{road.name}, {road.from} to {road.to}", closure.reason else ""])
+      rows.push([when, "{road.name}, {road.from} to {road.to}", closure.reason else ""])
     }
   }
 
-  if rows.is_empty() { "No roads are closed.\n" } else { "Closed roads\n" + indented(rows) }
+  if rows.is_empty() { "No roads are closed." } else { section("Closed roads", rows) }
 }
 
-fn clock_time(local: Zone, at: Moment) -> Text { local.format("%H:%M", at) }
+pub fn Report.itinerary(self, title: Str, plan: Route) -> Text {
+  var rows = List<List<Text>>(), free_at = plan.steps[0].start
+  for step in plan.steps {
+    if step.start > free_at {
+      rows.push([@span(free_at, step.start), "Wait at {step.from}"])
+    }
 
-// format_table also makes the servers' text safe to print.
-fn indented(rows: [List<Text>]) -> Text {
-  unicode.format_table(rows, []).lines().map(line => "  {line}\n").join("")
+    rows.append(@rows_for(step))
+    free_at = step.end
+  }
+
+  rows.push([@time(free_at), "Back at {@conditions.trip.base}"])
+  total = plan.visits().sum(visit => visit.photo_minutes)
+  clear = plan.visits().sum(visit => visit.total_chance(@conditions)) / 100
+  section("{title}: {total} min of photography, about {clear} of them clear", rows)
+}
+
+fn Report.rows_for(self, step: Step) -> List<List<Text>> {
+  match step.activity {
+    :drive(road) => {
+      [[@span(step.start, step.end), "Drive to {step.to} by {@conditions.network[road].name}"]]
+    }
+    :visit(visit) => {
+      facing = direction(@conditions.trip.stops[visit.stop])
+      chance = visit.total_chance(@conditions) / visit.photo_minutes
+      photography = "Photograph ({facing}) for {visit.photo_minutes} min, {chance}% clear"
+      [
+        [@span(step.start, visit.photo_start), "Set up at {step.to}"],
+        [@span(visit.photo_start, visit.photo_end()), photography],
+        [@span(visit.photo_end(), step.end), "Pack"],
+      ]
+    }
+  }
+}
+
+fn Report.span(self, start: Moment, end: Moment) -> Text { "{@time(start)}-{@time(end)}" }
+
+fn Report.time(self, at: Moment) -> Text {
+  night = @conditions.night
+  clocks_change = @local.offset_at(night.leave) != @local.offset_at(night.back_by)
+  @local.format(if clocks_change { "%H:%M %Z" } else { "%H:%M" }, at)
+}
+
+// format_table makes the servers' text safe to print.
+fn section(title: Str, rows: [List<Text>]) -> Text {
+  lines = unicode.format_table(rows, []).lines().map(line => "\n  {line}")
+  printf.replace_control_chars(title) + lines.join("")
 }

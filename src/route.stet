@@ -19,8 +19,23 @@ pub data Visit { stop: Size, photo_start: Moment, photo_minutes: Size }
 
 pub fn Visit.photo_end(self) -> Moment { @photo_start + 1m * @photo_minutes }
 
+// Adds up the chance of a clear view, in percent, over each minute of photography.
+pub fn Visit.total_chance(self, conditions: Conditions) -> Int {
+  var total = 0
+  for minute in 0..@photo_minutes {
+    total += conditions.skies.chance(conditions.trip, @stop, @photo_start + 1m * minute)
+      else panic("a route's visits have been checked")
+  }
+
+  total
+}
+
 // Only `checked` makes one.
 pub type Route { pub readonly steps: List<Step> }
+
+pub fn Route.visits(self) -> List<Visit> {
+  @steps.filter_map(step => if step.activity is :visit(visit) { visit } else { none })
+}
 
 // Returns the steps as a route, or none if they break a rule.
 pub fn checked(steps: [Step], conditions: Conditions) -> Route? {
