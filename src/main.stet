@@ -94,6 +94,9 @@ fn run(options: Options) {
   best = planner.best_route(conditions)
     else fail failure(:no_route, "no route: no stop in reach is dark and clear for long enough")
   Console.print("\n" + page.itinerary("Route", best))
+
+  mainstay = planner.mainstay(best, conditions)
+  Console.print("\n" + page.fallback(mainstay, planner.best_route(conditions, without: mainstay)))
 }
 
 fn main() -> u8 {

@@ -234,7 +234,41 @@ test "the route follows the clear sky, and waits for a road to open" {
         01:15-02:00  Drive to Ivalo by E75
         02:00        Back at Ivalo
 
+      Fallback if Inari clouds over: 125 min of photography, about 112 of them clear
+        22:00-22:45  Drive to Kiilopää by E75
+        22:45-23:00  Set up at Kiilopää
+        23:00-01:05  Photograph (N, 10° up) for 125 min, 90% clear
+        01:05-01:15  Pack
+        01:15-02:00  Drive to Ivalo by E75
+        02:00        Back at Ivalo
+
       """
+  })
+}
+
+test "a stop with a missing cell, or behind a closed road, is neither the route nor the fallback" {
+  if each(true, false) {
+    Peers.runs[0].patches = [north_of_inari(none)]
+  } else {
+    Peers.closures = `{"from": "2027-03-01T19:00:00Z"}`
+  }
+
+  with_servers(() => {
+    result = plan_evening()
+    expect result.exit_code == 0 and not result.stdout.contains("Drive to Inari")
+    expect result.stdout.contains("Fallback if Kiilopää clouds over\n  None:")
+  })
+}
+
+test "whatever fails on the way, the plan is the usual one or there's none" {
+  unpublished: List<(Moment, sight.Layer)> = [(today("19:00"), :high)]
+  Peers.runs.push(FakeRun { ..run_at("06:00"), cover: [20, 0, 0], unpublished })
+  Peers.closures = `{"from": "2027-03-01T18:00:00Z", "until": "2027-03-01T18:10:00Z"}`
+  with_servers(() => {
+    usual = plan_evening()
+    expect usual.exit_code == 0
+    result = simulate(() => plan_evening())
+    expect result.stdout == if result.exit_code == 0 { usual.stdout } else { "" }
   })
 }
 

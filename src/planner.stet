@@ -5,14 +5,27 @@ import ./clouds { Percent }
 import ./route { Conditions, Route, Step, Visit }
 
 // Returns the route with the most clear sky to photograph, or none if no visit fits in the evening.
-pub fn best_route(conditions: Conditions) -> Route? {
+// It makes no visit at the place `without`, though it may drive through.
+pub fn best_route(conditions: Conditions, without: Str? = none) -> Route? {
   claim if result is some(found) { route.checked(found.steps, conditions) is not none }
 
-  var search = Search.new(conditions)
+  var search = Search.new(conditions, without)
   search.fill()
   steps = search.best_steps()
   if steps.is_empty() { return none }
   some(route.checked(steps, conditions) else panic("the planner made a route that breaks a rule"))
+}
+
+// Returns the place that gives a route the most clear sky, and the first if several tie. The
+// fallback does without it.
+pub fn mainstay(plan: Route, conditions: Conditions) -> Text {
+  var totals = Map<Text, Int>()
+  for visit in plan.visits() {
+    place = conditions.trip.stops[visit.stop].place
+    totals.get_or_insert(place, 0) += visit.total_chance(conditions)
+  }
+
+  (totals.entry_list().min_by(entry => -entry.value) else panic("a best route has a visit")).key
 }
 
 // `clear` adds up the chance of a clear view over each minute of photography. `home` is the minute
@@ -51,7 +64,7 @@ type Search {
 
 const base = 0
 
-fn Search.new(conditions: Conditions) -> Search {
+fn Search.new(conditions: Conditions, without: Str?) -> Search {
   var places = Map<Text, Place>()
   _ = place_index(edit places, conditions.trip.base)
   for index, road in conditions.network {
@@ -64,7 +77,7 @@ fn Search.new(conditions: Conditions) -> Search {
   var viewpoints = List<Viewpoint>()
   for index, stop in conditions.trip.stops {
     viewpoints.push(viewpoint(conditions, index, place_index(edit places, stop.place)))
-    places[stop.place].stops.push(index)
+    if stop.place != without { places[stop.place].stops.push(index) }
   }
 
   times = conditions.night.minutes() + 1

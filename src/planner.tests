@@ -72,6 +72,16 @@ test "the base can be a stop" {
   expect summary(best_route(conditions)) == "18:00 215 min at Lake"
 }
 
+test "the fallback does without every view from the place that matters most" {
+  network = [road("Base", "Fell", 10), road("Fell", "Lake", 10)]
+  var conditions = conditions_of(network, [[0, 90, 0], [80, 40, 0], [0, 40, 80], [0, 0, 0]])
+  conditions.trip.stops.push(conditions.trip.stops[0])
+  best = best_route(conditions) else panic("there's a route")
+  expect mainstay(best, conditions) == "Fell"
+  expect summary(best_route(conditions, without: "Fell"))
+    == "18:00 to Fell, 18:10 to Lake, 18:20 145 min at Lake, 21:10 to Fell, 21:20 to Base"
+}
+
 // ## A model that tries every route, forward, in a small world
 // The evening is 18:54 to 19:06, so that the sky changes halfway. Place 0 is the base.
 
@@ -188,6 +198,11 @@ test "no route has more clear sky, or as much with less driving or an earlier re
   for _ in 0..20 {
     world = random_world(edit rng)
     expect world.score(best_route(world.conditions())) == world.best()
+
+    // Doing without the fell is the same as its being overcast.
+    var worse = copy world
+    for edit hour in worse.weather { hour[0] = :overcast }
+    expect worse.score(best_route(world.conditions(), without: "Fell")) == worse.best()
   }
 }
 

@@ -85,6 +85,12 @@ pub fn Report.itinerary(self, title: Str, plan: Route) -> Text {
   section("{title}: {total} min of photography, about {clear} of them clear", rows)
 }
 
+pub fn Report.fallback(self, mainstay: Str, plan: Route?) -> Text {
+  title = "Fallback if {mainstay} clouds over"
+  if plan is some(found) { return @itinerary(title, found) }
+  section(title, [["None: no other stop in reach is dark and clear for long enough."]])
+}
+
 fn Report.rows_for(self, step: Step) -> List<List<Text>> {
   match step.activity {
     :drive(road) => {
