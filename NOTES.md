@@ -16,3 +16,28 @@
 5. I'm back at the base by the promised minute, with the full time for every drive, and for setting
    up and packing at every stop.
 6. Photography time is only planned when it's dark at that stop.
+
+## Other rules
+- Low cloud is from 0 to 2 km above the stop, middle from 2 to 6, and high from 6 to 12. Hills and
+  trees are left to the guide, who chooses the elevation.
+- In each layer, a sight line meets the most cover of any cell on it. Its score is the product of the
+  three layers' clear shares, rounded down. A grid stands for the whole hour that it starts.
+- Ground beyond a grid's edge, or past the end of a short row, is missing.
+- Each hour comes from the run that has all three layers and the fewest sight lines with a missing
+  cell, and from the newest if several tie. A run is never too old, but its time is printed.
+- Only a 404 means that a grid isn't published. Any other failure, a grid with the wrong labels or a
+  value that's out of range ends the command, after three tries if the failure may pass.
+- It's dark when the sun is at least 12 degrees below the horizon. The moon is ignored.
+- The best route has the highest sum of scores over its minutes of photography. Ties go to less
+  driving, then to the earlier return, and then to leaving later.
+- The van may wait anywhere. A road has to be open for the whole of a drive along it.
+- A route has no margin, and may be back at exactly the promised minute.
+- The cameras are packed whenever the view falls below the minimum, and set up again if it recovers.
+- The fallback makes no visit at the place that gives the route the most clear sky, but may drive
+  through it, and may share the route's other stops. Having no fallback isn't a failure.
+- `--date` is the day of leaving, and is today by the tour's clock unless it's given, even just after
+  midnight. `--back-by` is on the next day if it's earlier than `--leave`, and they can't be equal.
+- If `--leave` has passed, the route starts from the base at the next whole minute.
+- If a change of the clocks gives a time two meanings, the evening is the shorter one.
+- A base or a stop that's on none of the server's roads is a mistake in the tour.
+- A stop is within 85 degrees of the equator, and none of the tour's durations is over a day.

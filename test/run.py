@@ -1,0 +1,55 @@
+#!/usr/bin/env python3
+# Runs the built program over real sockets: on the demo, and then on a very large evening.
+import datetime
+import json
+import os
+import pathlib
+import sys
+
+demo = pathlib.Path(__file__).resolve().parent.parent / "demo"
+sys.dont_write_bytecode = True
+sys.path.insert(0, str(demo))
+import servers
+
+date = f"{datetime.date.today().year + 1}-01-09"
+
+
+def plan(tour, leave, back_by, routes):
+    command = [os.environ["PROGRAM"], str(tour), "--date", date, "--leave", leave, "--back-by", back_by]
+    result = servers.run(command, routes, capture_output=True, encoding="utf-8", timeout=300)
+    assert (result.returncode, result.stderr) == (0, ""), result
+    return result.stdout
+
+
+def check_demo():
+    output = plan(demo / "tour.json", "19:00", "01:30", servers.ROUTES)
+    # README.md shows this output, apart from the lines that depend on the day.
+    readme = (demo.parent / "README.md").read_text(encoding="utf-8")
+    for part in output.split("\n\n")[2:]:
+        assert part in readme, output
+
+
+def check_large():
+    # 4,900 junctions a minute apart, 9,660 roads that each close for a while, 100 stops and 24 hours.
+    side = 70
+    roads = []
+    for x in range(side):
+        for y in range(side):
+            closure = {"from": f"{date}T{12 + (x * y) % 11}:00:00Z", "until": f"{date}T{12 + (x * y) % 11}:40:00Z"}
+            for to in [(x + 1, y), (x, y + 1)]:
+                if max(to) < side:
+                    roads.append({"name": "a lane", "from": f"{x},{y}", "to": "%d,%d" % to, "minutes": 1, "closures": [closure]})
+    stops = [
+        {"place": f"{x},{y}", "latitude": 68 + y / 70, "longitude": 27 + x / 70, "bearing": 0, "elevation": 5}
+        for x in range(3, side, 7) for y in range(3, side, 7)
+    ]
+    tour = pathlib.Path("large.json")
+    tour.write_text(json.dumps({"base": "0,0", "set_up_minutes": 15, "pack_minutes": 10, "stops": stops}))
+
+    output = plan(tour, "12:00", "11:59", {**servers.ROUTES, "/roads": lambda _: {"roads": roads}})
+    assert "\nRoute: " in output and "\nFallback if " in output and output.count("Back at 0,0") == 2, output
+
+
+if __name__ == "__main__":
+    check_demo()
+    check_large()
