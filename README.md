@@ -75,8 +75,10 @@ Times are in RFC 3339, and replies are JSON of up to 16 MB.
 
 `run` is the time that a run was issued, `hour` is the start of an hour in UTC, and `layer` is `low`,
 `middle` or `high`. `cover` has rows from the grid's `south` edge, each with cells from its `west`
-edge. A cell is a whole percentage, or null if it's missing. A road takes a whole number of minutes,
-the same each way. A closure's `reason` is optional, and with no `until` it lasts until further notice.
+edge. The steps are at least 0.0001 degrees. A cell is a whole percentage, or null if it's missing.
+
+A road takes a whole number of minutes, at least 1, and the same each way. A closure's `reason` is
+optional, and with no `until` it lasts until further notice.
 
 ## What's proved, and what isn't
 

@@ -3,7 +3,10 @@ import json { Json }
 import ./sight { Layer, Line, Point }
 
 pub type Percent = Int where 0 <= it <= 100
-pub type CellSize = F64 where it > 0.0, "must be above 0"
+
+// In degrees. The least is about 11 m, far finer than any forecast. Without one, a single piece of
+// a sight line could span billions of cells.
+pub type CellSize = F64 where it >= 0.0001, "must be at least 0.0001"
 
 // One layer of one run's forecast for one hour. A run is known by the time that it was issued.
 pub data Grid {

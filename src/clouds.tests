@@ -85,3 +85,10 @@ test "the layers' gaps multiply, and the chance is rounded down" {
   expect View { low: 0, middle: 0, high: 0 }.clear() == 100
   expect View { low: 0, middle: 0, high: 100 }.clear() == 0
 }
+
+test "a grid with a cell size or a cover that's out of range is refused" {
+  sound = json.encode(clear_grid(:low))
+  expect json.decode<Grid>(sound) == clear_grid(:low)
+  (good, bad) = each(("0.1", "0"), ("0.1", "1e-12"), ("[0,", "[-1,"), ("[0,", "[101,"))
+  expect json.decode<Grid>(sound.replace(good, bad)) fails json.Error { .. }
+}
