@@ -1,4 +1,3 @@
-import arrays
 import random
 import zone
 import ./helpers { closed, evening_of, outlook_of, road, tonight, tour_of }
@@ -97,8 +96,8 @@ type Weather = unknown | overcast | hazy | clear
 data SmallRoad { from: PlaceNumber, to: PlaceNumber, extra: Brief, closure: (Minute, Brief)? }
 
 data World {
-  roads: [SmallRoad; 4],
-  weather: [[Weather; 2]; 2],
+  roads: List<SmallRoad>,
+  weather: List<List<Weather>>,  // for each of the two hours, at each of the two stops
   set_up: Brief,
   pack: Brief,
   extra_photo: Brief,
@@ -208,13 +207,13 @@ test "no route has more clear sky, or as much with less driving or an earlier re
 
 // Generated records lean toward zeros, and most such worlds would have no route at all.
 fn random_world(edit rng: random.Rng) -> World {
-  roads = arrays.map([0; 4], _ => SmallRoad {
+  roads = List.filled_by(4, _ => SmallRoad {
     from: rng.below(4),
     to: rng.below(4),
     extra: rng.below(3),
     closure: if rng.below(2) == 0 { (rng.below(13), rng.below(3)) } else { none },
   })
 
-  weather = arrays.map([0; 2], _ => arrays.map([0; 2], _ => Weather.all[rng.below(4)]))
+  weather = List.filled_by(2, _ => List.filled_by(2, _ => Weather.all[rng.below(4)]))
   World { roads, weather, set_up: rng.below(3), pack: rng.below(3), extra_photo: rng.below(3) }
 }
