@@ -332,3 +332,13 @@ test "a mistake in the command line or the tour file is explained" {
     expect result.exit_code == 2 and result.stdout == "" and result.stderr.contains(message)
   })
 }
+
+test "a server's address that's missing or isn't a URL is named" {
+  (unsound, sound) = each(("FORECAST_URL", "ROADS_URL"), ("ROADS_URL", "FORECAST_URL"))
+  variables: [Str] = ["{sound}={peer_address("other")}", each("UNRELATED=1", "{unsound}=ivalo")]
+  files: [(Str, [u8])] = [("tour.json", tour_file)]
+  scenarios.run(main, autostart: false, settings: variables, files: files, () => {
+    result = plan_evening()
+    expect result.exit_code == 2 and result.stderr.contains(unsound)
+  })
+}
