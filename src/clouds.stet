@@ -28,17 +28,50 @@ data Cell { row: Int, column: Int }
 // all four cells at that corner count, so none can slip between two points. Ground beyond the grid
 // is represented by the cells just outside its edge, which have no cover.
 fn Grid.cells_under(self, track: [Point]) -> List<Cell> {
+  claim every point in track {
+    any cell in result { @cover_of(cell) == @cover_over(point) }
+  }
+
   width = @cover.map(row => row.size).max() else 0
-  ends = track.map(point => Cell {
+  ends = track.map(point => @cell_at(point, width))
+  cells = cells_joining(ends)
+  prove every i, point in track {
+    cells.has(ends[i]) and @cover_of(ends[i]) == @cover_over(point)
+  }
+
+  cells
+}
+
+// `width` is the size of the longest row.
+fn Grid.cell_at(self, point: Point, width: Size) -> Cell {
+  claim if every row in @cover { row.size <= width } { @cover_of(result) == @cover_over(point) }
+
+  Cell {
     row: cell_index(point.latitude - @south, @latitude_step, @cover.size),
     column: cell_index(point.longitude - @west, @longitude_step, width),
-  })
+  }
+}
+
+fn cell_index(degrees: F64, step: CellSize, count: Size) -> Int {
+  (degrees / step).floor().to_int_clamped(-1, count)
+}
+
+fn cells_joining(ends: [Cell]) -> List<Cell> {
+  claim every end in ends { result.has(end) }
 
   var cells = Set<Cell>()
   for i, to in ends {
+    invariant every j in 0..i { cells.has(ends[j]) }
+
     from = ends[max(i - 1, 0)]
     for row in min(from.row, to.row)..=max(from.row, to.row) {
+      invariant every j in 0..i { cells.has(ends[j]) }
+      invariant if row > to.row { cells.has(to) }
+
       for column in min(from.column, to.column)..=max(from.column, to.column) {
+        invariant every j in 0..i { cells.has(ends[j]) }
+        invariant if row > to.row or (row == to.row and column > to.column) { cells.has(to) }
+
         cells.add(Cell { row, column })
       }
     }
@@ -47,8 +80,15 @@ fn Grid.cells_under(self, track: [Point]) -> List<Cell> {
   cells.keys()
 }
 
-fn cell_index(degrees: F64, step: CellSize, count: Size) -> Int {
-  (degrees / step).floor().to_int_clamped(-1, count)
+// The cloud over a point, as the server's protocol defines it. It's none if the grid doesn't say.
+spec fn Grid.cover_over(self, point: Point) -> Percent? {
+  row = ((point.latitude - @south) / @latitude_step).floor().to_int_clamped(-1)
+  column = ((point.longitude - @west) / @longitude_step).floor().to_int_clamped(-1)
+  @cover_of(Cell { row, column })
+}
+
+spec fn Grid.cover_of(self, cell: Cell) -> Percent? {
+  if @has(cell) { @cover[cell.row][cell.column] } else { none }
 }
 
 spec fn Grid.has(self, cell: Cell) -> Bool {
@@ -61,11 +101,19 @@ spec fn Grid.is_at_most(self, cell: Cell, limit: Int) -> Bool {
   @has(cell) and @cover[cell.row][cell.column] is some(percent) and percent <= limit
 }
 
+// Says that the sky is known, and at least this clear, over every point of a track.
+spec fn Grid.lets_through(self, track: [Point], clear: Int) -> Bool {
+  every point in track {
+    @cover_over(point) is some(percent) and clear <= 100 - percent
+  }
+}
+
 // Returns the most cover in any of the cells, or none if one of them is missing.
 fn Grid.thickest(self, cells: [Cell]) -> Percent? {
   claim (result is not none) == every cell in cells { @has(cell) }
   claim if result is some(most) {
-    every cell in cells { @is_at_most(cell, most) }
+    (every cell in cells { @is_at_most(cell, most) })
+      and (most == 0 or any cell in cells { @cover_of(cell) == most })
   }
 
   var most: Percent = 0
@@ -104,11 +152,24 @@ pub fn Sky.view(self, line: Line) -> View? {
       and (every cell in middle { @middle.has(cell) })
       and (every cell in high { @high.has(cell) }))
 
+  claim if result is some(view) {
+    @low.thickest(low) == view.low
+      and @middle.thickest(middle) == view.middle
+      and @high.thickest(high) == view.high
+  }
+
   // **No false promise.** A view is never clearer than any one cell that it passes through.
   claim if result is some(view) {
     (every cell in low { @low.is_at_most(cell, 100 - view.clear()) })
       and (every cell in middle { @middle.is_at_most(cell, 100 - view.clear()) })
       and (every cell in high { @high.is_at_most(cell, 100 - view.clear()) })
+  }
+
+  // The same in terms of the ground, so that it doesn't depend on finding the right cells.
+  claim if result is some(view) {
+    @low.lets_through(line.low, view.clear())
+      and @middle.lets_through(line.middle, view.clear())
+      and @high.lets_through(line.high, view.clear())
   }
 
   View {
@@ -121,6 +182,7 @@ pub fn Sky.view(self, line: Line) -> View? {
 // Returns the chance of seeing through all three layers, if their gaps are independent.
 pub fn View.clear(self) -> Percent {
   claim result <= 100 - @low and result <= 100 - @middle and result <= 100 - @high
+  claim 0 <= (100 - @low) * (100 - @middle) * (100 - @high) - result * 10_000 < 10_000
 
   (100 - @low) * (100 - @middle) * (100 - @high) / 10_000
 }

@@ -40,6 +40,19 @@ test "a cloud blocks the view only where the line is inside its layer" {
   }
 }
 
+test "columns have their own width, as they do in real grids this far north" {
+  // Eastward, the line leaves the three layers at 27.33, 27.89 and 28.71 degrees.
+  (layer, first, last) = each((Layer.low, 4, 5), (Layer.middle, 5, 7), (Layer.high, 7, 10))
+  for row in 9..=11 {
+    for column in 0..20 {
+      var grids = Layer.all.map(each => Grid { ..clear_grid(each), longitude_step: 0.25 })
+      grids[Int(layer)].cover[row][column] = 70
+      view = Sky(grids[0], grids[1], grids[2]).view(sight.line(stop, 90.0, 10.0))
+      expect view?.clear() == if row == 10 and first <= column <= last { 30 } else { 100 }
+    }
+  }
+}
+
 test "a distant cloud to the north doesn't block the view south" {
   expect sky_with(:high, 15, 10, 100).view(sight.line(stop, 180.0, 10.0))?.clear() == 100
 }
@@ -78,6 +91,20 @@ test "no cell between two points of a track is skipped" (
   row = (from.0 * (100 - share) + to.0 * share + 12) / 1000
   column = (from.1 * (100 - share) + to.1 * share + 12) / 1000
   expect cells.has(Cell { row, column })
+}
+
+test "a piece of a track counts the cells around it, whichever way it goes, and no others" {
+  corners = [Cell { row: 1, column: 1 }, Cell { row: each(0..3), column: each(0..3) }]
+  cells = cells_joining(corners)
+  expect cells.size == (1 + (corners[1].row - 1).abs()) * (1 + (corners[1].column - 1).abs())
+  expect cells.all(cell => {
+    corners.any(end => end.row == cell.row) and corners.any(end => end.column == cell.column)
+  })
+}
+
+test "a track that bends doesn't count the cells inside the bend" {
+  bend = [(0, 0), (0, 1), (0, 2), (1, 2), (2, 2)].map(((row, column)) => Cell { row, column })
+  expect cells_joining(bend) == bend
 }
 
 test "the layers' gaps multiply, and the chance is rounded down" {
