@@ -46,8 +46,40 @@ fn Server.best_forecast(
   area: Area,
   lines: [sight.Line],
 ) -> Hour? {
+  // **One run for the hour.** Every stop's view comes from the same three grids.
+  claim if succeeds and result is some(found) {
+    any Server.sky(_, _, _, _) returned some(sky) {
+      sky.low.hour == hour and found == Hour.of(sky, lines)
+    }
+  }
+
+  // No run that was fetched knows more of the sight lines.
+  claim if succeeds {
+    every Server.sky(_, _, _, _) returned answer {
+      if answer is some(sky) {
+        result is some(found) and found.unknown_views() <= Hour.of(sky, lines).unknown_views()
+      }
+    }
+  }
+
+  // Every run that reaches the hour is tried, unless one has turned out to lack nothing.
+  claim if succeeds and not (result is some(found) and found.unknown_views() == 0) {
+    every run in newest_first {
+      hour > run.last_hour or any Server.sky(_, issued, _, _) returned _ { issued == run.issued }
+    }
+  }
+
   var candidates = List<Hour>()
-  for run in newest_first {
+  for i, run in newest_first {
+    invariant every Server.sky(_, _, _, _) returned answer {
+      if answer is some(sky) { candidates.has(Hour.of(sky, lines)) }
+    }
+
+    invariant every earlier in newest_first[..i] {
+      hour > earlier.last_hour
+        or any Server.sky(_, issued, _, _) returned _ { issued == earlier.issued }
+    }
+
     if hour > run.last_hour { continue }
     candidate = Hour.of(@sky(run.issued, hour, area) else continue, lines)
     if candidate.unknown_views() == 0 { return candidate }
@@ -77,8 +109,10 @@ fn Server.grid(self, run: Moment, hour: Moment, layer: Layer, area: Area) -> Gri
   Area { south, north, west, east } = area
   grid = @api.get_json<Grid>(
     "/clouds?run={run}&hour={hour}&layer={layer.name}&south={south}&north={north}&west={west}&east={east}"
-  ) catch error.Error { cause: :missing, .. } {
-    return none
+  ) catch e {
+    // The client calls a 410 :missing too, but that's a grid that has been withdrawn.
+    if e.cause is :missing and e.code == "404" { return none }
+    fail e
   }
 
   if grid.run != run or grid.hour != hour or grid.layer != layer {

@@ -113,6 +113,43 @@ test "a cell that every run lacks is unknown, and the newest run is used for the
   })
 }
 
+// What a run lacks: nothing, a cell on one sight line or on both, or a whole layer.
+table Lack | lines: Int? {
+  nothing  | 0
+  inari    | 1
+  kiilopaa | 1
+  both     | 2
+  layer    | none
+}
+
+test "an hour comes from the run with the fewest broken sight lines, and then the newest" {
+  lacks = [each(Lack.all), each(Lack.all), each(Lack.all)]
+  Peers.runs = List.filled_by(3, i => {
+    var run = FakeRun { ..run_at("0{i}:00"), cover: [10 + i, 0, 0] }
+    if lacks[i] is :inari | :both { run.patches.push(north_of_inari(none)) }
+    if lacks[i] is :kiilopaa | :both {
+      run.patches.push(Patch { layer: :low, south: 68.0, north: 68.1, cover: none })
+    }
+
+    if lacks[i] is :layer { run.unpublished = [(today("18:00"), :middle)] }
+    run
+  })
+
+  fewest = lacks.filter_map(lack => lack.lines).min()
+  with_servers(() => {
+    result = run_command("tour.json --leave 20:00 --back-by 21:00")
+    if fewest is not none and lacks.find_last_where(lack => lack.lines == fewest) is some(i) {
+      score = "{90 - i}% L"
+      expect row(result, "Forecast run") == "Mon 0{2 + i}:00"
+      expect row(result, "Inari") == if lacks[i] is :inari | :both { "?" } else { score }
+      expect row(result, "Kiilopää") == if lacks[i] is :kiilopaa | :both { "?" } else { score }
+    } else {
+      expect row(result, "Forecast run") == "none"
+      expect row(result, "Inari") == "?" and row(result, "Kiilopää") == "?"
+    }
+  })
+}
+
 test "an hour is unknown if no one run has all of its layers, or reaches it" {
   Peers.runs =
     ["00:00", "06:00"].map(issued => FakeRun { ..run_at(issued), last_hour: today("19:00") })
@@ -144,6 +181,25 @@ test "a forecast server that's failing isn't taken for one that hasn't published
     result = plan_evening()
     expect result.exit_code == 3 and result.stdout == ""
     expect result.stderr.contains("can't get the forecast")
+  })
+}
+
+test "only a 404 says that a grid isn't published" {
+  with_servers(() => {
+    status = each(204, 301, 400, 401, 403, 410, 429, 500)
+    set_peer_behavior("forecast", Behavior { path: "/clouds", response: :status(status) })
+    result = plan_evening()
+    expect result.exit_code == 3 and result.stdout == ""
+  })
+}
+
+test "a server that's down is tried three times" {
+  (peer, path) = each(("forecast", "/runs"), ("roads", "/roads"))
+  with_servers(() => {
+    set_peer(peer, :status(503))
+    since = checkpoint()
+    expect plan_evening().exit_code == 3
+    expect since.outgoing_calls("GET {path}").size == 3
   })
 }
 
