@@ -14,8 +14,16 @@ pub data FakeRun {
   unpublished: List<(Moment, Layer)> = [],
 }
 
-// A band of cells between two latitudes, for one hour or for all of them.
-pub data Patch { layer: Layer, south: F64, north: F64, cover: Percent?, hour: Moment? = none }
+// The cells whose centers are in a box, for one hour or for all of them.
+pub data Patch {
+  layer: Layer,
+  south: F64,
+  north: F64,
+  west: F64 = -360.0,
+  east: F64 = 360.0,
+  cover: Percent?,
+  hour: Moment? = none,
+}
 
 pub fn respond(runs: [FakeRun], request: PeerRequest) -> FakeResponse {
   match request.route {
@@ -34,9 +42,11 @@ pub fn respond(runs: [FakeRun], request: PeerRequest) -> FakeResponse {
   }
 }
 
-const step = 0.1
+// In Lapland, these cells are about 11 km by 10.
+const latitude_step = 0.1
+const longitude_step = 0.25
 
-// Covers just the area that was asked for.
+// Covers just the area that was asked for, in whole cells.
 fn grid_for(runs: [FakeRun], query: Map<Text, Text>) -> Grid? {
   issued = try time.parse(query["run"])
   hour = try time.parse(query["hour"])
@@ -47,21 +57,23 @@ fn grid_for(runs: [FakeRun], query: Map<Text, Text>) -> Grid? {
 
   south = try query["south"].to_float()
   west = try query["west"].to_float()
-  rows = try ((try query["north"].to_float() - south) / step).round().to_int(1, 1000)
-  columns = try ((try query["east"].to_float() - west) / step).round().to_int(1, 1000)
+  rows = try ((try query["north"].to_float() - south) / latitude_step).round().to_int(1, 1000)
+  columns = try ((try query["east"].to_float() - west) / longitude_step).ceil().to_int(1, 1000)
   cover = List.filled_by(rows, row => {
-    List.filled(columns, run.cover_at(hour, layer, south + (F64(row) + 0.5) * step))
+    latitude = south + (F64(row) + 0.5) * latitude_step
+    List.filled_by(columns, column => {
+      run.cover_at(hour, layer, latitude, west + (F64(column) + 0.5) * longitude_step)
+    })
   })
 
-  Grid { run: issued, hour, layer, south, west, latitude_step: step, longitude_step: step, cover }
+  Grid { run: issued, hour, layer, south, west, latitude_step, longitude_step, cover }
 }
 
-fn FakeRun.cover_at(self, hour: Moment, layer: Layer, latitude: F64) -> Percent? {
+fn FakeRun.cover_at(self, hour: Moment, layer: Layer, latitude: F64, longitude: F64) -> Percent? {
   for patch in @patches {
     is_now = (patch.hour else hour) == hour
-    if is_now and patch.layer == layer and patch.south < latitude < patch.north {
-      return patch.cover
-    }
+    is_here = patch.south < latitude < patch.north and patch.west < longitude < patch.east
+    if is_now and is_here and patch.layer == layer { return patch.cover }
   }
 
   @cover[Int(layer)]

@@ -81,6 +81,50 @@ test "distant cloud on the sight line spoils a stop that's clear overhead" {
   })
 }
 
+// The last two columns say where the ground is 50 km from Inari, in degrees from the stop.
+table Facing | label: Str | bearing: Int | north: F64 | east: F64 {
+  n          | "N"        | 0            | 0.45       | 0.0
+  ne         | "NE"       | 45           | 0.32       | 0.89
+  e          | "E"        | 90           | 0.0        | 1.26
+  se         | "SE"       | 135          | -0.32      | 0.89
+  s          | "S"        | 180          | -0.45      | 0.0
+  sw         | "SW"       | 225          | -0.32      | -0.89
+  w          | "W"        | 270          | 0.0        | -1.26
+  nw         | "NW"       | 315          | 0.32       | -0.89
+}
+
+test "a stop is scored in the direction that the guide is told to face, and in no other" {
+  (facing, cloud) = (each(Facing.all), each(Facing.all))
+  (latitude, longitude) = (69.05 + cloud.north, 27.05 + cloud.east)
+  Peers.runs[0].patches = [
+    Patch {
+      layer: :high,
+      south: latitude - 0.1,
+      north: latitude + 0.1,
+      west: longitude - 0.25,
+      east: longitude + 0.25,
+      cover: 40,
+    },
+  ]
+  with_servers(() => {
+    turned = `27.05, "bearing": ` + "{facing.bearing}"
+    write_file("tour.json", tour_file.replace(`27.05, "bearing": 0`, turned))
+    result = run_command("tour.json --leave 20:00 --back-by 23:00")
+    (score, chance) = if cloud == facing { ("60% H", 60) } else { ("100%", 100) }
+    expect row(result, "Inari ({facing.label}, 10° up)") == "{score} | {score} | {score}"
+    expect result.stdout.contains("Photograph ({facing.label}, 10° up) for 85 min, {chance}% clear")
+  })
+}
+
+test "the grids that are asked for reach the end of a level sight line, 390 km away" {
+  with_servers(() => {
+    level = `"bearing": ` + "{each(Facing.all).bearing}" + `, "elevation": 0`
+    write_file("tour.json", tour_file.replace(`"bearing": 0, "elevation": 10`, level))
+    result = run_command("tour.json --leave 20:00 --back-by 21:00")
+    expect row(result, "Inari") == "100%" and row(result, "Kiilopää") == "100%"
+  })
+}
+
 test "an hour that the newest run has only partly published comes wholly from the run before" {
   // Any mix of the two runs' layers gives some other chance than these two.
   older = FakeRun { ..run_at("00:00"), cover: [10, 20, 30] }

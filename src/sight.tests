@@ -76,3 +76,38 @@ test "the area holds every line" {
   lines = [line(inari, 0.0, 10.0), line(Point { latitude: 68.0, longitude: 25.0 }, 270.0, 10.0)]
   expect area_around(lines) == Area { south: 67.8, north: 69.6, west: 23.3, east: 27.1 }
 }
+
+data Aim {
+  latitude: WholeLatitude,
+  longitude: WholeLongitude,
+  bearing: WholeBearing,
+  elevation: WholeElevation,
+}
+
+fn Aim.line(self) -> Line {
+  line(
+    Point { latitude: F64(@latitude), longitude: F64(@longitude) },
+    F64(@bearing),
+    F64(@elevation),
+  )
+}
+
+test "the area holds every point of any two lines" (first: Aim, second: Aim) {
+  lines = [first.line(), second.line()]
+  area = area_around(lines)
+  for found in lines {
+    expect (found.low + found.middle + found.high).all(point => {
+      area.south < point.latitude < area.north and area.west < point.longitude < area.east
+    })
+  }
+}
+
+test "a line's points are at most 100 m apart, so that it can't jump a cloud" (aim: Aim) {
+  found = aim.line()
+  points = (found.low + found.middle + found.high).map(point => position(point, 0.0))
+  for i in 1..points.size {
+    (from, to) = (points[i - 1], points[i])
+    gap = Vector { x: to.x - from.x, y: to.y - from.y, z: to.z - from.z }
+    expect gap.dot(gap).sqrt() <= 0.1
+  }
+}
