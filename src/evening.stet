@@ -2,8 +2,9 @@
 import time
 import zone { LocalTime, Zone }
 
-// Both ends are on a whole minute.
+// Both ends are on a whole minute, since the plan is printed without seconds.
 pub data Evening { leave: Moment, back_by: Moment }
+  where leave == leave.round_down(1m) and back_by == back_by.round_down(1m)
 
 // `back_by` is on the next day if it isn't after `leave`. On a night when the clocks change, a time
 // can have two meanings, and the evening is then the shorter one, so that the promise holds on
@@ -32,6 +33,13 @@ fn meanings(local: Zone, wall: LocalTime) -> (Moment, Moment) {
 // Returns the part of the evening that's still to come, or none if it's over.
 pub fn Evening.left_at(self, now: Moment) -> Evening? {
   claim if result is some(rest) { rest.back_by == @back_by and rest.leave >= @leave }
+
+  // It never starts in the past, and gives up no whole minute that's still to come.
+  claim if result is some(rest) {
+    rest.leave >= now and (rest.leave == @leave or rest.leave - now < 1m)
+  }
+
+  claim (result is not none) == (@leave < @back_by and @back_by - now >= 1m)
 
   leave = max(@leave, now.round_up(1m))
   if leave < @back_by { Evening { leave, back_by: @back_by } } else { none }

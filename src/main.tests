@@ -402,6 +402,55 @@ test "on a night when the clocks change, each time says which clock it's on" {
   })
 }
 
+// ## The tour's clock
+
+fn move_to(time_zone: Str) {
+  write_file("tour.json", tour_file.replace(`"base"`, `"time_zone": "` + time_zone + `", "base"`))
+}
+
+test "every time that's given or printed is on the tour's clock" {
+  // Each of these evenings is from 18:00 to 21:00 in UTC.
+  (time_zone, label, times) = each(
+    ("Europe/Helsinki", "EET", ["20:00", "20:10", "20:45", "23:00", "02:00"]),
+    ("Europe/Stockholm", "CET", ["19:00", "19:10", "19:45", "22:00", "01:00"]),
+    ("Europe/Oslo", "CET", ["19:00", "19:10", "19:45", "22:00", "01:00"]),
+    ("Europe/Moscow", "MSK", ["21:00", "21:10", "21:45", "00:00", "03:00"]),
+    ("Atlantic/Reykjavik", "GMT", ["18:00", "18:10", "18:45", "21:00", "00:00"]),
+    ("America/St_Johns", "NST", ["14:30", "14:40", "15:15", "17:30", "20:30"]),
+  )
+  [leave, reopens, arrival, back_by, issued] = times
+  Peers.closures = `{"from": "2027-03-01T17:00:00Z", "until": "2027-03-01T18:10:00Z"}`
+  with_servers(() => {
+    move_to(time_zone)
+    since = checkpoint()
+    result = run_command("tour.json --leave {leave} --back-by {back_by}")
+    [call] = since.outgoing_calls("GET /roads") else panic("the roads are asked for once")
+    expect call.contains("from=2027-03-01T18%3A00") and call.contains("until=2027-03-01T21%3A00")
+
+    expect result.stdout.starts_with("From Ivalo, Mon 1 Mar 2027 {leave} {label}, back by ")
+    expect result.stdout.contains(" {back_by} {label}\n")
+    expect row(result, "Forecast run").ends_with(issued)
+    expect result.stdout.contains("{leave}-{reopens}  E75, Ivalo to Inari")
+    expect result.stdout.contains("{reopens}-{arrival}  Drive to Inari")
+    expect result.stdout.contains("{back_by}        Back at Ivalo")
+  })
+}
+
+test "today is the day on the tour's clock, even when it's another day in UTC" {
+  (time_zone, now, expected) = each(
+    ("Europe/Helsinki", "2027-03-01T22:30", "Tue 2 Mar 2027 20:00 EET"),
+    ("Europe/Stockholm", "2027-03-01T22:30", "Mon 1 Mar 2027 23:31 CET"),
+    ("Europe/Stockholm", "2027-03-01T23:30", "Tue 2 Mar 2027 20:00 CET"),
+    ("America/Nuuk", "2027-03-02T00:30", "Mon 1 Mar 2027 22:31 -02"),
+  )
+  with_servers(() => {
+    move_to(time_zone)
+    wait(utc(now) + 10s - Clock.now())
+    result = run_command("tour.json --leave 20:00 --back-by 02:00")
+    expect result.stdout.starts_with("From Ivalo, {expected}, back by")
+  })
+}
+
 // ## The command line
 
 test "no server is called for an evening with no dark" {
@@ -421,11 +470,15 @@ test "a mistake in the command line or the tour file is explained" {
     ("tour.json --leave 20:00 --back-by 01:00 --date 9999-12-31", "too far ahead"),
     ("absent.json --leave 20:00 --back-by 23:00", "absent.json"),
     ("typo.json --leave 20:00 --back-by 23:00", "pack_minutes"),
+    ("extra.json --leave 20:00 --back-by 23:00", "timezone"),
+    ("base.json --leave 20:00 --back-by 23:00", "no road to Avvil"),
     ("zone.json --leave 20:00 --back-by 23:00", "Lapland"),
     ("place.json --leave 20:00 --back-by 23:00", "no road to Enare"),
   )
   with_servers(() => {
     write_file("typo.json", tour_file.replace("pack_minutes", "pak_minutes"))
+    write_file("extra.json", tour_file.replace(`"base"`, `"timezone": "Europe/Oslo", "base"`))
+    write_file("base.json", tour_file.replace("Ivalo", "Avvil"))
     write_file("zone.json", tour_file.replace(`"base"`, `"time_zone": "Lapland", "base"`))
     write_file("place.json", tour_file.replace("Inari", "Enare"))
     result = run_command(arguments)
