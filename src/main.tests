@@ -1,5 +1,8 @@
 // These tests run the real main against fake servers, on a simulated network and clock. Each test
 // begins on 2027-03-01 at 11:00 in Finland, which is two hours ahead of UTC.
+import json
+import random
+import zone
 import server/scenarios {
   Behavior, CommandResult, FakeResponse, PeerRequest, Peers, checkpoint, peer_address, run_command,
   set_peer, set_peer_behavior, wait, write_file,
@@ -7,6 +10,8 @@ import server/scenarios {
 import ./clouds
 import ./fake_forecast { FakeRun, Patch }
 import ./helpers { utc }
+import ./page_reader { Reader, section }
+import ./random_night { Night }
 import ./sight
 
 with scenarios
@@ -399,6 +404,114 @@ test "on a night when the clocks change, each time says which clock it's on" {
     expect result.stdout.contains("23:00 EET-23:35 EET")
     expect result.stdout.contains("02:35 EET-02:45 EET   Pack")
     expect result.stdout.contains("02:45 EET-04:20 EEST  Drive to Ivalo")
+  })
+}
+
+// ## The printed page, read back
+
+fn roads_reply(network: [Road]) -> Text {
+  listed = network.map(road => {
+    closures = road.closures.map(closure => {
+      json.object().put("from", closure.from).put("until", closure.until).finish()
+    })
+
+    ends = json.object().put("name", road.name).put("from", road.from).put("to", road.to)
+    ends.put("minutes", road.minutes).raw_list("closures", closures).finish()
+  })
+
+  json.object().raw_list("roads", listed).finish()
+}
+
+fn Night.plan(self) -> CommandResult {
+  Conditions { trip, night, network, .. } = @conditions
+  Peers.runs = @runs
+  write_file("tour.json", json.encode(trip))
+  set_peer_behavior("roads", Behavior { body: roads_reply(network) })
+  run_command("tour.json --leave {@clock(night.leave)} --back-by {@clock(night.back_by)}")
+}
+
+fn Night.clock(self, at: Moment) -> Text { zone.format("%H:%M", at + @offset) }
+
+test "a guide who follows the page follows the best checked route, or its fallback" (seed: u64) {
+  var rng = random.new(seed)
+  made_up = random_night.new(edit rng)
+  conditions = made_up.conditions
+  reader = Reader { conditions, offset: made_up.offset }
+  with_servers(() => {
+    result = made_up.plan()
+    best = planner.best_route(conditions) else {
+      expect result.exit_code == 1 and section(result.stdout, "Route").is_empty()
+      return
+    }
+
+    expect result.exit_code == 0
+    expect reader.steps(section(result.stdout, "Route: ")) == best.steps
+
+    var gains = Map<Text, Int>()
+    for visit in best.visits() {
+      gains.get_or_insert(conditions.trip.stops[visit.stop].place, 0) += reader.gain(visit)
+    }
+
+    mainstay = gains.keys().first_where(place => gains.get(place) == gains.values().max())
+      else panic("a route has a visit")
+    fallback = section(result.stdout, "Fallback if {mainstay} clouds over")
+    if planner.best_route(conditions, without: mainstay) is some(second) {
+      expect reader.steps(fallback) == second.steps
+      expect not fallback.any(line => line.has("Set up at {mainstay}"))
+    } else {
+      expect fallback.size == 2 and fallback[1][0].starts_with("None: ")
+    }
+  })
+}
+
+test "the page has each stop's own score and run for each hour, and every closure" (seed: u64) {
+  var rng = random.new(seed)
+  made_up = random_night.new(edit rng)
+  Conditions { trip, night, network, skies } = made_up.conditions
+  hours = skies.hours.values()
+  var scores: List<List<Text>> = [skies.hours.keys().map(hour => made_up.clock(hour))]
+  for i, stop in trip.stops {
+    name = "{stop.place} ({if stop.bearing == 0.0 { "N" } else { "S" }}, 10° up)"
+    scores.push(
+      [name] + hours.map(hour => match hour {
+        some(known) if known.views[i] is some(view) => {
+          if view.high == 0 { "100%" } else { "{100 - view.high}% H" }
+        }
+        else => "?"
+      })
+    )
+  }
+
+  scores.push(
+    ["Forecast run"] + hours.map(hour => {
+      if hour is some(known) { "Mon {made_up.clock(known.run)}" } else { "none" }
+    })
+  )
+
+  var closed = List<List<Text>>()
+  for road in network {
+    for closure in road.closures {
+      until = closure.until else night.back_by
+      if until <= night.leave or closure.from >= night.back_by { continue }
+      from = made_up.clock(max(closure.from, night.leave))
+      when = if until < night.back_by {
+        "{from}-{made_up.clock(until + 59s)}"
+      } else {
+        "from {from}"
+      }
+
+      closed.push([when, "{road.name}, {road.from} to {road.to}"])
+    }
+  }
+
+  with_servers(() => {
+    page = made_up.plan().stdout
+    expect section(page, "Chance")[1..] == scores
+    if closed.is_empty() {
+      expect page.contains("\nNo roads are closed.\n")
+    } else {
+      expect section(page, "Closed roads")[1..] == closed
+    }
   })
 }
 

@@ -1,0 +1,83 @@
+// Reads a printed plan back, as the guide would. It shares nothing with the code that prints it.
+import ./route { Conditions, Step, Visit }
+
+// Returns each line of the section whose title starts like this, as a list of its cells.
+pub fn section(page: Str, title: Str) -> List<List<Text>> {
+  part = page.split_text("\n\n").first_where(each => each.starts_with(title)) else return []
+  part.lines().map(line => {
+    line.split_text("  ").map(cell => Text() + cell.trim()).filter(cell => cell != "")
+  })
+}
+
+// `offset` is how far the tour's clock is ahead of UTC. Each stop has to be the only one at its
+// place that faces its way, which is north or south, and each road the only one with its name.
+pub data Reader { conditions: read Conditions, offset: Duration }
+
+// Returns the steps that an itinerary describes, and expects its own figures to be true of them.
+pub fn Reader.steps(self, lines: [List<Text>]) -> List<Step> {
+  var steps = List<Step>(), here = copy @conditions.trip.base, total = 0, clear = 0
+  var free_at = @span(lines[1][0]).0, at = 1
+  while at < lines.size - 1 {
+    (start, end) = @span(lines[at][0])
+    words = lines[at][1]
+    expect start == free_at
+    if words.strip_prefix("Drive to ") is some(rest) {
+      (to, name) = rest.cut_text(" by ")
+      road = @conditions.network.find_where(each => each.name == name) else panic("no such road")
+      steps.push(Step { start, end, from: here, to, activity: :drive(road) })
+      (here, free_at, at) = (Text() + to, end, at + 1)
+    } else if words == "Set up at {here}" {
+      (visit, gain) = @visit(here, lines[at + 1])
+      (packing, packed) = @span(lines[at + 2][0])
+      expect visit.photo_start == end and lines[at + 2][1] == "Pack"
+      expect packing == end + 1m * visit.photo_minutes
+      steps.push(Step { start, end: packed, from: here, to: here, activity: :visit(visit) })
+      (total, clear) = (total + visit.photo_minutes, clear + gain)
+      (free_at, at) = (packed, at + 3)
+    } else {
+      expect words == "Wait at {here}" and start < end
+      (free_at, at) = (end, at + 1)
+    }
+  }
+
+  expect @time(lines[at][0]) == free_at and lines[at][1] == "Back at {here}"
+  expect lines[0][0].ends_with(": {total} min of photography, about {clear / 100} of them clear")
+  steps
+}
+
+// Also returns the sum of the chances over the visit's minutes.
+fn Reader.visit(self, place: Str, line: [Text]) -> (Visit, Int) {
+  (start, end) = @span(line[0])
+  (facing, bearing) = if line[1].contains("(N,") { ("N", 0.0) } else { ("S", 180.0) }
+  stop = @conditions.trip.stops.find_where(each => each.place == place and each.bearing == bearing)
+    else panic("no such stop")
+  visit = Visit { stop, photo_start: start, photo_minutes: (end - start).seconds() / 60 }
+  (minutes, gain) = (visit.photo_minutes, @gain(visit))
+  expect line[1] == "Photograph ({facing}, 10° up) for {minutes} min, {gain / minutes}% clear"
+  (visit, gain)
+}
+
+pub fn Reader.gain(self, visit: Visit) -> Int {
+  var total = 0
+  for minute in 0..visit.photo_minutes {
+    start = (visit.photo_start + 1m * minute).round_down(1h)
+    hour = @conditions.skies.hours[start] else panic("no run has this hour")
+    total += (hour.views[visit.stop] else panic("a cell is missing")).clear()
+  }
+
+  total
+}
+
+fn Reader.span(self, text: Str) -> (Moment, Moment) {
+  (start, some(end)) = text.cut('-') else panic("not two times")
+  (@time(start), @time(end))
+}
+
+// Returns the first time, from the evening's start, that the clock shows this.
+fn Reader.time(self, text: Str) -> Moment {
+  (hours, some(minutes)) = text.cut(':') else panic("not a time")
+  (some(hour), some(minute)) = (hours.to_int(), minutes.to_int()) else panic("not a time")
+  leave = @conditions.night.leave
+  same_day = (leave + @offset).round_down(24h) + 1h * hour + 1m * minute - @offset
+  if same_day < leave { same_day + 24h } else { same_day }
+}

@@ -1,0 +1,104 @@
+// Makes up a tour, its roads and its weather, and says what the program should make of them.
+import random
+import ./clouds { Percent, View }
+import ./evening { Evening }
+import ./fake_forecast { FakeRun, Patch }
+import ./helpers { utc }
+import ./outlook { Hour, Outlook }
+import ./roads { Closure, Road }
+import ./route { Conditions }
+import ./sun
+import ./tour { Stop, Tour }
+
+// `runs` is what the forecast server has. `offset` is how far the tour's clock is ahead of UTC.
+pub data Night { conditions: Conditions, runs: List<FakeRun>, offset: Duration }
+
+const places: [Str; 4] = ["Ivalo", "Inari", "Kiilopää", "Saariselkä"]
+
+// Each stop's place, latitude and bearing, and the south edge of a band of high cloud that's on its
+// sight line and no other's.
+const views: [(Str, F64, F64, F64); 4] = [
+  ("Inari", 69.05, 0.0, 69.5),
+  ("Inari", 69.05, 180.0, 68.6),
+  ("Kiilopää", 67.55, 0.0, 68.0),
+  ("Ivalo", 67.45, 180.0, 67.0),
+]
+
+// The evening starts at about dusk, and often ends after midnight.
+pub fn new(edit rng: random.Rng) -> Night {
+  leave = utc("2027-03-01T16:30") + 1m * rng.below(180)
+  night = Evening { leave, back_by: leave + 1m * (120 + rng.below(180)) }
+  (time_zone, offset) = if rng.below(2) == 0 {
+    ("Europe/Helsinki", 2h)
+  } else {
+    ("Europe/Oslo", 1h)
+  }
+
+  trip = Tour {
+    time_zone,
+    base: "Ivalo",
+    set_up_minutes: rng.below(20),
+    pack_minutes: rng.below(20),
+    min_photo_minutes: 1 + rng.below(40),
+    min_clear_percent: 1 + rng.below(60),
+    stops: views[..3 + rng.below(2)].map(((place, latitude, bearing, _)) => {
+      Stop { place, latitude, longitude: 27.05, bearing, elevation: 10.0 }
+    }),
+  }
+
+  // Every place is on one of the first three roads.
+  network = List.filled_by(6, i => Road {
+    name: "road {i}",
+    from: places[if i < 3 { i + 1 } else { rng.below(4) }],
+    to: places[rng.below(if i < 3 { i + 1 } else { 4 })],
+    minutes: 1 + rng.below(40),
+    closures: List.filled_by(rng.below(3), _ => closure(edit rng, leave)),
+  })
+
+  var runs = List<FakeRun>(), hours = Map<Moment, Hour?>()
+  for issued in ["00:00", "06:00"] {
+    runs.push(FakeRun { issued: utc("2027-03-01T{issued}"), last_hour: night.back_by })
+  }
+
+  for minute in 0..night.minutes() {
+    at = night.at(minute)
+    is_dark = trip.stops.any(stop => {
+      sun.is_dark(stop.point(), at) and sun.is_dark(stop.point(), at + 1m)
+    })
+
+    hour = at.round_down(1h)
+    if is_dark and not hours.has(hour) {
+      hours[hour] = publish(edit rng, edit runs, hour, trip.stops.size)
+    }
+  }
+
+  Night { conditions: Conditions { trip, night, network, skies: Outlook { hours } }, runs, offset }
+}
+
+// Its ends are seldom on a whole minute.
+fn closure(edit rng: random.Rng, leave: Moment) -> Closure {
+  from = leave - 1h + 1s * rng.below(6 * 3600)
+  Closure { from, until: if rng.below(8) == 0 { none } else { from + 1s * (1 + rng.below(5400)) } }
+}
+
+// Adds an hour to each run, from the oldest, and returns the one that should be used.
+fn publish(edit rng: random.Rng, edit runs: List<FakeRun>, hour: Moment, stops: Size) -> Hour? {
+  var best: Hour? = none, fewest_missing = Int(stops)
+  for edit run in runs {
+    var seen = List<View?>(), missing = 0
+    for (_, _, _, south) in views[..stops] {
+      cover: Percent? = if rng.below(6) == 0 { none } else { rng.below(101) }
+      run.patches.push(Patch { layer: :high, south, north: south + 0.1, cover, hour })
+      seen.push(cover.map(high => View { low: 0, middle: 0, high }))
+      if cover is none { missing += 1 }
+    }
+
+    if rng.below(5) == 0 {
+      run.unpublished.push((hour, :high))
+    } else if missing <= fewest_missing {
+      (best, fewest_missing) = (some(Hour { run: run.issued, views: seen }), missing)
+    }
+  }
+
+  best
+}
