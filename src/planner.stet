@@ -9,6 +9,11 @@ import ./route { Conditions, Route, Step, Visit }
 pub fn best_route(conditions: Conditions, without: Str? = none) -> Route? {
   claim if result is some(found) { route.checked(found.steps, conditions) is not none }
 
+  // **A real fallback.** It never relies on the place that it's meant to replace.
+  claim if result is some(found) and without is some(place) {
+    route.makes_no_visit(found.steps, place)
+  }
+
   var search = Search.new(conditions, without)
   search.fill()
   steps = search.best_steps()
@@ -65,9 +70,13 @@ type Search {
 const base = 0
 
 fn Search.new(conditions: Conditions, without: Str?) -> Search {
+  claim every place in result.places { place.name != without or place.stops.is_empty() }
+
   var places = Map<Text, Place>()
   _ = place_index(edit places, conditions.trip.base)
   for index, road in conditions.network {
+    invariant every name, place in places { place.name == name and place.stops.is_empty() }
+
     from = place_index(edit places, road.from)
     to = place_index(edit places, road.to)
     places[road.from].exits.push(Exit { road: index, to })
@@ -76,6 +85,10 @@ fn Search.new(conditions: Conditions, without: Str?) -> Search {
 
   var viewpoints = List<Viewpoint>()
   for index, stop in conditions.trip.stops {
+    invariant every name, place in places {
+      place.name == name and (name != without or place.stops.is_empty())
+    }
+
     viewpoints.push(viewpoint(conditions, index, place_index(edit places, stop.place)))
     if stop.place != without { places[stop.place].stops.push(index) }
   }
@@ -119,6 +132,8 @@ fn Search.fill(edit self) {
 
 // Waiting wins a tie, so that the guests spend spare time at the base and not by the road.
 fn Search.best_move(self, minute: Int, place: Size) -> (Move, Worth)? {
+  claim if result is some((:set_up(stop), _)) { @places[place].stops.has(stop) }
+
   var best: (Move, Worth)? = none
   if place == base { best = (:go_home, Worth { home: u16(minute) }) }
   consider(edit best, :wait, @worth_if_free(minute + 1, place))
@@ -172,6 +187,11 @@ fn Search.should_stay(self, minute: Int, stop: Size) -> Bool {
 
 // Follows the best moves from the start of the evening.
 fn Search.best_steps(self) -> List<Step> {
+  claim every step in result {
+    step.activity is :drive(_)
+      or any place in @places { place.name == step.from and not place.stops.is_empty() }
+  }
+
   Conditions { trip, night, network, .. } = @conditions
   var steps = List<Step>(), minute = 0, place: Size = base
   loop {

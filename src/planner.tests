@@ -137,15 +137,16 @@ fn World.gain(self, place: Int, minute: Int) -> Int {
   }
 }
 
-// Returns the best (clear sky, -driving, -time of return) of any route.
-fn World.best(self) -> (Int, Int, Int) {
-  // Each of these is a place, and the clear sky and the driving so far.
-  var reached = List.filled(2 * length, Set<(Int, Int, Int)>()), best = (0, 0, 0)
-  reached[0].add((0, 0, 0))
+// Returns the best (clear sky, -driving, -time of return, time of leaving) of any route.
+fn World.best(self) -> (Int, Int, Int, Int) {
+  // Each of these is a place, the clear sky and the driving so far, and the time of leaving.
+  var reached = List.filled(2 * length, Set<(Int, Int, Int, Int)>()), best = (0, 0, 0, 0)
   for now in 0..=length {
-    for (place, clear, driving) in reached[now].keys() {
-      if place == 0 and (clear, -driving, -now) > best { best = (clear, -driving, -now) }
-      reached[now + 1].add((place, clear, driving))
+    reached[now].add((0, 0, 0, now))
+    for (place, clear, driving, left) in reached[now].keys() {
+      worth = (clear, -driving, -now, left)
+      if place == 0 and worth > best { best = worth }
+      reached[now + 1].add((place, clear, driving, left))
       for small in @roads {
         arrival = now + 1 + small.extra
         if small.closure is some((from, extra)) and now <= from + extra and arrival > from {
@@ -153,11 +154,11 @@ fn World.best(self) -> (Int, Int, Int) {
         }
 
         if place == small.from {
-          reached[arrival].add((small.to, clear, driving + arrival - now))
+          reached[arrival].add((small.to, clear, driving + arrival - now, left))
         }
 
         if place == small.to {
-          reached[arrival].add((small.from, clear, driving + arrival - now))
+          reached[arrival].add((small.from, clear, driving + arrival - now, left))
         }
       }
 
@@ -167,7 +168,7 @@ fn World.best(self) -> (Int, Int, Int) {
         if @gain(place, minute) == 0 { break }
         gained += @gain(place, minute)
         if minute - now - @set_up >= @extra_photo {
-          reached[minute + 1 + @pack].add((place, clear + gained, driving))
+          reached[minute + 1 + @pack].add((place, clear + gained, driving, left))
         }
       }
     }
@@ -176,9 +177,10 @@ fn World.best(self) -> (Int, Int, Int) {
   best
 }
 
-fn World.score(self, found: Route?) -> (Int, Int, Int) {
+fn World.score(self, found: Route?) -> (Int, Int, Int, Int) {
+  steps = (found else return (0, 0, 0, 0)).steps
   var clear = 0, driving = 0, home = 0
-  for step in (found else return (0, 0, 0)).steps {
+  for step in steps {
     home = (step.end - tonight("18:54")).seconds() / 60
     match step.activity {
       :drive(_) => driving += (step.end - step.start).seconds() / 60
@@ -189,10 +191,10 @@ fn World.score(self, found: Route?) -> (Int, Int, Int) {
     }
   }
 
-  (clear, -driving, -home)
+  (clear, -driving, -home, (steps[0].start - tonight("18:54")).seconds() / 60)
 }
 
-test "no route has more clear sky, or as much with less driving or an earlier return" (seed: u64) {
+test "no route has more clear sky, or wins a tie on driving, return or leaving" (seed: u64) {
   var rng = random.new(seed)
   for _ in 0..20 {
     world = random_world(edit rng)

@@ -37,6 +37,10 @@ pub fn Route.visits(self) -> List<Visit> {
   @steps.filter_map(step => if step.activity is :visit(visit) { visit } else { none })
 }
 
+pub spec fn makes_no_visit(steps: [Step], place: Str) -> Bool {
+  every step in steps { step.activity is :drive(_) or step.from != place }
+}
+
 // Returns the steps as a route, or none if they break a rule.
 pub fn checked(steps: [Step], conditions: Conditions) -> Route? {
   spec trip = conditions.trip
