@@ -3,7 +3,8 @@ import printf
 import unicode
 import zone { Zone }
 import ./clouds { View }
-import ./route { Conditions, Route, Step }
+import ./route { Conditions, Route }
+import ./timetable { Entry }
 import ./tour { Stop }
 
 pub data Report { conditions: read Conditions, local: read Zone }
@@ -69,44 +70,42 @@ fn Report.closures(self) -> Text {
 }
 
 pub fn Report.itinerary(self, title: Str, plan: Route) -> Text {
-  var rows = List<List<Text>>(), free_at = plan.steps[0].start
-  for step in plan.steps {
-    if step.start > free_at {
-      rows.push([@span(free_at, step.start), "Wait at {step.from}"])
-    }
+  proved require route.checked(plan.steps, @conditions) is not none
 
-    rows.append(@rows_for(step))
-    free_at = step.end
-  }
-
-  rows.push([@time(free_at), "Back at {@conditions.trip.base}"])
+  entries = timetable.of(plan, @conditions)
+  last = entries[entries.size - 1]
+  var rows: List<List<Text>> = entries.map(entry => @row(entry))
+  rows.push([@time(last.end), "Back at {last.to}"])
   total = plan.visits().sum(visit => visit.photo_minutes)
   clear = plan.visits().sum(visit => visit.total_chance(@conditions)) / 100
   section("{title}: {total} min of photography, about {clear} of them clear", rows)
 }
 
 pub fn Report.fallback(self, mainstay: Str, plan: Route?) -> Text {
+  proved require if plan is some(found) {
+    route.checked(found.steps, @conditions) is not none
+      and route.makes_no_visit(found.steps, mainstay)
+  }
+
   title = "Fallback if {mainstay} clouds over"
   if plan is some(found) { return @itinerary(title, found) }
   section(title, [["None: no other stop in reach is dark and clear for long enough."]])
 }
 
-fn Report.rows_for(self, step: Step) -> List<List<Text>> {
-  match step.activity {
-    :drive(road) => {
-      [[@span(step.start, step.end), "Drive to {step.to} by {@conditions.network[road].name}"]]
-    }
-    :visit(visit) => {
+fn Report.row(self, entry: Entry) -> List<Text> {
+  words = match entry.task {
+    :wait => "Wait at {entry.from}"
+    :drive(road) => "Drive to {entry.to} by {@conditions.network[road].name}"
+    :set_up => "Set up at {entry.from}"
+    :photograph(visit) => {
       facing = direction(@conditions.trip.stops[visit.stop])
       chance = visit.total_chance(@conditions) / visit.photo_minutes
-      photography = "Photograph ({facing}) for {visit.photo_minutes} min, {chance}% clear"
-      [
-        [@span(step.start, visit.photo_start), "Set up at {step.to}"],
-        [@span(visit.photo_start, visit.photo_end()), photography],
-        [@span(visit.photo_end(), step.end), "Pack"],
-      ]
+      "Photograph ({facing}) for {visit.photo_minutes} min, {chance}% clear"
     }
+    :pack => "Pack"
   }
+
+  [@span(entry.start, entry.end), words]
 }
 
 fn Report.span(self, start: Moment, end: Moment) -> Text { "{@time(start)}-{@time(end)}" }

@@ -86,7 +86,7 @@ pub fn checked(steps: [Step], conditions: Conditions) -> Route? {
   if steps.all(step => step.is_allowed(conditions)) { Route { steps } } else { none }
 }
 
-spec fn is_safe_drive(step: Step, road: Road) -> Bool {
+pub spec fn is_safe_drive(step: Step, road: Road) -> Bool {
   ((step.from, step.to) == (road.from, road.to) or (step.from, step.to) == (road.to, road.from))
     and step.end - step.start >= 1m * road.minutes
     and every at: Moment {
