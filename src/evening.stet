@@ -30,9 +30,13 @@ fn meanings(local: Zone, wall: LocalTime) -> (Moment, Moment) {
   }
 }
 
+pub spec fn Evening.is_end_of(self, whole: Evening) -> Bool {
+  @leave >= whole.leave and @back_by == whole.back_by
+}
+
 // Returns the part of the evening that's still to come, or none if it's over.
 pub fn Evening.left_at(self, now: Moment) -> Evening? {
-  claim if result is some(rest) { rest.back_by == @back_by and rest.leave >= @leave }
+  claim if result is some(rest) { rest.is_end_of(self) }
 
   // It never starts in the past, and gives up no whole minute that's still to come.
   claim if result is some(rest) {

@@ -67,6 +67,27 @@ fn check_places(trip: Tour, network: [Road]) {
 }
 
 fn run(options: Options) {
+  claim never uses Console except [print_plan]
+
+  // The plan is for the guide's own tour, on its clock, and inside the evening that was asked for.
+  claim before print_plan(conditions, local) {
+    (any settings.json_file<Tour>(_, _) returned trip { identical(conditions.trip, trip) })
+      and identical(tzdata.load(conditions.trip.time_zone), some(local))
+      and any requested_evening(_, used) returned asked {
+        identical(used, local) and conditions.night.is_end_of(asked)
+      }
+  }
+
+  // It's made from just what the servers said, and the roads were asked about all of its time.
+  claim before print_plan(conditions, _) {
+    (any roads.Server.roads(_, asked) returned network {
+      conditions.network == network and conditions.night.is_end_of(asked)
+    })
+      and any forecast.Server.outlook(_, stops, _) returned skies {
+        identical(conditions.skies, skies) and identical(stops, conditions.trip.stops[..])
+      }
+  }
+
   trip = settings.json_file<Tour>(options.file.path()) catch e { fail failure(:bad_input, "{e}") }
   local = tzdata.load(trip.time_zone)
     else fail failure(:bad_input, "no time zone is named {trip.time_zone}")
@@ -88,7 +109,19 @@ fn run(options: Options) {
   check_places(trip, network)
 
   // The servers may have been slow, and a route that should have left already can't be followed.
-  conditions = Conditions { trip, night: still_to_come(night), network, skies }
+  print_plan(Conditions { trip, night: still_to_come(night), network, skies }, local)
+}
+
+fn print_plan(conditions: Conditions, local: Zone) {
+  // The route is the planner's, and the fallback is its own route and not the first one again.
+  spec words = report.Report { conditions, local }
+  claim succeeds == (planner.best_route(conditions) is not none)
+  claim if planner.best_route(conditions) is some(best) {
+    lost = planner.mainstay(best, conditions)
+    fallback = words.fallback(lost, planner.best_route(conditions, without: lost))
+    io.printed() == "{words.overview()}\n\n{words.itinerary("Route", best)}\n\n{fallback}\n"
+  }
+
   page = report.Report { conditions, local }
   Console.print(page.overview())
   best = planner.best_route(conditions)
