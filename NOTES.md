@@ -6,6 +6,8 @@
 - SPEC.md doesn't say what "a fallback" is. Here it's a second whole evening, from the base, that
   does without the place that the route relies on most. Should it start from that place instead?
 - SPEC.md has no aurora forecast, so the guide gives each stop's viewing direction.
+- SPEC.md doesn't say what it means if the road server lists a road twice, as it might for each
+  direction. Here a closure on either entry closes it both ways. Are there one-way closures?
 
 ## Rules that must always hold
 1. The low, middle and high clouds for any one hour come from the same forecast run.
@@ -31,6 +33,8 @@
 - The best route has the highest sum of scores over its minutes of photography. Ties go to less
   driving, then to the earlier return, and then to leaving later.
 - The van may wait anywhere. A road has to be open for the whole of a drive along it.
+- Entries with the same name and the same two ends, in either order, are one road. It has all of their
+  closures, and the longest of their times.
 - A route has no margin, and may be back at exactly the promised minute.
 - The cameras are packed whenever the view falls below the minimum, and set up again if it recovers.
 - The fallback makes no visit at the place that gives the route the most clear sky, but may drive

@@ -272,6 +272,20 @@ test "the evening's closures are asked for and listed, with the server's text ma
   })
 }
 
+test "a road that's listed once each way is closed if either says so, and takes the longer time" {
+  open = helpers.road("Ivalo", "Inari", 35)
+  closure = roads.Closure { from: today("17:00"), until: today("18:20") }
+  back = Road { ..open, from: "Inari", to: "Ivalo", minutes: 40, closures: [closure] }
+  both_ways = if each(true, false) { [open, back] } else { [back, open] }
+  with_servers(() => {
+    body = roads_reply(both_ways + [helpers.road("Ivalo", "Kiilopää", 90)])
+    set_peer_behavior("roads", Behavior { body })
+    page = plan_evening().stdout
+    expect page.contains("20:20-21:00  Drive to Inari")
+    expect page.contains("22:20-23:00  Drive to Ivalo")
+  })
+}
+
 test "roads are never taken to be open because the server's reply is missing or unsound" {
   behavior = each(
     Behavior { response: :status(404) },

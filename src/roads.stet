@@ -36,6 +36,59 @@ pub fn Road.is_open(self, start: Moment, end: Moment) -> Bool {
   not @closures.any(closure => closure.overlaps(start, end))
 }
 
+// The guide knows a road by its name and its two ends, in either order.
+fn Road.key(self) -> (Text, Text, Text) {
+  if @from <= @to { (@name, @from, @to) } else { (@name, @to, @from) }
+}
+
+spec fn Road.is_as_strict_as(self, other: Road) -> Bool {
+  @minutes >= other.minutes and every closure in other.closures { @closures.has(closure) }
+}
+
+// Makes one road of any that's listed more than once, as it might be for each direction. Otherwise
+// a route could take the entry that doesn't mention a closure.
+fn merged(listed: [Road]) -> List<Road> {
+  // **No closure is lost,** whichever entry it was on, and no road is made quicker.
+  claim every kept in result {
+    every road in listed {
+      if kept.key() == road.key() { kept.is_as_strict_as(road) }
+    }
+  }
+
+  // No road is made up or left out.
+  claim every kept in result {
+    any road in listed { kept.key() == road.key() }
+  }
+
+  claim every road in listed {
+    any kept in result { kept.key() == road.key() }
+  }
+
+  var roads = Map<(Text, Text, Text), Road>()
+  for i, road in listed {
+    invariant every key, kept in roads {
+      kept.key() == key and any earlier in listed[..i] { earlier.key() == key }
+    }
+
+    invariant every earlier in listed[..i] {
+      roads.get(earlier.key()) is some(kept) and kept.is_as_strict_as(earlier)
+    }
+
+    key = road.key()
+    roads[key] = if roads.get(key) is some(earlier) { earlier.joined_with(road) } else { road }
+  }
+
+  roads.values()
+}
+
+fn Road.joined_with(self, again: Road) -> Road {
+  claim result.key() == @key() and result.is_as_strict_as(self) and result.is_as_strict_as(again)
+
+  known = Set.of(@closures)
+  closures = @closures + again.closures.filter(closure => not known.has(closure))
+  Road { ..self, minutes: max(@minutes, again.minutes), closures }
+}
+
 pub type Server { api: web.Client }
 
 pub fn from_settings() -> Server {
@@ -47,5 +100,9 @@ data RoadList { roads: List<Road> }
 RoadList is Json
 
 pub fn Server.roads(self, night: Evening) -> List<Road> {
-  @api.get_json<RoadList>("/roads?from={night.leave}&until={night.back_by}").roads
+  claim if succeeds {
+    any web.Client.get_json<RoadList>(_, _) returned reply { result == merged(reply.roads) }
+  }
+
+  merged(@api.get_json<RoadList>("/roads?from={night.leave}&until={night.back_by}").roads)
 }

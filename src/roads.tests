@@ -1,4 +1,4 @@
-import ./helpers { tonight }
+import ./helpers { closed, tonight }
 
 fn road_with(closure: Closure) -> Road {
   Road { name: "E75", from: "Base", to: "Fell", minutes: 30, closures: [closure] }
@@ -17,4 +17,12 @@ test "a closure with no end never reopens" {
   road = road_with(Closure { from: tonight("19:00") })
   expect road.is_open(tonight("18:30"), tonight("19:00"))
   expect not road.is_open(tonight("19:00") + 9_000h, tonight("19:30") + 9_000h)
+}
+
+test "only roads with the same name and the same two ends are merged" {
+  (early, late) = (closed("18:00", "19:00"), closed("20:00", "21:00"))
+  first = road_with(early)
+  others: List<Road> = [Road { ..first, name: "the old road" }, Road { ..first, to: "Lake" }]
+  back = Road { ..first, from: "Fell", to: "Base", minutes: 25, closures: [late, early] }
+  expect merged([first] + others + [back]) == [Road { ..first, closures: [early, late] }] + others
 }
