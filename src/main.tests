@@ -121,6 +121,15 @@ test "a stop is scored in the direction that the guide is told to face, and in n
   })
 }
 
+test "a cloud only blocks the view at the elevations that pass through it" {
+  Peers.runs[0].patches = [north_of_inari(90)]
+  (elevation, score) = each((0, "100%"), (2, "100%"), (8, "10% H"), (20, "100%"), (90, "100%"))
+  with_servers(() => {
+    write_file("tour.json", tour_file.replace(`"elevation": 10`, `"elevation": ` + "{elevation}"))
+    expect row(plan_evening(), "Inari (N, {elevation}° up)") == "{score} | {score} | {score}"
+  })
+}
+
 test "the grids that are asked for reach the end of a level sight line, 390 km away" {
   with_servers(() => {
     level = `"bearing": ` + "{each(Facing.all).bearing}" + `, "elevation": 0`
@@ -199,6 +208,20 @@ test "an hour comes from the run with the fewest broken sight lines, and then th
   })
 }
 
+test "the newest whole run is found among many, in any order, however far each one reaches" {
+  newest_whole = each(0..8)
+  Peers.runs = [3, 7, 0, 5, 1, 6, 2, 4].map(i => {
+    var run = FakeRun { ..run_at("0{i}:00"), last_hour: today("23:00") + 1h * (8 - i) }
+    if i > newest_whole { run.patches.push(north_of_inari(none)) }
+    run
+  })
+
+  with_servers(() => {
+    issued = "Mon 0{2 + newest_whole}:00"
+    expect row(plan_evening(), "Forecast run") == "{issued} | {issued} | {issued}"
+  })
+}
+
 test "an hour is unknown if no one run has all of its layers, or reaches it" {
   Peers.runs =
     ["00:00", "06:00"].map(issued => FakeRun { ..run_at(issued), last_hour: today("19:00") })
@@ -269,6 +292,25 @@ test "the evening's closures are asked for and listed, with the server's text ma
       """)
     [call] = since.outgoing_calls("GET /roads") else panic("the roads are asked for once")
     expect call.contains("from=2027-03-01T18") and call.contains("until=2027-03-01T21")
+  })
+}
+
+test "the roads are asked about the whole of a long evening" {
+  with_servers(() => {
+    since = checkpoint()
+    expect run_command("tour.json --leave 12:01 --back-by 11:59").exit_code == 0
+    [call] = since.outgoing_calls("GET /roads") else panic("the roads are asked for once")
+    expect call.contains("from=2027-03-01T10%3A01") and call.contains("until=2027-03-02T09%3A59")
+  })
+}
+
+test "the name of a place or a road can't put a control character on the page" {
+  with_servers(() => {
+    write_file("tour.json", tour_file.replace(`"I`, `"\u001bI`))
+    body = road_list.replace("CLOSURES", "").replace(`"I`, `"\u001bI`).replace("E75", `E\u001b75`)
+    set_peer_behavior("roads", Behavior { body })
+    page = plan_evening().stdout
+    expect page.contains("Fallback if \u{fffd}Inari") and not page.contains("\u{1b}")
   })
 }
 
@@ -418,6 +460,15 @@ test "on a night when the clocks change, each time says which clock it's on" {
     expect result.stdout.contains("23:00 EET-23:35 EET")
     expect result.stdout.contains("02:35 EET-02:45 EET   Pack")
     expect result.stdout.contains("02:45 EET-04:20 EEST  Drive to Ivalo")
+  })
+}
+
+test "in the hour that the autumn clocks repeat, the times aren't ambiguous" {
+  Peers.runs[0].last_hour = utc("2027-11-01T00:00")
+  with_servers(() => {
+    result = run_command("tour.json --date 2027-10-30 --leave 23:00 --back-by 04:00")
+    expect result.stdout.contains("03:15 EET-03:25 EET    Pack")
+    expect result.stdout.contains("23:00 EEST-23:35 EEST  Drive to Inari")
   })
 }
 

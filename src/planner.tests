@@ -81,6 +81,16 @@ test "the fallback does without every view from the place that matters most" {
     == "18:00 to Fell, 18:10 to Lake, 18:20 145 min at Lake, 21:10 to Fell, 21:20 to Base"
 }
 
+test "the place that matters most is judged by all of its visits together" {
+  network = [road("Base", "Fell", 5), road("Fell", "Lake", 5), road("Lake", "Base", 5)]
+  conditions = conditions_of(network, [[90, 0], [0, 100], [90, 0], [0, 0]])
+  best = best_route(conditions) else panic("there's a route")
+  [first, middle, last] = best.visits().map(visit => visit.total_chance(conditions))
+    else panic("the route goes back to the fell")
+  expect max(first, last) < middle < first + last
+  expect mainstay(best, conditions) == "Fell"
+}
+
 // ## A model that tries every route, forward, in a small world
 // The evening is 18:54 to 19:06, so that the sky changes halfway. Place 0 is the base.
 

@@ -27,3 +27,9 @@ test "dark falls when the sun is 12 degrees down" {
   expect not is_dark(north, utc("2027-12-22T13:58"))
   expect is_dark(north, utc("2027-12-22T14:00"))
 }
+
+test "south of the equator, the seasons are the other way round" {
+  south = Point { latitude: -69.0, longitude: 30.0 }
+  expect altitude(south, utc("2027-12-22T10:00")).is_near(21.0 + 23.44, 0.02)
+  expect is_dark(south, utc("2027-06-21T22:00")) and not is_dark(south, utc("2027-12-22T22:00"))
+}
