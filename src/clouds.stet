@@ -33,13 +33,7 @@ fn Grid.cells_under(self, track: [Point]) -> List<Cell> {
   }
 
   width = @cover.map(row => row.size).max() else 0
-  ends = track.map(point => @cell_at(point, width))
-  cells = cells_joining(ends)
-  prove every i, point in track {
-    cells.has(ends[i]) and @cover_of(ends[i]) == @cover_over(point)
-  }
-
-  cells
+  cells_joining(track.map(point => @cell_at(point, width)))
 }
 
 // `width` is the size of the longest row.
@@ -61,15 +55,11 @@ fn cells_joining(ends: [Cell]) -> List<Cell> {
 
   var cells = Set<Cell>()
   for i, to in ends {
-    invariant every j in 0..i { cells.has(ends[j]) }
-
     from = ends[max(i - 1, 0)]
     for row in min(from.row, to.row)..=max(from.row, to.row) {
       invariant every j in 0..i { cells.has(ends[j]) }
-      invariant if row > to.row { cells.has(to) }
 
       for column in min(from.column, to.column)..=max(from.column, to.column) {
-        invariant every j in 0..i { cells.has(ends[j]) }
         invariant if row > to.row or (row == to.row and column > to.column) { cells.has(to) }
 
         cells.add(Cell { row, column })

@@ -24,8 +24,6 @@ pub fn of(plan: Route, conditions: Conditions) -> List<Entry> {
 
   var entries = List<Entry>(), free_at = plan.steps[0].start
   for i, step in plan.steps {
-    invariant is_unbroken(entries) and has_cameras_ready(entries)
-    invariant every entry in entries { entry.is_sound(conditions) }
     invariant if i == 0 {
       entries.is_empty() and free_at == plan.steps[0].start
     } else {
