@@ -9,6 +9,9 @@ import ./tour { Stop, Tour }
 pub data Hour { run: Moment, views: List<View?> }
 
 pub fn Hour.of(sky: Sky, lines: [sight.Line]) -> Hour {
+  claim result.run == sky.low.run and result.views.size == lines.size
+  claim every i, line in lines { result.views[i] == sky.view(line) }
+
   Hour { run: sky.low.run, views: lines.map(line => sky.view(line)) }
 }
 
