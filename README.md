@@ -83,23 +83,38 @@ optional, and with no `until` it lasts until further notice.
 ## What's proved, and what isn't
 
 **Proved**
-- The three layers that a sight line is scored against are labeled with the same run and hour, which
-  are the ones that were asked for.
-- A sight line has no score if any cell that was found on it is missing, and has one otherwise. Its
-  score is never clearer than the cloudiest of those cells. Finding the cells is only tested.
+- In each hour that's fetched, every stop's score comes from the same three grids, which are labeled
+  with one run and that hour. No other run that was fetched has fewer sight lines with a cell missing,
+  and the search only stops early at a run that lacks nothing.
+- A sight line is followed as a row of points. It has no score if the forecast lacks the cell under
+  any of them, and is never scored clearer than any of those cells. The score is exactly the product
+  of the clear shares of each layer's cloudiest cell, among those that were found on the line, and
+  there's always one if none of those is missing. Where the points are is only tested.
+- No closure in the road server's reply is lost, and no road is made quicker, even if it's listed twice.
+- The plan is made from the tour that was read, its own time zone and the two servers' answers. Its
+  evening ends when the one worked out from the command line does, and starts no earlier.
+- The page has the planner's route, and then its fallback, which makes no visit at the place that it
+  replaces. The wording of each is only tested.
 
 **Checked on every call.** The route and the fallback each go through a check before they're printed,
-and the program panics sooner than print one that fails. It's proved that a route which passes:
-- goes from the base to the base, a step at a time, and is back by the promised time;
+and the program panics sooner than print one that fails. It's proved that only a route which passes is
+printed, and that its timetable, which has an entry for each timed line:
+- goes from the base to the base, with no gap or overlap, and is back by the promised time;
 - has the full time for each drive, and is on no road at any instant when the server says it's closed;
-- has the full time to set up and pack at each visit;
+- has the full time to set up before each spell of photography, and to pack after it;
 - only photographs in minutes that were found to be dark, with a score of at least your minimum.
 
 **Only tested**
+- Turning the timetable into words and local times. On made-up nights, the page is read back, and has
+  to give exactly the checked route and fallback, and the servers' scores and closures.
 - That a route is found if there is one, and that it's the best, against a model that tries every
-  route in small worlds. So is that the fallback does without the route's main place.
-- The sight lines' geometry, against a model in three dimensions, and the sun's position.
-- The choice of a run for each hour, and which hour and stop a score is used for.
-- Reading the servers' replies and local times, and printing, against fake servers that fail in many
-  ways. A script runs the built program on 9,660 roads, 100 stops and 24 hours, which takes about a
-  second and 80 MB.
+  route in small worlds. So is which place the fallback replaces.
+- The sight lines' geometry, against a model in three dimensions, and the sun's position. So is that a
+  stop is scored in the direction that's printed, and that the grids asked for cover its line.
+- That every listed run is considered and the newest wins a tie, which hour and stop a score is used
+  for, and which entries are the same road.
+- Working out the evening from the command line and today's date, in several time zones and on the
+  nights when the clocks change.
+- What's asked of the servers, and reading their replies, against fake servers that fail in many ways.
+  A script runs the built program on 9,660 roads, 100 stops and 24 hours, which takes about a second
+  and 80 MB.
