@@ -121,6 +121,24 @@ test "a stop is scored in the direction that the guide is told to face, and in n
   })
 }
 
+test "two views from one place that are both roughly north can be told apart" {
+  Peers.runs[0].patches = [Patch { ..north_of_inari(100), west: 27.05 }]
+  with_servers(() => {
+    write_file(
+      "tour.json",
+      """
+        \{"base": "Ivalo", "set_up_minutes": 15, "pack_minutes": 10, "stops": [
+          \{"place": "Inari", "latitude": 69.05, "longitude": 27.05, "bearing": 340, "elevation": 10\},
+          \{"place": "Inari", "latitude": 69.05, "longitude": 27.05, "bearing": 20, "elevation": 10\}
+        ]\}
+        """,
+    )
+    result = plan_evening()
+    expect result.stdout.contains("Photograph (N 340°, 10° up) for 85 min, 100% clear")
+    expect row(result, "Inari (N 20°, 10° up)") == "0% H | 0% H | 0% H"
+  })
+}
+
 test "a cloud only blocks the view at the elevations that pass through it" {
   Peers.runs[0].patches = [north_of_inari(90)]
   (elevation, score) = each((0, "100%"), (2, "100%"), (8, "10% H"), (20, "100%"), (90, "100%"))
