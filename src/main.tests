@@ -554,9 +554,8 @@ test "the page has each stop's own score and run for each hour, and every closur
   hours = skies.hours.values()
   var scores: List<List<Text>> = [skies.hours.keys().map(hour => made_up.clock(hour))]
   for i, stop in trip.stops {
-    name = "{stop.place} ({if stop.bearing == 0.0 { "N" } else { "S" }}, 10° up)"
     scores.push(
-      [name] + hours.map(hour => match hour {
+      [stop.place] + hours.map(hour => match hour {
         some(known) if known.views[i] is some(view) => {
           if view.high == 0 { "100%" } else { "{100 - view.high}% H" }
         }
@@ -589,7 +588,14 @@ test "the page has each stop's own score and run for each hour, and every closur
 
   with_servers(() => {
     page = made_up.plan().stdout
-    expect section(page, "Chance")[1..] == scores
+    var printed = copy section(page, "Chance")[1..]
+    for i, stop in trip.stops {
+      edit name = printed[i + 1][0]
+      expect page_reader.facing(name) == (stop.bearing, stop.elevation) and name.ends_with("° up)")
+      name.truncate(name.cut_text(" (").0.size)
+    }
+
+    expect printed == scores
     if closed.is_empty() {
       expect page.contains("\nNo roads are closed.\n")
     } else {

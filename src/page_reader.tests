@@ -9,8 +9,21 @@ pub fn section(page: Str, title: Str) -> List<List<Text>> {
   })
 }
 
+const compass: [Str; 8] = ["N", "NE", "E", "SE", "S", "SW", "W", "NW"]
+
+// Returns the bearing and the elevation that a guide would take from the brackets in a text.
+pub fn facing(text: Str) -> (F64, F64) {
+  (_, some(rest)) = text.cut('(') else panic("no direction")
+  (across, some(up)) = rest.cut_text(", ") else panic("no elevation")
+  (name, exact) = across.cut(' ')
+  point = compass.find(name) else panic("not a point of the compass")
+  (if exact is some(bearing) { degrees(bearing) } else { 45.0 * F64(point) }, degrees(up))
+}
+
+fn degrees(text: Str) -> F64 { text.cut_text("°").0.to_float() else panic("not an angle") }
+
 // `offset` is how far the tour's clock is ahead of UTC. Each stop has to be the only one at its
-// place that faces its way, which is north or south, and each road the only one with its name.
+// place that faces its way, and each road the only one with its name.
 pub data Reader { conditions: read Conditions, offset: Duration }
 
 // Returns the steps that an itinerary describes, and expects its own figures to be true of them.
@@ -48,12 +61,14 @@ pub fn Reader.steps(self, lines: [List<Text>]) -> List<Step> {
 // Also returns the sum of the chances over the visit's minutes.
 fn Reader.visit(self, place: Str, line: [Text]) -> (Visit, Int) {
   (start, end) = @span(line[0])
-  (facing, bearing) = if line[1].contains("(N,") { ("N", 0.0) } else { ("S", 180.0) }
-  stop = @conditions.trip.stops.find_where(each => each.place == place and each.bearing == bearing)
-    else panic("no such stop")
+  stop = @conditions.trip.stops.find_where(each => {
+    each.place == place and (each.bearing, each.elevation) == facing(line[1])
+  }) else panic("no stop here was scored in that direction")
+
   visit = Visit { stop, photo_start: start, photo_minutes: (end - start).seconds() / 60 }
   (minutes, gain) = (visit.photo_minutes, @gain(visit))
-  expect line[1] == "Photograph ({facing}, 10° up) for {minutes} min, {gain / minutes}% clear"
+  expect line[1].cut('(').0 == "Photograph "
+  expect line[1].cut_text("° up").1 == ") for {minutes} min, {gain / minutes}% clear"
   (visit, gain)
 }
 

@@ -15,8 +15,8 @@ pub data Night { conditions: Conditions, runs: List<FakeRun>, offset: Duration }
 
 const places: [Str; 4] = ["Ivalo", "Inari", "Kiilopää", "Saariselkä"]
 
-// Each stop's place, latitude and bearing, and the south edge of a band of high cloud that's on its
-// sight line and no other's.
+// Each stop's place, latitude and rough bearing, and the south edge of a band of high cloud that's
+// on its sight line and no other's.
 const views: [(Str, F64, F64, F64); 4] = [
   ("Inari", 69.05, 0.0, 69.5),
   ("Inari", 69.05, 180.0, 68.6),
@@ -41,8 +41,9 @@ pub fn new(edit rng: random.Rng) -> Night {
     pack_minutes: rng.below(20),
     min_photo_minutes: 1 + rng.below(40),
     min_clear_percent: 1 + rng.below(60),
-    stops: views[..3 + rng.below(2)].map(((place, latitude, bearing, _)) => {
-      Stop { place, latitude, longitude: 27.05, bearing, elevation: 10.0 }
+    stops: views[..3 + rng.below(2)].map(((place, latitude, roughly, _)) => {
+      bearing = near(edit rng, roughly, 20.0).floor_mod(360.0)
+      Stop { place, latitude, longitude: 27.05, bearing, elevation: near(edit rng, 10.0, 0.5) }
     }),
   }
 
@@ -73,6 +74,11 @@ pub fn new(edit rng: random.Rng) -> Night {
   }
 
   Night { conditions: Conditions { trip, night, network, skies: Outlook { hours } }, runs, offset }
+}
+
+// Half of the time, it's the angle itself.
+fn near(edit rng: random.Rng, angle: F64, spread: F64) -> F64 {
+  if rng.below(2) == 0 { angle } else { angle + spread * (2.0 * rng.float() - 1.0) }
 }
 
 // Its ends are seldom on a whole minute.

@@ -1,4 +1,6 @@
 import ./helpers { tour_of }
+import ./page_reader
+import ./sight
 
 fn facing(bearing: F64, elevation: F64) -> Text {
   direction(Stop { ..tour_of(["Fell"]).stops[0], bearing, elevation })
@@ -17,6 +19,14 @@ test "a bearing is named by the nearest point of the compass" {
     (337.6, 360.0, "N"),
   )
   expect facing(first, 14.6) == "{name}, 15° up" and facing(last, 90.0) == "{name}, 90° up"
+}
+
+test "the direction that the guide reads is the one that was scored" (
+  bearing: sight.Bearing,
+  elevation: sight.Elevation,
+) {
+  (read_bearing, read_elevation) = page_reader.facing("({facing(bearing, elevation)})")
+  expect read_bearing % 360.0 == bearing % 360.0 and read_elevation == elevation
 }
 
 test score {
