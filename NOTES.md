@@ -22,6 +22,7 @@
 ## Other rules
 - Low cloud is from 0 to 2 km above the stop, middle from 2 to 6, and high from 6 to 12. Hills and
   trees are left to the guide, who chooses the elevation.
+- A direction is printed unrounded. A compass point with no degrees after it is exact.
 - In each layer, a sight line meets the most cover of any cell on it. Its score is the product of the
   three layers' clear shares, rounded down. A grid stands for the whole hour that it starts.
 - Ground beyond a grid's edge, or past the end of a short row, is missing.

@@ -21,12 +21,12 @@ November, add a `--date` in the coming winter.
 From Ivalo, Sat 9 Jan 2027 19:00 EET, back by Sun 01:30 EET
 
 Chance of a clear sight line (L, M, H: the thickest layer; ?: cells missing)
-                         19:00      20:00      21:00      22:00      23:00      00:00      01:00
-  Inari (N, 15° up)      95% L      95% L      95% L      57% H      4% H       4% H       4% H
-  Nellim (N, 15° up)     55% L      55% L      55% L      55% L      55% L      24% H      2% H
-  Kaunispää (N, 10° up)  71% M      71% M      71% M      71% M      71% M      28% H      3% H
-  Kaamanen (N, 20° up)   95% L      95% L      95% L      95% L      6% H       4% H       4% H
-  Forecast run           Sat 10:00  Sat 10:00  Sat 10:00  Sat 10:00  Sat 10:00  Sat 04:00  Sat 04:00
+                            19:00      20:00      21:00      22:00      23:00      00:00      01:00
+  Inari (N, 15° up)         95% L      95% L      95% L      57% H      4% H       4% H       4% H
+  Nellim (N 340°, 15° up)   55% L      55% L      55% L      55% L      55% L      24% H      2% H
+  Kaunispää (N, 10° up)     71% M      71% M      71% M      71% M      71% M      28% H      3% H
+  Kaamanen (N 20°, 20° up)  95% L      95% L      95% L      95% L      6% H       4% H       4% H
+  Forecast run              Sat 10:00  Sat 10:00  Sat 10:00  Sat 10:00  Sat 10:00  Sat 04:00  Sat 04:00
 
 Closed roads
   19:00-22:30  the fell road, Saariselkä to Kaunispää  drifting snow
@@ -43,7 +43,7 @@ Fallback if Inari clouds over: 165 min of photography, about 156 of them clear
   19:00-19:35  Drive to Inari by E75
   19:35-20:00  Drive to Kaamanen by E75
   20:00-20:15  Set up at Kaamanen
-  20:15-23:00  Photograph (N, 20° up) for 165 min, 95% clear
+  20:15-23:00  Photograph (N 20°, 20° up) for 165 min, 95% clear
   23:00-23:10  Pack
   23:10-23:35  Drive to Inari by E75
   23:35-00:10  Drive to Ivalo by E75

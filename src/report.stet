@@ -45,9 +45,11 @@ fn score(view: View?) -> Text {
 
 const compass: [Str; 8] = ["N", "NE", "E", "SE", "S", "SW", "W", "NW"]
 
+// Nothing is rounded, since a score says nothing of a line that's a few degrees off.
 fn direction(stop: Stop) -> Text {
   eighths = (stop.bearing / 45.0).round().to_int(0, 8) else panic("a bearing is at most 360")
-  "{compass[eighths % 8]}, {stop.elevation.to_fixed(0)}° up"
+  degrees = if stop.bearing == 45.0 * F64(eighths) { "" } else { " {stop.bearing}°" }
+  "{compass[eighths % 8]}{degrees}, {stop.elevation}° up"
 }
 
 fn Report.closures(self) -> Text {

@@ -18,7 +18,9 @@ test "a bearing is named by the nearest point of the compass" {
     (292.6, 337.4, "NW"),
     (337.6, 360.0, "N"),
   )
-  expect facing(first, 14.6) == "{name}, 15° up" and facing(last, 90.0) == "{name}, 90° up"
+  expect facing(first, 14.6)
+    == if first == 0.0 { "N, 14.6° up" } else { "{name} {first}°, 14.6° up" }
+  expect facing(last, 90.0) == if last == 360.0 { "N, 90° up" } else { "{name} {last}°, 90° up" }
 }
 
 test "the direction that the guide reads is the one that was scored" (
