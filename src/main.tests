@@ -240,6 +240,14 @@ test "the newest whole run is found among many, in any order, however far each o
   })
 }
 
+test "a run that's a week old doesn't look like today's" {
+  last_week = FakeRun { ..run_at("06:00"), issued: utc("2027-02-22T06:00") }
+  Peers.runs = [last_week, FakeRun { ..run_at("06:00"), unpublished: [(today("19:00"), :high)] }]
+  with_servers(() => {
+    expect row(plan_evening(), "Forecast run") == "Mon 08:00 | 22 Feb 2027 08:00 | Mon 08:00"
+  })
+}
+
 test "an hour is unknown if no one run has all of its layers, or reaches it" {
   Peers.runs =
     ["00:00", "06:00"].map(issued => FakeRun { ..run_at(issued), last_hour: today("19:00") })
