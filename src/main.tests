@@ -248,6 +248,16 @@ test "a run that's a week old doesn't look like today's" {
   })
 }
 
+test "a guide can tell when a run was issued, however long ago that was" {
+  days = each(List.filled_by(16, i => i) + [28, 365, 366, -1, -7])
+  issued = today(each("06:00", "21:59", "22:00")) - 24h * days  // 22:00 is midnight in Finland.
+  Peers.runs[0].issued = issued
+  with_servers(() => {
+    printed = row(run_command("tour.json --leave 20:00 --back-by 21:00"), "Forecast run")
+    expect page_reader.past_time(printed, today("18:00") + 2h) == issued + 2h
+  })
+}
+
 test "an hour is unknown if no one run has all of its layers, or reaches it" {
   Peers.runs =
     ["00:00", "06:00"].map(issued => FakeRun { ..run_at(issued), last_hour: today("19:00") })

@@ -1,4 +1,6 @@
 // Reads a printed plan back, as the guide would. It shares nothing with the code that prints it.
+import time
+import zone
 import ./route { Conditions, Step, Visit }
 
 // Returns each line of the section whose title starts like this, as a list of its cells.
@@ -21,6 +23,19 @@ pub fn facing(text: Str) -> (F64, F64) {
 }
 
 fn degrees(text: Str) -> F64 { text.cut_text("°").0.to_float() else panic("not an angle") }
+
+// Returns the time that a guide would take a text such as "Sat 10:00" or "2 Jan 2027 10:00" for. A
+// weekday by itself is the latest such day, up to today. Both times are as the clock shows them.
+pub fn past_time(text: Str, now: Moment) -> Moment {
+  (day, some(clock)) = text.cut_last(' ') else panic("no day")
+  time_of_day = time.TimeOfDay.parse(clock) else panic("not a time")
+  days_ago: List<Int> = List.filled_by(800, i => i) + List.filled_by(30, i => -1 - i)
+  meant = days_ago.first_where(days => {
+    ["%a", "%-d %b", "%-d %b %Y"].any(form => zone.format(form, now - 24h * days) == day)
+  }) else panic("not a day")
+
+  time.date(now - 24h * meant).at(time_of_day)
+}
 
 // `offset` is how far the tour's clock is ahead of UTC. Each stop has to be the only one at its
 // place that faces its way, and each road the only one with its name.
