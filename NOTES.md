@@ -27,7 +27,8 @@
   three layers' clear shares, rounded down. A grid stands for the whole hour that it starts.
 - Ground beyond a grid's edge, or past the end of a short row, is missing.
 - Each hour comes from the run that has all three layers and the fewest sight lines with a missing
-  cell, and from the newest if several tie. A run is never too old, but its time is printed.
+  cell, and from the newest if several tie. A run is never too old, but its time is printed, with
+  the full date unless it's from the day of leaving or the day before.
 - Only a 404 means that a grid isn't published. Any other failure, a grid with the wrong labels or a
   value that's out of range ends the command, after three tries if the failure may pass.
 - It's dark when the sun is at least 12 degrees below the horizon. The moon is ignored.

@@ -27,12 +27,17 @@ fn Report.sky_table(self) -> Text {
     rows.push(["{stop.place} ({direction(stop)})"] + hours.map(hour => score(skies.view(i, hour))))
   }
 
-  runs = skies.hours.values().map(hour => {
-    if hour is some(known) { @local.format("%a %H:%M", known.run) } else { "none" }
-  })
-
+  runs = skies.hours.values().map(hour => hour.map(known => @issued(known.run)) else "none")
   rows.push(["Forecast run"] + runs)
   section("Chance of a clear sight line (L, M, H: the thickest layer; ?: cells missing)", rows)
+}
+
+// A weekday is enough for the day of leaving or the day before. An older run should stand out.
+fn Report.issued(self, run: Moment) -> Text {
+  day = @local.to_local(run).date
+  today = @local.to_local(@conditions.night.leave).date
+  is_recent = day == today or day.plus_days(1) == today
+  @local.format(if is_recent { "%a %H:%M" } else { "%-d %b %Y %H:%M" }, run)
 }
 
 fn score(view: View?) -> Text {
