@@ -364,6 +364,18 @@ test "a road that's listed once each way is closed if either says so, and takes 
   })
 }
 
+test "a closure counts even if its entry has a stray space in the road's name" {
+  open = helpers.road("Ivalo", "Inari", 35)
+  closure = roads.Closure { from: today("17:00") }
+  back = Road { ..open, name: open.name + " ", from: "Inari", to: "Ivalo", closures: [closure] }
+  with_servers(() => {
+    body = roads_reply([open, back, helpers.road("Ivalo", "Kiilopää", 45)])
+    set_peer_behavior("roads", Behavior { body })
+    result = plan_evening()
+    expect result.exit_code == 0 and not result.stdout.contains("Drive to Inari")
+  })
+}
+
 test "roads are never taken to be open because the server's reply is missing or unsound" {
   behavior = each(
     Behavior { response: :status(404) },
