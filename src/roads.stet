@@ -2,6 +2,7 @@
 import error
 import json { Json }
 import settings
+import unicode { name_key }
 import web
 import ./evening { Evening }
 
@@ -41,6 +42,20 @@ fn Road.key(self) -> (Text, Text, Text) {
   if @from <= @to { (@name, @from, @to) } else { (@name, @to, @from) }
 }
 
+// Two entries are one road just when a guide would take them for one, whatever their case, their
+// outer spaces or the encoding of their accents.
+claim every one: Road, other: Road { (one.key() == other.key()) == one.reads_like(other) }
+
+spec fn Road.reads_like(self, other: Road) -> Bool {
+  name_key(@name) == name_key(other.name)
+    and ((name_key(@from) == name_key(other.from) and name_key(@to) == name_key(other.to))
+      or (name_key(@from) == name_key(other.to) and name_key(@to) == name_key(other.from)))
+}
+
+spec fn Road.joins_the_places_of(self, other: Road) -> Bool {
+  (@from == other.from and @to == other.to) or (@from == other.to and @to == other.from)
+}
+
 spec fn Road.is_as_strict_as(self, other: Road) -> Bool {
   @minutes >= other.minutes and every closure in other.closures { @closures.has(closure) }
 }
@@ -57,11 +72,11 @@ fn merged(listed: [Road]) -> List<Road> {
 
   // No road is made up or left out.
   claim every kept in result {
-    any road in listed { kept.key() == road.key() }
+    any road in listed { kept.key() == road.key() and kept.joins_the_places_of(road) }
   }
 
   claim every road in listed {
-    any kept in result { kept.key() == road.key() }
+    any kept in result { kept.key() == road.key() and kept.joins_the_places_of(road) }
   }
 
   var roads = Map<(Text, Text, Text), Road>()

@@ -26,3 +26,19 @@ test "only roads with the same name and the same two ends are merged" {
   back = Road { ..first, from: "Fell", to: "Base", minutes: 25, closures: [late, early] }
   expect merged([first] + others + [back]) == [Road { ..first, closures: [early, late] }] + others
 }
+
+fn ends(road: Road) -> Set<Text> { Set.of([road.from, road.to]) }
+
+test "a closure holds however its entry spells the road, and no road's ends are changed" {
+  spellings: [Str] = ["Kiilopää", "KIILOPÄÄ", " Kiilopää\u{a0}", "Kiilopa\u{308}a\u{308}"]
+  open = Road { name: "Kiilopää", from: "Kiilopää", to: "Lake", minutes: 30, closures: [] }
+  var shut = Road { ..open, name: each(spellings), closures: [closed("18:00", "19:00")] }
+  (shut.from, shut.to) = (each(spellings), each("Lake", "LAKE"))
+  if each(true, false) { swap(edit shut.from, edit shut.to) }
+
+  listed = if each(true, false) { [open, shut] } else { [shut, open] }
+  network = merged(listed)
+  expect network.all(road => road.closures == shut.closures)
+  expect network.map(ends)
+    == listed.first_items(if ends(shut) == ends(open) { 1 } else { 2 }).map(ends)
+}
