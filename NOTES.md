@@ -36,7 +36,8 @@
   driving, then to the earlier return, and then to leaving later.
 - The van may wait anywhere. A road has to be open for the whole of a drive along it.
 - Entries with the same name and the same two ends, in either order, are one road. It has all of their
-  closures, and the longest of their times.
+  closures, and the longest of their times. That holds even if they differ in case, in spaces at
+  either end or in how an accent is encoded. For all else, a place's name has to match exactly.
 - A route has no margin, and may be back at exactly the promised minute.
 - The cameras are packed whenever the view falls below the minimum, and set up again if it recovers.
 - The fallback makes no visit at the place that gives the route the most clear sky, but may drive

@@ -38,8 +38,12 @@ pub fn Road.is_open(self, start: Moment, end: Moment) -> Bool {
 }
 
 // The guide knows a road by its name and its two ends, in either order.
-fn Road.key(self) -> (Text, Text, Text) {
-  if @from <= @to { (@name, @from, @to) } else { (@name, @to, @from) }
+fn Road.key(self) -> RoadKey { (name_key(@name), in_order(name_key(@from), name_key(@to))) }
+
+type RoadKey = (Text, (Text, Text))
+
+fn in_order(take one: Text, take other: Text) -> (Text, Text) {
+  if one <= other { (one, other) } else { (other, one) }
 }
 
 // Two entries are one road just when a guide would take them for one, whatever their case, their
@@ -79,12 +83,43 @@ fn merged(listed: [Road]) -> List<Road> {
     any kept in result { kept.key() == road.key() and kept.joins_the_places_of(road) }
   }
 
-  var roads = Map<(Text, Text, Text), Road>()
+  // Ends that are spelled differently stay apart, since they may be two places.
+  strictest = strictest_by_key(listed)
+  var roads = Map<(RoadKey, (Text, Text)), Road>()
   for i, road in listed {
-    invariant every key, kept in roads {
-      kept.key() == key and any earlier in listed[..i] { earlier.key() == key }
+    invariant every id, kept in roads {
+      id == (kept.key(), in_order(kept.from, kept.to))
+        and strictest.get(id.0) is some(whole)
+        and kept.minutes == whole.minutes
+        and kept.closures == whole.closures
     }
 
+    invariant every _, kept in roads {
+      any earlier in listed[..i] {
+        kept.name == earlier.name and kept.from == earlier.from and kept.to == earlier.to
+      }
+    }
+
+    invariant every earlier in listed[..i] {
+      roads.has((earlier.key(), in_order(earlier.from, earlier.to)))
+    }
+
+    id = (road.key(), in_order(road.from, road.to))
+    if roads.has(id) { continue }
+    whole = strictest[id.0]
+    roads[id] = Road { ..road, minutes: whole.minutes, closures: whole.closures }
+  }
+
+  roads.values()
+}
+
+fn strictest_by_key(listed: [Road]) -> Map<RoadKey, Road> {
+  claim every road in listed {
+    result.get(road.key()) is some(kept) and kept.is_as_strict_as(road)
+  }
+
+  var roads = Map<RoadKey, Road>()
+  for i, road in listed {
     invariant every earlier in listed[..i] {
       roads.get(earlier.key()) is some(kept) and kept.is_as_strict_as(earlier)
     }
@@ -93,11 +128,11 @@ fn merged(listed: [Road]) -> List<Road> {
     roads[key] = if roads.get(key) is some(earlier) { earlier.joined_with(road) } else { road }
   }
 
-  roads.values()
+  roads
 }
 
 fn Road.joined_with(self, again: Road) -> Road {
-  claim result.key() == @key() and result.is_as_strict_as(self) and result.is_as_strict_as(again)
+  claim result.is_as_strict_as(self) and result.is_as_strict_as(again)
 
   known = Set.of(@closures)
   closures = @closures + again.closures.filter(closure => not known.has(closure))
