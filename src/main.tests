@@ -39,11 +39,16 @@ const road_list: Str = """
   ]\}
   """
 
-// `closures` is the JSON for those of the road to Inari.
-shared type Servers { runs: List<FakeRun>, closures: Text = "" }
+// `closures` is the JSON for those of the road to Inari. The next call for a grid gets the status
+// `hiccup`, if there is one.
+shared type Servers { runs: List<FakeRun>, closures: Text = "", hiccup: u16? = none }
 
 Servers is Peers {
   fn respond(edit self, request: PeerRequest) -> FakeResponse {
+    if request.route == ["GET", "clouds"] and @hiccup.take() is some(status) {
+      return FakeResponse { status }
+    }
+
     if request.peer == "forecast" { return fake_forecast.respond(@runs, request) }
     expect request.route == ["GET", "roads"]
     FakeResponse { body: road_list.replace("CLOSURES", @closures) }
@@ -298,6 +303,14 @@ test "only a 404 says that a grid isn't published" {
     set_peer_behavior("forecast", Behavior { path: "/clouds", response: :status(status) })
     result = plan_evening()
     expect result.exit_code == 3 and result.stdout == ""
+  })
+}
+
+test "one 500 among the grids doesn't cost the guide the plan" {
+  with_servers(() => {
+    usual = plan_evening()
+    Peers.hiccup = 500
+    expect plan_evening() == usual and usual.exit_code == 0 and Peers.hiccup is none
   })
 }
 
