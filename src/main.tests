@@ -314,12 +314,24 @@ test "one 500 among the grids doesn't cost the guide the plan" {
   })
 }
 
-test "a server that's down is tried three times" {
-  (peer, path) = each(("forecast", "/runs"), ("roads", "/roads"))
+test "every call is tried three times if its failure may pass, and otherwise once" {
+  (peer, path) = each(("forecast", "/runs"), ("forecast", "/clouds"), ("roads", "/roads"))
+  passing = List.filled_by(100, i => 500 + i) + [408, 429]
+  status = each(passing + [400, 401, 403, 410])
   with_servers(() => {
-    set_peer(peer, :status(503))
+    set_peer_behavior(peer, Behavior { path, response: :status(status) })
     since = checkpoint()
-    expect plan_evening().exit_code == 3
+    expect run_command("tour.json --leave 20:00 --back-by 21:00").exit_code == 3
+    expect since.outgoing_calls("GET {path}").size == if passing.has(status) { 3 } else { 1 }
+  })
+}
+
+test "a call that gets no reply is tried three times" {
+  (peer, path) = each(("forecast", "/runs"), ("forecast", "/clouds"), ("roads", "/roads"))
+  with_servers(() => {
+    set_peer_behavior(peer, Behavior { path, response: each(:drop, :stall) })
+    since = checkpoint()
+    expect run_command("tour.json --leave 20:00 --back-by 21:00").exit_code == 3
     expect since.outgoing_calls("GET {path}").size == 3
   })
 }
