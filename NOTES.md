@@ -30,7 +30,9 @@
   cell, and from the newest if several tie. A run is never too old, but its time is printed, with
   the full date unless it's from the day of leaving or the day before.
 - Only a 404 means that a grid isn't published. Any other failure, a grid with the wrong labels or a
-  value that's out of range ends the command, after three tries if the failure may pass.
+  value that's out of range ends the command.
+- A call gets three tries after a 5xx, a 408, a 429, a timeout or a broken connection. It may get
+  fewer if the server asks for a long wait, or has been failing for over ten seconds.
 - It's dark when the sun is at least 12 degrees below the horizon. The moon is ignored.
 - The best route has the highest sum of scores over its minutes of photography. Ties go to less
   driving, then to the earlier return, and then to leaving later.

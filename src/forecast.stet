@@ -7,6 +7,7 @@ import tasks
 import web
 import ./clouds { Grid, Sky }
 import ./outlook { Hour, Outlook }
+import ./retries
 import ./sight { Area, Layer }
 import ./tour { Stop }
 
@@ -14,10 +15,9 @@ const hours_at_once = 4
 
 pub type Server { api: web.Client }
 
-// Reading a forecast changes nothing, so a call that fails can simply be made again.
 pub fn from_settings() -> Server {
   url = settings.url("FORECAST_URL") else fail error.bad_request("FORECAST_URL isn't set")
-  Server { api: web.Client { site: web.site(url), retry: web.Retry { max_attempts: 3 } } }
+  Server { api: web.Client { site: web.site(url), retry: retries.policy() } }
 }
 
 // `last_hour` is how far the run will reach once it's all published.

@@ -5,6 +5,7 @@ import settings
 import unicode { name_key }
 import web
 import ./evening { Evening }
+import ./retries
 
 pub type DrivingMinutes = Int where it >= 1, "must be at least 1"
 
@@ -143,7 +144,7 @@ pub type Server { api: web.Client }
 
 pub fn from_settings() -> Server {
   url = settings.url("ROADS_URL") else fail error.bad_request("ROADS_URL isn't set")
-  Server { api: web.Client { site: web.site(url), retry: web.Retry { max_attempts: 3 } } }
+  Server { api: web.Client { site: web.site(url), retry: retries.policy() } }
 }
 
 data RoadList { roads: List<Road> }
