@@ -124,7 +124,9 @@ pub type Sky { pub readonly low: Grid, pub readonly middle: Grid, pub readonly h
 pub fn Sky.new(take low: Grid, take middle: Grid, take high: Grid) -> Sky {
   proved require low.run == middle.run == high.run and low.hour == middle.hour == high.hour
   proved require low.layer is :low and middle.layer is :middle and high.layer is :high
-  claim result.low.run == low.run and result.low.hour == low.hour
+  claim identical(result.low, low)
+    and identical(result.middle, middle)
+    and identical(result.high, high)
 
   Sky { low, middle, high }
 }

@@ -93,6 +93,13 @@ fn Server.best_forecast(
 fn Server.sky(self, run: Moment, hour: Moment, area: Area) -> Sky? {
   claim if succeeds and result is some(sky) { sky.low.run == run and sky.low.hour == hour }
 
+  // **Nothing is filled in.** Each layer is a grid just as it was read.
+  claim if succeeds and result is some(sky) {
+    (any Server.grid(_, _, _, _, _) returned some(grid) { identical(sky.low, grid) })
+      and (any Server.grid(_, _, _, _, _) returned some(grid) { identical(sky.middle, grid) })
+      and any Server.grid(_, _, _, _, _) returned some(grid) { identical(sky.high, grid) }
+  }
+
   low = try @grid(run, hour, :low, area)
   middle = try @grid(run, hour, :middle, area)
   high = try @grid(run, hour, :high, area)
@@ -104,6 +111,10 @@ fn Server.sky(self, run: Moment, hour: Moment, area: Area) -> Sky? {
 fn Server.grid(self, run: Moment, hour: Moment, layer: Layer, area: Area) -> Grid? {
   claim if succeeds and result is some(grid) {
     grid.run == run and grid.hour == hour and grid.layer == layer
+  }
+
+  claim if succeeds and result is some(grid) {
+    any web.Client.get_json<Grid>(_, _) returned reply { identical(grid, reply) }
   }
 
   Area { south, north, west, east } = area
