@@ -1,13 +1,25 @@
 # Notes
 
 ## Open questions
+- Should an old, whole run beat a newer one with a hole in it? Here it does, at any age. One cell
+  missing on Nellim's line can send the guide to Inari on last week's "100% clear", when today's run
+  has Inari overcast. Only the run's date shows it. The alternatives are an age limit, or the newest
+  run that has all three layers, with "?" for Nellim.
 - SPEC.md names no real forecast server or road server, so this project defines both protocols
-  (README.md). Which services will it really call? Each has one small module to adapt.
+  (README.md). Which services will it really call? Each has one small module to adapt. Four
+  grids are fetched at once, and a server that allows only three calls a second often ends the command.
+- Should an older run that can't be fetched end the command? Here it does, even with a 410 for a
+  withdrawn run, and when the newest run lacks just one stop's line. It could be skipped instead.
 - SPEC.md doesn't say what "a fallback" is. Here it's a second whole evening, from the base, that
-  does without the place that the route relies on most. Should it start from that place instead?
+  does without the place that the route relies on most. It often leaves when the route does, so it's
+  no help once the guide is out. Should it start from that place instead?
+- Just after midnight, should `--leave 19:00 --back-by 03:00` mean the evening that's under way?
+  Here it plans the next one, and only the heading's date says so.
 - SPEC.md has no aurora forecast, so the guide gives each stop's viewing direction.
 - SPEC.md doesn't say what it means if the road server lists a road twice, as it might for each
   direction. Here a closure on either entry closes it both ways. Are there one-way closures?
+- Does a closure that ends as it begins mean anything? Here no drive may span that instant, which
+  can cost photography time. It could be ignored instead.
 
 ## Rules that must always hold
 1. The low, middle and high clouds for any one hour come from the same forecast run.
@@ -23,8 +35,9 @@
 - Low cloud is from 0 to 2 km above the stop, middle from 2 to 6, and high from 6 to 12. Hills and
   trees are left to the guide, who chooses the elevation.
 - A direction is printed unrounded. A compass point with no degrees after it is exact.
-- In each layer, a sight line meets the most cover of any cell on it. Its score is the product of the
-  three layers' clear shares, rounded down. A grid stands for the whole hour that it starts.
+- In each layer, a sight line meets the most cover of any cell on it. Within 100 m of a corner, all
+  four cells there may count. Its score is the product of the three layers' clear shares, rounded
+  down. A grid stands for the whole hour that it starts.
 - Ground beyond a grid's edge, or past the end of a short row, is missing.
 - Each hour comes from the run that has all three layers and the fewest sight lines with a missing
   cell, and from the newest if several tie. A run is never too old, but its time is printed, with

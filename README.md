@@ -90,7 +90,8 @@ optional, and with no `until` it lasts until further notice.
   any of them, and is never scored clearer than any of those cells. The score is exactly the product
   of the clear shares of each layer's cloudiest cell, among those that were found on the line, and
   there's always one if none of those is missing. Where the points are is only tested.
-- No closure in the road server's reply is lost, and no road is made quicker, even if it's listed twice.
+- No closure in the road server's reply is lost, and no road is made quicker, even if it's listed twice,
+  in either direction, or with its names in another case or with spaces around them.
 - The plan is made from the tour that was read, its own time zone and the two servers' answers. Its
   evening ends when the one worked out from the command line does, and starts no earlier.
 - The page has the planner's route, and then its fallback, which makes no visit at the place that it
@@ -106,13 +107,14 @@ printed, and that its timetable, which has an entry for each timed line:
 
 **Only tested**
 - Turning the timetable into words and local times. On made-up nights, the page is read back, and has
-  to give exactly the checked route and fallback, and the servers' scores and closures.
+  to give exactly the checked route and fallback, each stop's direction, and the servers' scores and
+  closures.
 - That a route is found if there is one, and that it's the best, against a model that tries every
   route in small worlds. So is which place the fallback replaces.
 - The sight lines' geometry, against a model in three dimensions, and the sun's position. So is that a
   stop is scored in the direction that's printed, and that the grids asked for cover its line.
-- That every listed run is considered and the newest wins a tie, which hour and stop a score is used
-  for, and which entries are the same road.
+- That every listed run is considered and the newest wins a tie, and which hour and stop a score is
+  used for.
 - Working out the evening from the command line and today's date, in several time zones and on the
   nights when the clocks change.
 - What's asked of the servers, and reading their replies, against fake servers that fail in many ways.
