@@ -336,6 +336,65 @@ test "a call that gets no reply is tried three times" {
   })
 }
 
+// ## Older runs
+
+const two_stops: Str = """
+  \{"base": "Ivalo", "set_up_minutes": 15, "pack_minutes": 10, "stops": [
+    \{"place": "Inari", "latitude": 68.906, "longitude": 27.029, "bearing": 0, "elevation": 15\},
+    \{"place": "Nellim", "latitude": 68.847, "longitude": 28.312, "bearing": 340, "elevation": 15\}
+  ]\}
+  """
+
+// Plans a tour of Inari and Nellim.
+fn plan_two_stops(times: Str = "--date 2028-01-09 --leave 19:00 --back-by 22:00") -> CommandResult {
+  write_file("tour.json", two_stops)
+  body = road_list.replace("CLOSURES", "").replace("Kiilopää", "Nellim")
+  set_peer_behavior("roads", Behavior { body })
+  run_command("tour.json {times}")
+}
+
+// The newer run lacks low cells on Nellim's line, and has this much low cloud on Inari's. The older
+// one is whole and clear.
+fn two_runs(inari: clouds.Percent?, older_by: Duration) -> List<FakeRun> {
+  (issued, last_hour) = (utc("2028-01-09T12:00"), utc("2028-01-12T00:00"))
+  west = Patch { layer: :low, south: 68.8, north: 69.1, east: 27.7, cover: inari }
+  east = Patch { layer: :low, south: 68.8, north: 69.1, west: 27.7, cover: none }
+  older = FakeRun { issued: issued - older_by, last_hour }
+  [FakeRun { issued, last_hour, patches: [west, east] }, older]
+}
+
+fn all_evening(cell: Str) -> Text { "{cell} | {cell} | {cell}" }
+
+test "last week's clear sky doesn't hide today's overcast one" {
+  Peers.runs = two_runs(100, older_by: each(24h * 7, 12h + 1s))
+  with_servers(() => {
+    since = checkpoint()
+    result = plan_two_stops()
+    expect row(result, "Inari") == all_evening("0% L") and row(result, "Nellim") == all_evening("?")
+    expect row(result, "Forecast run") == all_evening("Sun 14:00") and result.exit_code == 1
+    expect since.outgoing_calls("GET /clouds").all(call => call.contains("run=2028-01-09T12"))
+  })
+}
+
+test "a whole run that's just 12 hours older is still used" {
+  Peers.runs = two_runs(100, older_by: 12h)
+  with_servers(() => {
+    result = plan_two_stops()
+    expect ["Inari", "Nellim"].all(stop => row(result, stop) == all_evening("100%"))
+    expect row(result, "Forecast run") == all_evening("Sun 02:00")
+    expect result.stdout.contains("Set up at Inari\n  19:50-21:15  Photograph")
+  })
+}
+
+test "a new run that scores no stop doesn't rule out last week's" {
+  Peers.runs = two_runs(none, older_by: 24h * 7)
+  with_servers(() => {
+    result = plan_two_stops()
+    expect ["Inari", "Nellim"].all(stop => row(result, stop) == all_evening("100%"))
+    expect row(result, "Forecast run") == all_evening("2 Jan 2028 14:00")
+  })
+}
+
 // ## The roads
 
 test "the evening's closures are asked for and listed, with the server's text made safe" {
