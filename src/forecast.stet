@@ -53,6 +53,17 @@ fn Server.best_forecast(
     }
   }
 
+  // **No stale hour.** It's from at most 12 hours before any run that was seen to score a stop, and
+  // every newer run that reaches the hour was seen.
+  claim if succeeds and result is some(found) {
+    (every Server.sky(_, issued, _, _) returned answer {
+      if scores_a_stop(answer, lines) { issued - found.run <= 12h }
+    })
+      and every run in newest_first {
+        if run.issued > found.run and hour <= run.last_hour { was_tried(run.issued) }
+      }
+  }
+
   // No run that was fetched knows more of the sight lines.
   claim if succeeds {
     every Server.sky(_, _, _, _) returned answer {
@@ -87,6 +98,14 @@ fn Server.best_forecast(
   }
 
   candidates.min_by(candidate => candidate.unknown_views())
+}
+
+spec fn scores_a_stop(answer: Sky?, lines: [sight.Line]) -> Bool {
+  answer is some(sky) and any line in lines { sky.view(line) is not none }
+}
+
+spec fn was_tried(run: Moment) -> Bool {
+  any Server.sky(_, issued, _, _) returned _ { issued == run }
 }
 
 // Returns none unless the run has published all three layers of the hour.

@@ -2,6 +2,7 @@
 // begins on 2027-03-01 at 11:00 in Finland, which is two hours ahead of UTC.
 import json
 import random
+import time
 import zone
 import server/scenarios {
   Behavior, CommandResult, FakeResponse, PeerRequest, Peers, checkpoint, peer_address, run_command,
@@ -12,6 +13,7 @@ import ./fake_forecast { FakeRun, Patch }
 import ./helpers { utc }
 import ./page_reader { Reader, section }
 import ./random_night { Night }
+import ./random_runs
 import ./sight
 
 with scenarios
@@ -41,10 +43,16 @@ const road_list: Str = """
 
 // `closures` is the JSON for those of the road to Inari. The next call for a grid gets the status
 // `hiccup`, if there is one.
-shared type Servers { runs: List<FakeRun>, closures: Text = "", hiccup: u16? = none }
+shared type Servers {
+  runs: List<FakeRun>,
+  closures: Text = "",
+  hiccup: u16? = none,
+  calls: List<PeerRequest> = [],
+}
 
 Servers is Peers {
   fn respond(edit self, request: PeerRequest) -> FakeResponse {
+    @calls.push(request)
     if request.route == ["GET", "clouds"] and @hiccup.take() is some(status) {
       return FakeResponse { status }
     }
@@ -392,6 +400,34 @@ test "a new run that scores no stop doesn't rule out last week's" {
     result = plan_two_stops()
     expect ["Inari", "Nellim"].all(stop => row(result, stop) == all_evening("100%"))
     expect row(result, "Forecast run") == all_evening("2 Jan 2028 14:00")
+  })
+}
+
+test "each hour comes from the best run that's within 12 hours of its leading run" (seed: u64) {
+  var rng = random.new(seed)
+  hours = List.filled_by(6, i => today("18:00") + 1h * i)
+  history = random_runs.new(edit rng, hours)
+  Peers.runs = history.runs
+  with_servers(() => {
+    write_file("tour.json", random_runs.tour_file())
+    result = run_command("tour.json --leave 20:00 --back-by 02:00")
+    for column, hour in hours {
+      best = history.best(hour)
+      printed = row(result, "Forecast run").split_text(" | ")[column]
+      shown = if printed == "none" { none } else { page_reader.past_time(printed, hour) - 2h }
+      expect shown == best.map(offer => offer.issued.round_down(1m))
+      for i, place in random_runs.places {
+        cover = if best?.covers is some(covers) { covers[i] } else { none }
+        score = cover.map(low => "{100 - low}% L") else "?"
+        expect row(result, place).split_text(" | ")[column] == score
+      }
+    }
+
+    for call in Peers.calls.filter(call => call.route == ["GET", "clouds"]) {
+      (some(run), some(hour)) =
+        (time.parse(call.query["run"]), time.parse(call.query["hour"])) else panic("not a time")
+      expect not history.is_too_old(run, hour)
+    }
   })
 }
 
