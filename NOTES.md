@@ -1,10 +1,6 @@
 # Notes
 
 ## Open questions
-- Should an old, whole run beat a newer one with a hole in it? Here it does, at any age. One cell
-  missing on Nellim's line can send the guide to Inari on last week's "100% clear", when today's run
-  has Inari overcast. Only the run's date shows it. The alternatives are an age limit, or the newest
-  run that has all three layers, with "?" for Nellim.
 - SPEC.md names no real forecast server or road server, so this project defines both protocols
   (README.md). Which services will it really call? Each has one small module to adapt. Four
   grids are fetched at once, and a server that allows only three calls a second often ends the command.
@@ -30,6 +26,8 @@
 5. I'm back at the base by the promised minute, with the full time for every drive, and for setting
    up and packing at every stop.
 6. Photography time is only planned when it's dark at that stop.
+7. No hour's scores come from a run more than 12 hours older than that hour's *leading run*, which is
+   the newest that has all three layers of the hour and gives a score, even 0%, for at least one stop.
 
 ## Other rules
 - Low cloud is from 0 to 2 km above the stop, middle from 2 to 6, and high from 6 to 12. Hills and
@@ -39,9 +37,12 @@
   four cells there may count. Its score is the product of the three layers' clear shares, rounded
   down. A grid stands for the whole hour that it starts.
 - Ground beyond a grid's edge, or past the end of a short row, is missing.
-- Each hour comes from the run that has all three layers and the fewest sight lines with a missing
-  cell, and from the newest if several tie. A run is never too old, but its time is printed, with
-  the full date unless it's from the day of leaving or the day before.
+- Of an hour's leading run and those issued at most 12 hours before it, the hour comes from the one
+  that has all three layers and the fewest sight lines with a missing cell, and from the newest if
+  several tie. Nothing older is fetched for that hour. With no leading run, every stop is "?", and the
+  run that's shown is the newest that has all three layers, if any has.
+- A leading run may be of any age. A run's time is printed with the full date unless it's from the day
+  of leaving or the day before.
 - Only a 404 means that a grid isn't published. Any other failure, a grid with the wrong labels or a
   value that's out of range ends the command.
 - A call gets three tries after a 5xx, a 408, a 429, a timeout or a broken connection. It may get

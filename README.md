@@ -85,7 +85,10 @@ optional, and with no `until` it lasts until further notice.
 **Proved**
 - In each hour that's fetched, every stop's score comes from the same three grids, just as they were
   read from the server, and labeled with one run and that hour. No other run that was fetched has fewer
-  sight lines with a cell missing, and the search only stops early at a run that lacks nothing.
+  sight lines with a cell missing.
+- No hour comes from a run more than 12 hours older than its *leading run*, the newest listed one that
+  has all three layers and scores a stop, and nothing older is fetched for it. Every other run that
+  reaches the hour is tried, until one lacks nothing.
 - A sight line is followed as a row of points. It has no score if the forecast lacks the cell under
   any of them, and is never scored clearer than any of those cells. The score is exactly the product
   of the clear shares of each layer's cloudiest cell, among those that were found on the line, and

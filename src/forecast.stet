@@ -13,6 +13,9 @@ import ./tour { Stop }
 
 const hours_at_once = 4
 
+// How much older than an hour's leading run its scores may be.
+const max_lag = 12h
+
 pub type Server { api: web.Client }
 
 pub fn from_settings() -> Server {
@@ -37,8 +40,9 @@ pub fn Server.outlook(self, stops: [Stop], hours: [Moment]) -> Outlook {
   Outlook { hours: Map.of_pairs(found) }
 }
 
-// Takes the whole hour from the run that has the fewest sight lines with a cell missing, and from
-// the newest if several tie. Nothing is ever filled in from another run.
+// The hour's leading run is the newest that scores a stop. Of that and the runs shortly before it,
+// this takes the whole hour from the one that has the fewest sight lines with a cell missing, and
+// from the newest if several tie. Nothing is ever filled in from another run.
 fn Server.best_forecast(
   self,
   newest_first: [Run],
@@ -46,6 +50,10 @@ fn Server.best_forecast(
   area: Area,
   lines: [sight.Line],
 ) -> Hour? {
+  proved require every i in 0..newest_first.size, j in 0..i {
+    newest_first[j].issued >= newest_first[i].issued
+  }
+
   // **One run for the hour.** Every stop's view comes from the same three grids.
   claim if succeeds and result is some(found) {
     any Server.sky(_, _, _, _) returned some(sky) {
@@ -56,12 +64,9 @@ fn Server.best_forecast(
   // **No stale hour.** It's from at most 12 hours before any run that was seen to score a stop, and
   // every newer run that reaches the hour was seen.
   claim if succeeds and result is some(found) {
-    (every Server.sky(_, issued, _, _) returned answer {
-      if scores_a_stop(answer, lines) { issued - found.run <= 12h }
-    })
-      and every run in newest_first {
-        if run.issued > found.run and hour <= run.last_hour { was_tried(run.issued) }
-      }
+    not is_too_old(found.run, lines) and every run in newest_first {
+      if run.issued > found.run and hour <= run.last_hour { was_tried(run.issued) }
+    }
   }
 
   // No run that was fetched knows more of the sight lines.
@@ -73,27 +78,51 @@ fn Server.best_forecast(
     }
   }
 
-  // Every run that reaches the hour is tried, unless one has turned out to lack nothing.
+  // Every run that reaches the hour is tried, unless it's too old or one has turned out to lack
+  // nothing.
   claim if succeeds and not (result is some(found) and found.unknown_views() == 0) {
     every run in newest_first {
-      hour > run.last_hour or any Server.sky(_, issued, _, _) returned _ { issued == run.issued }
+      hour > run.last_hour or was_tried(run.issued) or is_too_old(run.issued, lines)
     }
   }
 
-  var candidates = List<Hour>()
+  claim before Server.sky(_, issued, _, _) { not is_too_old(issued, lines) }
+
+  var candidates = List<Hour>(), leading: Moment? = none
   for i, run in newest_first {
     invariant every Server.sky(_, _, _, _) returned answer {
       if answer is some(sky) { candidates.has(Hour.of(sky, lines)) }
     }
 
     invariant every earlier in newest_first[..i] {
-      hour > earlier.last_hour
-        or any Server.sky(_, issued, _, _) returned _ { issued == earlier.issued }
+      hour > earlier.last_hour or was_tried(earlier.issued) or is_too_old(earlier.issued, lines)
     }
 
-    if hour > run.last_hour { continue }
+    invariant every found in candidates {
+      any Server.sky(_, _, _, _) returned some(sky) {
+        sky.low.hour == hour and found == Hour.of(sky, lines)
+      }
+    }
+
+    invariant every Server.sky(_, issued, _, _) returned answer {
+      if scores_a_stop(answer, lines) { leading is some(newest) and issued <= newest }
+    }
+
+    invariant if leading is some(newest) {
+      (any Server.sky(_, issued, _, _) returned answer {
+        issued == newest and scores_a_stop(answer, lines)
+      }) and every later in newest_first[i..] { later.issued <= newest }
+    }
+
+    invariant every found in candidates {
+      (every later in newest_first[i..] { later.issued <= found.run })
+        and if leading is some(newest) { newest - found.run <= 12h }
+    }
+
+    if hour > run.last_hour or (leading else run.issued) - run.issued > max_lag { continue }
     candidate = Hour.of(@sky(run.issued, hour, area) else continue, lines)
     if candidate.unknown_views() == 0 { return candidate }
+    if leading is none and candidate.has_a_score() { leading = run.issued }
     candidates.push(candidate)
   }
 
@@ -102,6 +131,12 @@ fn Server.best_forecast(
 
 spec fn scores_a_stop(answer: Sky?, lines: [sight.Line]) -> Bool {
   answer is some(sky) and any line in lines { sky.view(line) is not none }
+}
+
+spec fn is_too_old(run: Moment, lines: [sight.Line]) -> Bool {
+  any Server.sky(_, issued, _, _) returned answer {
+    scores_a_stop(answer, lines) and issued - run > 12h
+  }
 }
 
 spec fn was_tried(run: Moment) -> Bool {

@@ -17,6 +17,8 @@ pub fn Hour.of(sky: Sky, lines: [sight.Line]) -> Hour {
 
 pub fn Hour.unknown_views(self) -> Size { @views.count(view => view is none) }
 
+pub fn Hour.has_a_score(self) -> Bool { @views.any(view => view is not none) }
+
 // Each dark hour is listed by its start, in order. It's none if no run has all three layers.
 pub data Outlook { hours: Map<Moment, Hour?> }
 
