@@ -12,7 +12,11 @@ pub data FakeRun {
   cover: [Percent; 3] = [0, 0, 0],
   patches: List<Patch> = [],
   unpublished: List<(Moment, Layer)> = [],
+  faults: Map<(Moment, Layer), Fault> = Map(),
 }
+
+// What's sent every time in place of a grid. A status of 0 ends the call with no reply.
+pub type Fault = status(Int) | wrong_hour
 
 // The cells whose centers are in a box, for one hour or for all of them.
 pub data Patch {
@@ -36,9 +40,20 @@ pub fn respond(runs: [FakeRun], request: PeerRequest) -> FakeResponse {
     }
     ["GET", "clouds"] => {
       grid = grid_for(runs, request.query) else return FakeResponse { status: 404 }
-      FakeResponse { body: json.encode(grid) }
+      run = runs.first_where(each => each.issued == grid.run) else panic("the grid is of a run")
+      match run.faults.get((grid.hour, grid.layer)) {
+        none => FakeResponse { body: json.encode(grid) }
+        some(fault) => fault.in_place_of(grid)
+      }
     }
     else => FakeResponse { status: 404 }
+  }
+}
+
+fn Fault.in_place_of(self, grid: Grid) -> FakeResponse {
+  match self {
+    :status(status) => FakeResponse { status }
+    :wrong_hour => FakeResponse { body: json.encode(Grid { ..grid, hour: grid.hour + 1h }) }
   }
 }
 

@@ -9,7 +9,7 @@ import server/scenarios {
   set_peer, set_peer_behavior, wait, write_file,
 }
 import ./clouds
-import ./fake_forecast { FakeRun, Patch }
+import ./fake_forecast { FakeRun, Fault, Patch }
 import ./helpers { utc }
 import ./page_reader { Reader, section }
 import ./random_night { Night }
@@ -400,6 +400,34 @@ test "a new run that scores no stop doesn't rule out last week's" {
     result = plan_two_stops()
     expect ["Inari", "Nellim"].all(stop => row(result, stop) == all_evening("100%"))
     expect row(result, "Forecast run") == all_evening("2 Jan 2028 14:00")
+  })
+}
+
+fn on_every_grid(fault: Fault) -> Map<(Moment, sight.Layer), Fault> {
+  hours = ["17:00", "18:00", "19:00"].map(time => utc("2028-01-09T{time}"))
+  Map.of(hours.flat_map(hour => sight.Layer.all.map(layer => (hour, layer))), grid => (grid, fault))
+}
+
+test "an older run that fails doesn't cost the guide the plan" {
+  Peers.runs = two_runs(20, older_by: 6h)
+  Peers.runs[1].faults = on_every_grid(each(Fault.status(410), :status(500), :wrong_hour))
+  with_servers(() => {
+    result = plan_two_stops()
+    expect result.exit_code == 0
+    expect row(result, "Inari") == all_evening("80% L")
+      and row(result, "Nellim") == all_evening("?")
+    expect result.stdout.contains("Route: 85 min of photography, about 68 of them clear")
+    expect result.stdout.contains("Set up at Inari\n  19:50-21:15  Photograph")
+    expect result.stdout.contains("Fallback if Inari clouds over\n  None:")
+  })
+}
+
+test "a run that fails before a leading run is found ends the command" {
+  Peers.runs = two_runs(20, older_by: 6h)
+  Peers.runs[0].faults = on_every_grid(:status(410))
+  with_servers(() => {
+    result = plan_two_stops()
+    expect result.exit_code == 3 and result.stdout == ""
   })
 }
 
