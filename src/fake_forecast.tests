@@ -16,7 +16,19 @@ pub data FakeRun {
 }
 
 // What's sent every time in place of a grid. A status of 0 ends the call with no reply.
-pub type Fault = status(Int) | wrong_hour
+pub type Fault =
+  | status(Int)
+  | too_slow
+  | not_json
+  | out_of_range
+  | wrong_run
+  | wrong_hour
+  | wrong_layer
+
+pub fn Fault.of_each_kind() -> List<Fault> {
+  [0, 204, 301, 400, 403, 408, 410, 429, 500, 503].map(status => Fault.status(status))
+    + [:too_slow, :not_json, :out_of_range, :wrong_run, :wrong_hour, :wrong_layer]
+}
 
 // The cells whose centers are in a box, for one hour or for all of them.
 pub data Patch {
@@ -53,7 +65,15 @@ pub fn respond(runs: [FakeRun], request: PeerRequest) -> FakeResponse {
 fn Fault.in_place_of(self, grid: Grid) -> FakeResponse {
   match self {
     :status(status) => FakeResponse { status }
+    :too_slow => FakeResponse { body: json.encode(grid), delay_ms: 11_000 }
+    :not_json => FakeResponse { body: "<html>" }
+    :out_of_range => FakeResponse { body: json.encode(grid).replace("]]", ",101]]") }
+    :wrong_run => FakeResponse { body: json.encode(Grid { ..grid, run: grid.run + 1h }) }
     :wrong_hour => FakeResponse { body: json.encode(Grid { ..grid, hour: grid.hour + 1h }) }
+    :wrong_layer => {
+      layer = Layer.all[(Int(grid.layer) + 1) % 3]
+      FakeResponse { body: json.encode(Grid { ..grid, layer }) }
+    }
   }
 }
 

@@ -86,6 +86,20 @@ fn Server.best_forecast(
     }
   }
 
+  // A run that fails ends the search just when no run as new has been seen to score a stop.
+  claim if fails {
+    Server.sky failed _
+      and every Server.sky(_, _, _, _) returned answer { not scores_a_stop(answer, lines) }
+  }
+
+  claim if succeeds {
+    every Server.sky(_, lost, _, _) failed _ {
+      any Server.sky(_, issued, _, _) returned answer {
+        scores_a_stop(answer, lines) and issued >= lost
+      }
+    }
+  }
+
   claim before Server.sky(_, issued, _, _) { not is_too_old(issued, lines) }
 
   var candidates = List<Hour>(), leading: Moment? = none

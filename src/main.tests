@@ -422,6 +422,20 @@ test "an older run that fails doesn't cost the guide the plan" {
   })
 }
 
+test "however a grid fails after the leading run, it's as if it weren't published" {
+  grid = (utc("2028-01-09T18:00"), each(sight.Layer.all))
+  Peers.runs = two_runs(20, older_by: 6h)
+  Peers.runs[1].unpublished = [grid]
+  with_servers(() => {
+    expected = plan_two_stops().stdout
+    Peers.runs[1].unpublished = []
+    Peers.runs[1].faults[grid] = each(Fault.of_each_kind())
+    result = plan_two_stops()
+    expect result.exit_code == 0 and result.stdout == expected
+    expect row(result, "Forecast run") == "Sun 08:00 | Sun 14:00 | Sun 08:00"
+  })
+}
+
 test "a run that fails before a leading run is found ends the command" {
   Peers.runs = two_runs(20, older_by: 6h)
   Peers.runs[0].faults = on_every_grid(:status(410))
@@ -439,6 +453,12 @@ test "each hour comes from the best run that's within 12 hours of its leading ru
   with_servers(() => {
     write_file("tour.json", random_runs.tour_file())
     result = run_command("tour.json --leave 20:00 --back-by 02:00")
+    if hours.any(hour => history.ends_the_command(hour)) {
+      expect result.exit_code == 3 and result.stdout == ""
+      return
+    }
+
+    expect result.exit_code is 0 | 1
     for column, hour in hours {
       best = history.best(hour)
       printed = row(result, "Forecast run").split_text(" | ")[column]

@@ -2,13 +2,14 @@
 import json
 import random
 import ./clouds { Percent }
-import ./fake_forecast { FakeRun, Patch }
+import ./fake_forecast { FakeRun, Fault, Patch }
 import ./helpers { tour_of, utc }
 import ./sight { Layer }
 import ./tour { Stop, Tour }
 
-// What one run has of one hour: the low cloud on each stop's line, or none if it lacks a layer.
-pub data Offer { issued: Moment, covers: List<Percent?>? }
+// What one run has of one hour: the low cloud on each stop's line, or none if a layer isn't
+// published or is broken.
+pub data Offer { issued: Moment, covers: List<Percent?>?, is_broken: Bool = false }
 
 pub data History { runs: List<FakeRun>, offers: Map<Moment, List<Offer>> }
 
@@ -26,10 +27,18 @@ pub fn new(edit rng: random.Rng, hours: [Moment]) -> History {
   gaps = [1s, 1h, 6h, 6h, 6h, 11h, 12h, 12h + 1s, 24h * 7]
   var history = History { runs: [], offers: Map.of(hours, hour => (hour, List<Offer>())) }
   var issued = utc("2027-03-01T06:00") - 24h * rng.below(3)
-  for _ in 0..2 + rng.below(5) {
+  first_that_breaks = rng.below(4)
+  for i in 0..2 + rng.below(5) {
     var run = FakeRun { issued, last_hour: hours[hours.size - 1] - 1h * rng.below(3) }
     for hour in hours {
-      if hour <= run.last_hour { history.offers[hour].push(publish(edit rng, edit run, hour)) }
+      if hour > run.last_hour { continue }
+      offer = if i >= first_that_breaks and rng.below(5) == 0 {
+        break_a_layer(edit rng, edit run, hour)
+      } else {
+        publish(edit rng, edit run, hour)
+      }
+
+      history.offers[hour].push(offer)
     }
 
     history.runs.push(run)
@@ -38,6 +47,12 @@ pub fn new(edit rng: random.Rng, hours: [Moment]) -> History {
 
   rng.shuffle(edit history.runs)
   history
+}
+
+fn break_a_layer(edit rng: random.Rng, edit run: FakeRun, hour: Moment) -> Offer {
+  faults = Fault.of_each_kind()
+  run.faults[(hour, Layer.all[rng.below(3)])] = faults[rng.below(faults.size)]
+  Offer { issued: run.issued, covers: none, is_broken: true }
 }
 
 fn publish(edit rng: random.Rng, edit run: FakeRun, hour: Moment) -> Offer {
@@ -59,12 +74,18 @@ fn publish(edit rng: random.Rng, edit run: FakeRun, hour: Moment) -> Offer {
 fn Offer.scores(self) -> Int? { (try @covers).count(cover => cover is not none) }
 
 // Returns when the hour's leading run was issued.
-pub fn History.leading(self, hour: Moment) -> Moment? {
+fn History.leading(self, hour: Moment) -> Moment? {
   @offers[hour].filter(offer => (offer.scores() else 0) > 0).map(offer => offer.issued).max()
 }
 
 pub fn History.is_too_old(self, issued: Moment, hour: Moment) -> Bool {
   @leading(hour) is some(leading) and issued < leading - 12h
+}
+
+// Says whether a broken run comes before the hour has a leading run.
+pub fn History.ends_the_command(self, hour: Moment) -> Bool {
+  leading = @leading(hour)
+  @offers[hour].any(offer => offer.is_broken and offer.issued >= (leading else offer.issued))
 }
 
 pub fn History.best(self, hour: Moment) -> Offer? {
