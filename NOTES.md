@@ -4,8 +4,6 @@
 - SPEC.md names no real forecast server or road server, so this project defines both protocols
   (README.md). Which services will it really call? Each has one small module to adapt. Four
   grids are fetched at once, and a server that allows only three calls a second often ends the command.
-- Should an older run that can't be fetched end the command? Here it does, even with a 410 for a
-  withdrawn run, and when the newest run lacks just one stop's line. It could be skipped instead.
 - SPEC.md doesn't say what "a fallback" is. Here it's a second whole evening, from the base, that
   does without the place that the route relies on most. It often leaves when the route does, so it's
   no help once the guide is out. Should it start from that place instead?
@@ -19,7 +17,7 @@
 
 ## Rules that must always hold
 1. The low, middle and high clouds for any one hour come from the same forecast run.
-2. A cell that the forecast lacks never counts as clear, and I'm never sent to photograph through it.
+2. A missing cell or a failed grid never counts as clear, and I'm never sent to photograph through it.
 3. A stop is judged by the clouds along its viewing direction, however far off, and not by those
    overhead.
 4. I'm never on a road while it's closed, on the route or on the fallback.
@@ -43,8 +41,9 @@
   run that's shown is the newest that has all three layers, if any has.
 - A leading run may be of any age. A run's time is printed with the full date unless it's from the day
   of leaving or the day before.
-- Only a 404 means that a grid isn't published. Any other failure, a grid with the wrong labels or a
-  value that's out of range ends the command.
+- Only a 404 means that a grid isn't published. Once an hour has its leading run, an older run that
+  fails in any way after its tries, even by a wrong label or a value that's out of range, is passed
+  over for that hour. Any other failure ends the command.
 - A call gets three tries after a 5xx, a 408, a 429, a timeout or a broken connection. It may get
   fewer if the server asks for a long wait, or has been failing for over ten seconds.
 - It's dark when the sun is at least 12 degrees below the horizon. The moon is ignored.

@@ -89,6 +89,7 @@ optional, and with no `until` it lasts until further notice.
 - No hour comes from a run more than 12 hours older than its *leading run*, the newest listed one that
   has all three layers and scores a stop, and nothing older is fetched for it. Every other run that
   reaches the hour is tried, until one lacks nothing.
+- The search for an hour fails just when a run fails before the leading run is found.
 - A sight line is followed as a row of points. It has no score if the forecast lacks the cell under
   any of them, and is never scored clearer than any of those cells. The score is exactly the product
   of the clear shares of each layer's cloudiest cell, among those that were found on the line, and

@@ -62,7 +62,7 @@ fn Server.best_forecast(
   }
 
   // **No stale hour.** It's from at most 12 hours before any run that was seen to score a stop, and
-  // every newer run that reaches the hour was seen.
+  // every newer run that reaches the hour was tried.
   claim if succeeds and result is some(found) {
     not is_too_old(found.run, lines) and every run in newest_first {
       if run.issued > found.run and hour <= run.last_hour { was_tried(run.issued) }
@@ -122,6 +122,10 @@ fn Server.best_forecast(
       if scores_a_stop(answer, lines) { leading is some(newest) and issued <= newest }
     }
 
+    invariant every Server.sky(_, lost, _, _) failed _ {
+      leading is some(newest) and lost <= newest
+    }
+
     invariant if leading is some(newest) {
       (any Server.sky(_, issued, _, _) returned answer {
         issued == newest and scores_a_stop(answer, lines)
@@ -134,7 +138,13 @@ fn Server.best_forecast(
     }
 
     if hour > run.last_hour or (leading else run.issued) - run.issued > max_lag { continue }
-    candidate = Hour.of(@sky(run.issued, hour, area) else continue, lines)
+    published = @sky(run.issued, hour, area) catch e {
+      // Until there's a leading run, this might have been it, and an older one could be stale.
+      if leading is none { fail e }
+      continue
+    }
+
+    candidate = Hour.of(published else continue, lines)
     if candidate.unknown_views() == 0 { return candidate }
     if leading is none and candidate.has_a_score() { leading = run.issued }
     candidates.push(candidate)
@@ -154,7 +164,8 @@ spec fn is_too_old(run: Moment, lines: [sight.Line]) -> Bool {
 }
 
 spec fn was_tried(run: Moment) -> Bool {
-  any Server.sky(_, issued, _, _) returned _ { issued == run }
+  (any Server.sky(_, issued, _, _) returned _ { issued == run })
+    or any Server.sky(_, issued, _, _) failed _ { issued == run }
 }
 
 // Returns none unless the run has published all three layers of the hour.
