@@ -42,12 +42,23 @@ const road_list: Str = """
   """
 
 // `closures` is the JSON for those of the road to Inari. The next call for a grid gets the status
-// `hiccup`, if there is one.
+// `hiccup`, if there is one. With a `limit`, the forecast server refuses the calls that are over
+// it.
 shared type Servers {
   runs: List<FakeRun>,
   closures: Text = "",
   hiccup: u16? = none,
+  limit: RateLimit? = none,
   calls: List<PeerRequest> = [],
+}
+
+data RateLimit { per_second: Int, answered: List<Moment> = [] }
+
+fn RateLimit.admits(edit self, now: Moment) -> Bool {
+  @answered.retain(at => now - at < 1s)
+  if @answered.size >= @per_second { return false }
+  @answered.push(now)
+  true
 }
 
 Servers is Peers {
@@ -57,7 +68,14 @@ Servers is Peers {
       return FakeResponse { status }
     }
 
-    if request.peer == "forecast" { return fake_forecast.respond(@runs, request) }
+    if request.peer == "forecast" {
+      if edit @limit is some(limit) and not limit.admits(request.at) {
+        return FakeResponse { status: 429 }
+      }
+
+      return fake_forecast.respond(@runs, request)
+    }
+
     expect request.route == ["GET", "roads"]
     FakeResponse { body: road_list.replace("CLOSURES", @closures) }
   }
@@ -476,6 +494,29 @@ test "each hour comes from the best run that's within 12 hours of its leading ru
         (time.parse(call.query["run"]), time.parse(call.query["hour"])) else panic("not a time")
       expect not history.is_too_old(run, hour)
     }
+  })
+}
+
+// ## Busy servers
+
+test "a server that takes three calls a second gives the same page as one with no limit" {
+  Peers.runs = two_runs(20, older_by: 6h)
+  with_servers(() => {
+    usual = plan_two_stops()
+    Peers.limit = RateLimit { per_second: 3 }
+    expect plan_two_stops() == usual and usual.exit_code == 0
+  })
+}
+
+test "a server that always asks for four seconds is tried eight times" {
+  Peers.runs = two_runs(20, older_by: 6h)
+  with_servers(() => {
+    headers: List<(Text, Text)> = [("Retry-After", "4")]
+    set_peer_behavior("forecast", Behavior { response: :status(429), headers })
+    since = checkpoint()
+    expect plan_two_stops().exit_code == 3
+    calls = since.outgoing_calls("GET /runs")
+    expect calls.map(call => (call.at - calls[0].at) / 1000) == [0, 4, 8, 12, 16, 20, 24, 28]
   })
 }
 
