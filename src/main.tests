@@ -8,6 +8,7 @@ import server/scenarios {
   Behavior, CommandResult, FakeResponse, PeerRequest, Peers, checkpoint, peer_address, run_command,
   set_peer, set_peer_behavior, wait, write_file,
 }
+import ./busy_server { Hiccup, RateLimit }
 import ./clouds
 import ./fake_forecast { FakeRun, Fault, Patch }
 import ./helpers { utc }
@@ -41,39 +42,26 @@ const road_list: Str = """
   ]\}
   """
 
-// `closures` is the JSON for those of the road to Inari. The next call for a grid gets the status
-// `hiccup`, if there is one. With a `limit`, the forecast server refuses the calls that are over
-// it.
+// `closures` is the JSON for those of the road to Inari. `hiccups` has the replies to the next
+// calls for a path, such as "clouds". `limit` only applies to the forecast server.
 shared type Servers {
   runs: List<FakeRun>,
   closures: Text = "",
-  hiccup: u16? = none,
+  hiccups: Map<Text, List<Hiccup>> = Map(),
   limit: RateLimit? = none,
   calls: List<PeerRequest> = [],
-}
-
-data RateLimit { per_second: Int, answered: List<Moment> = [] }
-
-fn RateLimit.admits(edit self, now: Moment) -> Bool {
-  @answered.retain(at => now - at < 1s)
-  if @answered.size >= @per_second { return false }
-  @answered.push(now)
-  true
 }
 
 Servers is Peers {
   fn respond(edit self, request: PeerRequest) -> FakeResponse {
     @calls.push(request)
-    if request.route == ["GET", "clouds"] and @hiccup.take() is some(status) {
-      return FakeResponse { status }
+    if edit @hiccups.get(request.route[1]) is some(next) and not next.is_empty() {
+      return next.remove(0).response(request.at)
     }
 
     if request.peer == "forecast" {
-      if edit @limit is some(limit) and not limit.admits(request.at) {
-        return FakeResponse { status: 429 }
-      }
-
-      return fake_forecast.respond(@runs, request)
+      response = fake_forecast.respond(@runs, request)
+      return if edit @limit is some(limit) { limit.apply(response, request.at) } else { response }
     }
 
     expect request.route == ["GET", "roads"]
@@ -335,8 +323,8 @@ test "only a 404 says that a grid isn't published" {
 test "one 500 among the grids doesn't cost the guide the plan" {
   with_servers(() => {
     usual = plan_evening()
-    Peers.hiccup = 500
-    expect plan_evening() == usual and usual.exit_code == 0 and Peers.hiccup is none
+    Peers.hiccups["clouds"] = [:error]
+    expect plan_evening() == usual and usual.exit_code == 0 and Peers.hiccups["clouds"].is_empty()
   })
 }
 
@@ -517,6 +505,67 @@ test "a server that always asks for four seconds is tried eight times" {
     expect plan_two_stops().exit_code == 3
     calls = since.outgoing_calls("GET /runs")
     expect calls.map(call => (call.at - calls[0].at) / 1000) == [0, 4, 8, 12, 16, 20, 24, 28]
+  })
+}
+
+type Hiccups = List<Hiccup> where it.size <= 12
+
+// Runs a command in which one call meets these hiccups, and checks when it's tried and given up.
+fn check_tries(path: Str, hiccups: [Hiccup]) {
+  (Peers.hiccups[path], Peers.calls) = (copy hiccups, [])
+  result = run_command("tour.json --leave 20:00 --back-by 21:00")
+  calls = Peers.calls.filter(call => call.route[1] == path)
+  tries = calls.filter(call => call.query == calls[0].query).map(call => call.at)
+  busy_server.check_tries(hiccups, tries)
+
+  // This evening is too short for a route.
+  expect result.exit_code == if tries.size > hiccups.size { 1 } else { 3 }
+}
+
+test "a call waits out each 429 for up to 30 seconds, and keeps its three tries" (
+  hiccups: Hiccups,
+) {
+  with_servers(() => check_tries(each("runs", "clouds", "roads"), hiccups))
+}
+
+test "the three tries and the 30 seconds are counted across all of a call's failures" {
+  hiccups: List<Hiccup> = each(
+    List.filled(29, Hiccup.busy),
+    List.filled(40, Hiccup.busy),
+    List.filled(400, Hiccup.busy_for(0)),
+    [:error, :busy, :busy, :error, :busy, :busy],
+    [:error, :busy, :error, :busy, :error],
+    [:busy_for(29), :stall, :stall],
+    [:stall, :stall, :busy_for(9)],
+    [:stall, :stall, :busy_for(11)],
+    [:busy_for(20), :error, :busy_for(20)],
+    [:busy_for(31)],
+  )
+  with_servers(() => check_tries(each("runs", "clouds", "roads"), hiccups))
+}
+
+test "no hour of a long night is crowded out of a busy server by the others" (seed: u64) {
+  var rng = random.new(seed)
+  [newest, oldest] = two_runs(20, older_by: 6h) else panic("there are two")
+  Peers.runs = [newest, FakeRun { ..newest, issued: newest.issued - 3h }, oldest]
+  night = "--date 2028-01-09 --leave 16:00 --back-by 08:00"
+  with_servers(() => {
+    usual = plan_two_stops(night)
+    Peers.limit = RateLimit {
+      per_second: 1 + rng.below(3),
+      retry_after: if rng.below(2) == 0 { none } else { 1 + rng.below(2) },
+      delays_ms: List.filled_by(20, _ => rng.below(if rng.below(4) == 0 { 900 } else { 10 })),
+    }
+
+    expect plan_two_stops(night) == usual and usual.exit_code == 0
+  })
+}
+
+test "servers that never refuse aren't waited for" {
+  Peers.runs = two_runs(20, older_by: 6h)
+  with_servers(() => {
+    start = Clock.now()
+    expect plan_two_stops().exit_code == 0 and Clock.now() - start < 50ms
   })
 }
 
