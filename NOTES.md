@@ -2,8 +2,7 @@
 
 ## Open questions
 - SPEC.md names no real forecast server or road server, so this project defines both protocols
-  (README.md). Which services will it really call? Each has one small module to adapt. Four
-  grids are fetched at once, and a server that allows only three calls a second often ends the command.
+  (README.md). Which services will it really call? Each has one small module to adapt.
 - SPEC.md doesn't say what "a fallback" is. Here it's a second whole evening, from the base, that
   does without the place that the route relies on most. It often leaves when the route does, so it's
   no help once the guide is out. Should it start from that place instead?
@@ -44,8 +43,13 @@
 - Only a 404 means that a grid isn't published. Once an hour has its leading run, an older run that
   fails in any way after its tries, even by a wrong label or a value that's out of range, is passed
   over for that hour. Any other failure ends the command.
-- A call gets three tries after a 5xx, a 408, a 429, a timeout or a broken connection. It may get
-  fewer if the server asks for a long wait, or has been failing for over ten seconds.
+- A call gets three tries after a 5xx, a 408, a timeout or a broken connection, even if they take over
+  30 seconds. It may get fewer if one of those asks for a long wait.
+- A 429 doesn't use up a try. The call waits as long as Retry-After asks, but at least a tenth of a
+  second, or for a second if that's absent or unreadable. It fails if its next try would then come more
+  than 30 seconds after its first.
+- Four hours are fetched at once. While a call has been put off by 429s for over ten seconds, no new
+  call to that server starts, so that the other hours can't crowd it out.
 - It's dark when the sun is at least 12 degrees below the horizon. The moon is ignored.
 - The best route has the highest sum of scores over its minutes of photography. Ties go to less
   driving, then to the earlier return, and then to leaving later.

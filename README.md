@@ -122,5 +122,6 @@ printed, and that its timetable, which has an entry for each timed line:
 - Working out the evening from the command line and today's date, in several time zones and on the
   nights when the clocks change.
 - What's asked of the servers, and reading their replies, against fake servers that fail in many ways.
+  So is when a call is tried again or given up, and that a rate limit doesn't change the page.
   A script runs the built program on 9,660 roads, 100 stops and 24 hours, which takes about a second
   and 80 MB.

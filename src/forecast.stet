@@ -16,11 +16,11 @@ const hours_at_once = 4
 // How much older than an hour's leading run its scores may be.
 const max_lag = 12h
 
-pub type Server { api: web.Client }
+pub type Server { api: retries.Client }
 
 pub fn from_settings() -> Server {
   url = settings.url("FORECAST_URL") else fail error.bad_request("FORECAST_URL isn't set")
-  Server { api: web.Client { site: web.site(url), retry: retries.policy() } }
+  Server { api: retries.Client("forecast", web.site(url)) }
 }
 
 // `last_hour` is how far the run will reach once it's all published.
@@ -193,7 +193,7 @@ fn Server.grid(self, run: Moment, hour: Moment, layer: Layer, area: Area) -> Gri
   }
 
   claim if succeeds and result is some(grid) {
-    any web.Client.get_json<Grid>(_, _) returned reply { identical(grid, reply) }
+    any web.Response.parse_json<Grid>(_) returned reply { identical(grid, reply) }
   }
 
   Area { south, north, west, east } = area

@@ -328,9 +328,9 @@ test "one 500 among the grids doesn't cost the guide the plan" {
   })
 }
 
-test "every call is tried three times if its failure may pass, and otherwise once" {
+test "short of a 429, a call is tried three times if its failure may pass, and otherwise once" {
   (peer, path) = each(("forecast", "/runs"), ("forecast", "/clouds"), ("roads", "/roads"))
-  passing = List.filled_by(100, i => 500 + i) + [408, 429]
+  passing = List.filled_by(100, i => 500 + i) + [408]
   status = each(passing + [400, 401, 403, 410])
   with_servers(() => {
     set_peer_behavior(peer, Behavior { path, response: :status(status) })
@@ -558,6 +558,15 @@ test "no hour of a long night is crowded out of a busy server by the others" (se
     }
 
     expect plan_two_stops(night) == usual and usual.exit_code == 0
+  })
+}
+
+test "an older run that's always refused holds up the plan just once, and is passed over" {
+  Peers.runs = two_runs(20, older_by: 6h)
+  Peers.runs[1].faults = on_every_grid(:status(429))
+  with_servers(() => {
+    start = Clock.now()
+    expect row(plan_two_stops(), "Inari") == all_evening("80% L") and Clock.now() - start < 31s
   })
 }
 

@@ -140,11 +140,11 @@ fn Road.joined_with(self, again: Road) -> Road {
   Road { ..self, minutes: max(@minutes, again.minutes), closures }
 }
 
-pub type Server { api: web.Client }
+pub type Server { api: retries.Client }
 
 pub fn from_settings() -> Server {
   url = settings.url("ROADS_URL") else fail error.bad_request("ROADS_URL isn't set")
-  Server { api: web.Client { site: web.site(url), retry: retries.policy() } }
+  Server { api: retries.Client("roads", web.site(url)) }
 }
 
 data RoadList { roads: List<Road> }
@@ -152,7 +152,7 @@ RoadList is Json
 
 pub fn Server.roads(self, night: Evening) -> List<Road> {
   claim if succeeds {
-    any web.Client.get_json<RoadList>(_, _) returned reply { result == merged(reply.roads) }
+    any web.Response.parse_json<RoadList>(_) returned reply { result == merged(reply.roads) }
   }
 
   merged(@api.get_json<RoadList>("/roads?from={night.leave}&until={night.back_by}").roads)
