@@ -950,6 +950,32 @@ test "today is the day on the tour's clock, even when it's another day in UTC" {
   })
 }
 
+test "after midnight, the plan is for the rest of tonight" {
+  (date, times) = each(
+    ("", "00:30 EET, back by Mon 03:00 EET"),
+    (" --date 2028-01-10", "19:00 EET, back by Tue 03:00 EET"),
+  )
+  Peers.runs = two_runs(20, older_by: 6h)
+  with_servers(() => {
+    wait(utc("2028-01-09T22:29") + 30s - Clock.now())
+    result = plan_two_stops("--leave 19:00 --back-by 03:00{date}")
+    expect result.stdout.starts_with("From Ivalo, Mon 10 Jan 2028 {times}\n")
+  })
+}
+
+test "tonight lasts until --back-by, even with no whole minute left" {
+  Peers.runs = two_runs(20, older_by: 6h)
+  with_servers(() => {
+    wait(utc("2028-01-10T00:59") + 30s - Clock.now())
+    late = run_command("tour.json --leave 19:00 --back-by 03:00")
+    expect late.exit_code == 2 and late.stderr.contains("no time is left")
+
+    wait(utc("2028-01-10T01:00") - Clock.now())
+    next = plan_two_stops("--leave 19:00 --back-by 03:00").stdout
+    expect next.starts_with("From Ivalo, Mon 10 Jan 2028 19:00 EET, back by Tue 03:00 EET\n")
+  })
+}
+
 // ## The command line
 
 test "no server is called for an evening with no dark" {
