@@ -976,6 +976,41 @@ test "tonight lasts until --back-by, even with no whole minute left" {
   })
 }
 
+test "with no date, the plan is for the evening that's under way, or else today's" (seed: u64) {
+  var rng = random.new(seed)
+  zones = [("Europe/Helsinki", 2h), ("Asia/Tokyo", 9h), ("America/Anchorage", -9h)]
+  (time_zone, offset) = zones[rng.below(3)]
+
+  // These are as the tour's clock shows them. Now is often near midnight or an end of the evening.
+  midnight = utc("2028-01-01T00:00")
+  leave = midnight + 1m * rng.below(1440)
+  length = 1m * (1 + rng.below(1439))
+  marks = [midnight, leave, leave + length, midnight + 1m * rng.below(1440)]
+  now = marks[rng.below(4)] + 1m * (rng.below(5) - 2) + 1s * (1 + rng.below(58))
+
+  starts = List.filled_by(5, i => leave + 24h * (i - 2))
+  under_way = starts.first_where(start => start <= now < start + length)
+  todays = starts.first_where(start => time.date(start) == time.date(now))
+  start = (under_way else todays) else panic("every day has an evening")
+  (from, until) = (max(start, now.round_up(1m)), start + length)
+
+  Peers.runs = []
+  with_servers(() => {
+    // This far north, it's dark all day.
+    polar = tour_file.replace("69.05", "85").replace(`"base"`, `"time_zone": "ZONE", "base"`)
+    write_file("tour.json", polar.replace("ZONE", time_zone))
+    wait(now - offset - Clock.now())
+    times = "--leave {zone.format("%H:%M", leave)} --back-by {zone.format("%H:%M", until)}"
+    result = run_command("tour.json {times}")
+    if from < until {
+      expect result.stdout.starts_with(zone.format("From Ivalo, %a %-d %b %Y %H:%M ", from))
+      expect result.stdout.contains(zone.format(", back by %a %H:%M ", until))
+    } else {
+      expect result.exit_code == 2 and result.stderr.contains("no time is left")
+    }
+  })
+}
+
 // ## The command line
 
 test "no server is called for an evening with no dark" {
