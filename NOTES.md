@@ -6,8 +6,6 @@
 - SPEC.md doesn't say what "a fallback" is. Here it's a second whole evening, from the base, that
   does without the place that the route relies on most. It often leaves when the route does, so it's
   no help once the guide is out. Should it start from that place instead?
-- Just after midnight, should `--leave 19:00 --back-by 03:00` mean the evening that's under way?
-  Here it plans the next one, and only the heading's date says so.
 - SPEC.md has no aurora forecast, so the guide gives each stop's viewing direction.
 - SPEC.md doesn't say what it means if the road server lists a road twice, as it might for each
   direction. Here a closure on either entry closes it both ways. Are there one-way closures?
@@ -25,6 +23,7 @@
 6. Photography time is only planned when it's dark at that stop.
 7. No hour's scores come from a run more than 12 hours older than that hour's *leading run*, which is
    the newest that has all three layers of the hour and gives a score, even 0%, for at least one stop.
+8. With no `--date`, an evening that's under way is never swapped for the next one.
 
 ## Other rules
 - Low cloud is from 0 to 2 km above the stop, middle from 2 to 6, and high from 6 to 12. Hills and
@@ -61,8 +60,9 @@
 - The cameras are packed whenever the view falls below the minimum, and set up again if it recovers.
 - The fallback makes no visit at the place that gives the route the most clear sky, but may drive
   through it, and may share the route's other stops. Having no fallback isn't a failure.
-- `--date` is the day of leaving, and is today by the tour's clock unless it's given, even just after
-  midnight. `--back-by` is on the next day if it's earlier than `--leave`, and they can't be equal.
+- `--date` is the day of leaving. Without it, that's yesterday until the tour's clock first shows or
+  skips past that evening's `--back-by`, and otherwise today. `--back-by` is on the next day if it's
+  earlier than `--leave`, and they can't be equal.
 - If `--leave` has passed, the route starts from the base at the next whole minute.
 - If a change of the clocks gives a time two meanings, the evening is the shorter one.
 - A base or a stop that's on none of the server's roads is a mistake in the tour.

@@ -6,6 +6,9 @@ the dark hours, and prints the route with the most clear sky to photograph, and 
 
     gap-in-the-clouds TOUR --leave HH:MM --back-by HH:MM [--date YYYY-MM-DD]
 
+`--date` is the day of leaving. Without it, the plan is for what's left of the evening that's under
+way, even after midnight, or else for today's.
+
 `FORECAST_URL` and `ROADS_URL` say where the servers are. It exits with 0 if it found a route, 1 if
 there's none, 2 for a mistake in the command line, the settings or the tour, and 3 if a server failed.
 
@@ -119,8 +122,8 @@ printed, and that its timetable, which has an entry for each timed line:
   stop is scored in the direction that's printed, and that the grids asked for cover its line.
 - That every listed run is considered and the newest wins a tie, and which hour and stop a score is
   used for.
-- Working out the evening from the command line and today's date, in several time zones and on the
-  nights when the clocks change.
+- Working out the evening from the command line and the clock, in several time zones, after midnight
+  and on the nights when the clocks change.
 - What's asked of the servers, and reading their replies, against fake servers that fail in many ways.
   So is when a call is tried again or given up, and that a rate limit doesn't change the page.
   A script runs the built program on 9,660 roads, 100 stops and 24 hours, which takes about a second

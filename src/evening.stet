@@ -15,11 +15,32 @@ pub fn on(
   back_by: time.TimeOfDay,
   local: Zone,
 ) -> Evening? {
-  is_same_day = back_by.ms_since_midnight() > leave.ms_since_midnight()
-  last_date = if is_same_day { date } else { try date.plus_days(1) }
+  last_date = if is_before(leave, back_by) { date } else { try date.plus_days(1) }
   (_, start) = meanings(local, LocalTime { date, time: leave })
   (end, _) = meanings(local, LocalTime { date: last_date, time: back_by })
   Evening { leave: start.round_up(1m), back_by: end.round_down(1m) }
+}
+
+// Returns yesterday if its evening is still under way, and otherwise today. It's under way until
+// the clock first shows `back_by` or skips past it.
+pub fn day_of_leaving(
+  now: Moment,
+  leave: time.TimeOfDay,
+  back_by: time.TimeOfDay,
+  local: Zone,
+) -> time.Date {
+  wall = local.to_local(now)
+  has_reached_back_by = match local.to_moment(LocalTime { date: wall.date, time: back_by }) {
+    :unique(first) | :ambiguous(first, _) => now >= first
+    :skipped(_, _) => is_before(back_by, wall.time)
+  }
+
+  if is_before(leave, back_by) or has_reached_back_by { return wall.date }
+  wall.date.plus_days(-1) else panic("the clock is past the year 0")
+}
+
+fn is_before(one: time.TimeOfDay, other: time.TimeOfDay) -> Bool {
+  one.ms_since_midnight() < other.ms_since_midnight()
 }
 
 // Returns the earliest and the latest instant that a time on the clock could mean.

@@ -21,9 +21,9 @@ import ./tour { Tour }
 // Plans an evening of aurora photography around the clouds and the closed roads.
 data Options {
   file: cli.File,
-  leave: time.TimeOfDay,    // the earliest time to leave the base
+  leave: time.TimeOfDay,  // the earliest time to leave the base
   back_by: time.TimeOfDay,  // the promised time of return
-  date: time.Date?,         // the day of leaving, if it isn't today
+  date: time.Date?,  // the day of leaving, if it isn't today's evening or one that's under way
 }
 
 Options is cli.Cli {
@@ -48,7 +48,8 @@ fn requested_evening(options: Options, local: Zone) -> Evening {
     fail failure(:bad_input, "--leave and --back-by are the same time")
   }
 
-  date = options.date else local.to_local(Clock.now()).date
+  date =
+    options.date else evening.day_of_leaving(Clock.now(), options.leave, options.back_by, local)
   evening.on(date, options.leave, options.back_by, local)
     else fail failure(:bad_input, "--date is too far ahead")
 }

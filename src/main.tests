@@ -601,7 +601,7 @@ test "the evening's closures are asked for and listed, with the server's text ma
 test "the roads are asked about the whole of a long evening" {
   with_servers(() => {
     since = checkpoint()
-    expect run_command("tour.json --leave 12:01 --back-by 11:59").exit_code == 0
+    expect run_command("tour.json --date 2027-03-01 --leave 12:01 --back-by 11:59").exit_code == 0
     [call] = since.outgoing_calls("GET /roads") else panic("the roads are asked for once")
     expect call.contains("from=2027-03-01T10%3A01") and call.contains("until=2027-03-02T09%3A59")
   })
@@ -936,16 +936,19 @@ test "every time that's given or printed is on the tour's clock" {
 }
 
 test "today is the day on the tour's clock, even when it's another day in UTC" {
-  (time_zone, now, expected) = each(
-    ("Europe/Helsinki", "2027-03-01T22:30", "Tue 2 Mar 2027 20:00 EET"),
-    ("Europe/Stockholm", "2027-03-01T22:30", "Mon 1 Mar 2027 23:31 CET"),
-    ("Europe/Stockholm", "2027-03-01T23:30", "Tue 2 Mar 2027 20:00 CET"),
-    ("America/Nuuk", "2027-03-02T00:30", "Mon 1 Mar 2027 22:31 -02"),
+  (time_zone, now, back_by, expected) = each(
+    ("Europe/Helsinki", "2027-03-01T22:30", "23:00", "Tue 2 Mar 2027 20:00 EET"),
+    ("Europe/Helsinki", "2027-03-01T22:30", "02:00", "Tue 2 Mar 2027 00:31 EET"),
+    ("Europe/Stockholm", "2027-03-01T22:30", "02:00", "Mon 1 Mar 2027 23:31 CET"),
+    ("Europe/Stockholm", "2027-03-01T23:30", "23:00", "Tue 2 Mar 2027 20:00 CET"),
+    ("Europe/Stockholm", "2027-03-01T23:30", "02:00", "Tue 2 Mar 2027 00:31 CET"),
+    ("America/Nuuk", "2027-03-02T00:30", "23:00", "Mon 1 Mar 2027 22:31 -02"),
+    ("America/Nuuk", "2027-03-02T00:30", "02:00", "Mon 1 Mar 2027 22:31 -02"),
   )
   with_servers(() => {
     move_to(time_zone)
     wait(utc(now) + 10s - Clock.now())
-    result = run_command("tour.json --leave 20:00 --back-by 02:00")
+    result = run_command("tour.json --leave 20:00 --back-by {back_by}")
     expect result.stdout.starts_with("From Ivalo, {expected}, back by")
   })
 }
