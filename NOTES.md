@@ -1,16 +1,7 @@
 # Notes
 
 ## Open questions
-- SPEC.md names no real forecast server or road server, so this project defines both protocols
-  (README.md). Which services will it really call? Each has one small module to adapt.
-- SPEC.md doesn't say what "a fallback" is. Here it's a second whole evening, from the base, that
-  does without the place that the route relies on most. It often leaves when the route does, so it's
-  no help once the guide is out. Should it start from that place instead?
-- SPEC.md has no aurora forecast, so the guide gives each stop's viewing direction.
-- SPEC.md doesn't say what it means if the road server lists a road twice, as it might for each
-  direction. Here a closure on either entry closes it both ways. Are there one-way closures?
-- Does a closure that ends as it begins mean anything? Here no drive may span that instant, which
-  can cost photography time. It could be ignored instead.
+None.
 
 ## Rules that must always hold
 1. The low, middle and high clouds for any one hour come from the same forecast run.
@@ -26,6 +17,8 @@
 8. With no `--date`, an evening that's under way is never swapped for the next one.
 
 ## Other rules
+- The servers' protocols are those in README.md.
+- The guide gives each stop's viewing direction. There's no aurora forecast.
 - Low cloud is from 0 to 2 km above the stop, middle from 2 to 6, and high from 6 to 12. Hills and
   trees are left to the guide, who chooses the elevation.
 - A direction is printed unrounded. A compass point with no degrees after it is exact.
@@ -52,14 +45,17 @@
 - It's dark when the sun is at least 12 degrees below the horizon. The moon is ignored.
 - The best route has the highest sum of scores over its minutes of photography. Ties go to less
   driving, then to the earlier return, and then to leaving later.
-- The van may wait anywhere. A road has to be open for the whole of a drive along it.
+- The van may wait anywhere. A road has to be open for the whole of a drive along it, and no drive may
+  span a closure that ends as it begins.
+- There are no one-way closures. Each closes its road both ways.
 - Entries with the same name and the same two ends, in either order, are one road. It has all of their
   closures, and the longest of their times. That holds even if they differ in case, in spaces at
   either end or in how an accent is encoded. For all else, a place's name has to match exactly.
 - A route has no margin, and may be back at exactly the promised minute.
 - The cameras are packed whenever the view falls below the minimum, and set up again if it recovers.
-- The fallback makes no visit at the place that gives the route the most clear sky, but may drive
-  through it, and may share the route's other stops. Having no fallback isn't a failure.
+- The fallback is a second whole evening, from the base. It makes no visit at the place that gives the
+  route the most clear sky, but may drive through it, and may share the route's other stops. Having no
+  fallback isn't a failure.
 - `--date` is the day of leaving. Without it, that's yesterday until the tour's clock first shows or
   skips past that evening's `--back-by`, and otherwise today. `--back-by` is on the next day if it's
   earlier than `--leave`, and they can't be equal.
