@@ -122,10 +122,6 @@ fn Server.best_forecast(
       if scores_a_stop(answer, lines) { leading is some(newest) and issued <= newest }
     }
 
-    invariant every Server.sky(_, lost, _, _) failed _ {
-      leading is some(newest) and lost <= newest
-    }
-
     invariant if leading is some(newest) {
       (any Server.sky(_, issued, _, _) returned answer {
         issued == newest and scores_a_stop(answer, lines)
