@@ -89,7 +89,7 @@ optional, and with no `until` it lasts until further notice.
 - In each hour that's fetched, every stop's score comes from the same three grids, just as they were
   read from the server, and labeled with one run and that hour. No other run that was fetched has fewer
   sight lines with a cell missing.
-- No hour comes from a run more than 12 hours older than its *leading run*, the newest listed one that
+- No hour comes from a run more than 12 hours older than its *leading run*, the newest one that
   has all three layers and scores a stop, and nothing older is fetched for it. Every other run that
   reaches the hour is tried, until one lacks nothing.
 - The search for an hour fails just when a run fails before the leading run is found.
@@ -120,8 +120,8 @@ printed, and that its timetable, which has an entry for each timed line:
   route in small worlds. So is which place the fallback replaces.
 - The sight lines' geometry, against a model in three dimensions, and the sun's position. So is that a
   stop is scored in the direction that's printed, and that the grids asked for cover its line.
-- That every listed run is considered and the newest wins a tie, and which hour and stop a score is
-  used for.
+- That every listed run is considered, that only a 404 counts as unpublished, that the newest run wins
+  a tie, and which hour and stop a score is used for.
 - Working out the evening from the command line and the clock, in several time zones, after midnight
   and on the nights when the clocks change.
 - What's asked of the servers, and reading their replies, against fake servers that fail in many ways.

@@ -86,7 +86,7 @@ fn Server.best_forecast(
     }
   }
 
-  // A run that fails ends the search just when no run as new has been seen to score a stop.
+  // A run that fails ends the search just when the leading run hasn't been found yet.
   claim if fails {
     Server.sky failed _
       and every Server.sky(_, _, _, _) returned answer { not scores_a_stop(answer, lines) }
@@ -100,7 +100,12 @@ fn Server.best_forecast(
     }
   }
 
-  claim before Server.sky(_, issued, _, _) { not is_too_old(issued, lines) }
+  // No run is fetched before the newer ones have shown that it isn't too old.
+  claim before Server.sky(_, issued, _, _) {
+    not is_too_old(issued, lines) and every run in newest_first {
+      if run.issued > issued and hour <= run.last_hour { was_tried(run.issued) }
+    }
+  }
 
   var candidates = List<Hour>(), leading: Moment? = none
   for i, run in newest_first {

@@ -13,6 +13,13 @@ test "a drive may end as a closure begins, or begin as it ends, but not a minute
   expect road.is_open(tonight("20:00"), tonight("20:30"))
 }
 
+test "no drive spans a closure that ends as it begins" {
+  road = road_with(closed("19:00", "19:00"))
+  expect not road.is_open(tonight("18:45"), tonight("19:15"))
+  expect road.is_open(tonight("18:30"), tonight("19:00"))
+  expect road.is_open(tonight("19:00"), tonight("19:30"))
+}
+
 test "a closure with no end never reopens" {
   road = road_with(Closure { from: tonight("19:00") })
   expect road.is_open(tonight("18:30"), tonight("19:00"))
