@@ -1031,6 +1031,10 @@ test "a mistake in the command line or the tour file is explained" {
     ("tour.json --leave 20:00 --back-by 20:00", "the same time"),
     ("tour.json --leave 20:00 --back-by 23:00 --date 2027-02-28", "no time is left"),
     ("tour.json --leave 20:00 --back-by 01:00 --date 9999-12-31", "too far ahead"),
+    ("tour.json --leave 19:00 --back-by 03:00 --date 2026-12-31", "no time is left"),
+    ("tour.json --leave 00:00 --back-by 00:00", "the same time"),
+    ("tour.json --leave 19:00 --back-by 03:00 --date 9999-12-31", "too far ahead"),
+    ("town.json --leave 19:00 --back-by 03:00", "Europe/Ivalo"),
     ("absent.json --leave 20:00 --back-by 23:00", "absent.json"),
     ("typo.json --leave 20:00 --back-by 23:00", "pack_minutes"),
     ("extra.json --leave 20:00 --back-by 23:00", "timezone"),
@@ -1043,6 +1047,7 @@ test "a mistake in the command line or the tour file is explained" {
     write_file("extra.json", tour_file.replace(`"base"`, `"timezone": "Europe/Oslo", "base"`))
     write_file("base.json", tour_file.replace("Ivalo", "Avvil"))
     write_file("zone.json", tour_file.replace(`"base"`, `"time_zone": "Lapland", "base"`))
+    write_file("town.json", tour_file.replace(`"base"`, `"time_zone": "Europe/Ivalo", "base"`))
     write_file("place.json", tour_file.replace("Inari", "Enare"))
     result = run_command(arguments)
     expect result.exit_code == 2 and result.stdout == "" and result.stderr.contains(message)
