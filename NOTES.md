@@ -8,13 +8,16 @@ None.
 2. A missing cell or a failed grid never counts as clear, and I'm never sent to photograph through it.
 3. A stop is judged by the clouds along its viewing direction, however far off, and not by those
    overhead.
-4. I'm never on a road while it's closed, on the route or on the fallback.
-5. I'm back at the base by the promised minute, with the full time for every drive, and for setting
-   up and packing at every stop.
+4. I'm never on a road while it's closed, on the route, the fallback or the way home.
+5. I'm back at the base by the promised minute, with the full time for every drive, for setting up
+   unless the cameras are already out, and for packing whenever they're out.
 6. Photography time is only planned when it's dark at that stop.
 7. No hour's scores come from a run more than 12 hours older than that hour's *leading run*, which is
    the newest that has all three layers of the hour and gives a score, even 0%, for at least one stop.
 8. With no `--date`, an evening that's under way is never swapped for the next one.
+9. Every route, fallback and way home starts where the van is.
+10. I can follow the route until the fallback's minute, and then the fallback, with no gap.
+11. I'm never sent to photograph at a place that I've skipped.
 
 ## Other rules
 - The servers' protocols are those in README.md.
@@ -53,13 +56,31 @@ None.
   either end or in how an accent is encoded. For all else, a place's name has to match exactly.
 - A route has no margin, and may be back at exactly the promised minute.
 - The cameras are packed whenever the view falls below the minimum, and set up again if it recovers.
-- The fallback is a second whole evening, from the base. It makes no visit at the place that gives the
-  route the most clear sky, but may drive through it, and may share the route's other stops. Having no
-  fallback isn't a failure.
+- The fallback replaces the place that gives the route the most clear sky. It starts there, with the
+  cameras packed, when the route first begins setting up there. If the route begins by photographing
+  there with the cameras already out, it starts at that minute with them out. It's the best plan from
+  then on that also skips that place, and its totals count only its own photography.
+- A route or a fallback that starts away from the base prints its first wait. One that starts at the
+  base doesn't, even if it's the fallback of a route from elsewhere.
+- If no photography fits in a plan that starts away from the base, it's the way home: the one with the
+  earliest return, then the least driving, and then the later leaving. In place of the route it's titled
+  "Way home", and has no fallback. In place of a fallback, its title ends ": go home", with no totals.
+- If no photography fits in a plan that starts at the base, no lines are given, even for packing
+  cameras that are out. A fallback with no photography isn't a failure.
+- If no stop is dark, the forecast server isn't called. Away from the base the page has no table, and at
+  the base there's no page.
+- With no way back to the base in time, the page ends with the closed roads.
+- With `--cameras-out`, the plan either photographs from its first minute, in any one of that place's
+  directions and for as little as a minute, or begins by packing. If those tie, it photographs.
+- The van may drive through or wait at a skipped place. Skipping changes neither the table nor the
+  choice of runs. The line under the heading has each skipped place once, in the tour's order.
 - `--date` is the day of leaving. Without it, that's yesterday until the tour's clock first shows or
   skips past that evening's `--back-by`, and otherwise today. `--back-by` is on the next day if it's
   earlier than `--leave`, and they can't be equal.
-- If `--leave` has passed, the route starts from the base at the next whole minute.
+- If `--leave` has passed, the plan starts at the next whole minute.
+- With `--from` and no `--date`, an evening whose `--leave` is still to come is refused, even at the base.
+- A `--skip` has to be a stop's place, and `--cameras-out` needs a `--from` that's a stop's place. Those
+  are refused before the servers' settings are read. A `--from` has to be on one of the server's roads.
 - If a change of the clocks gives a time two meanings, the evening is the shorter one.
 - A base or a stop that's on none of the server's roads is a mistake in the tour.
 - A stop is within 85 degrees of the equator, and none of the tour's durations is over a day.
