@@ -3,6 +3,7 @@ import ./clouds { Percent, View }
 import ./evening { Evening }
 import ./outlook { Hour, Outlook }
 import ./roads { Closure, Road }
+import ./route { Conditions, Start }
 import ./tour { Stop, Tour }
 
 // Reads a time in UTC that's written as in "2027-03-01T18:00".
@@ -44,4 +45,8 @@ pub fn road(from: Str, to: Str, minutes: Int, closures: [Closure] = []) -> Road 
 
 pub fn closed(from: Str, until: Str) -> Closure {
   Closure { from: tonight(from), until: tonight(until) }
+}
+
+pub fn at_base(conditions: Conditions, skipped: [Text] = []) -> Start {
+  Start { at: conditions.night.leave, place: conditions.trip.base, skipped }
 }

@@ -15,7 +15,7 @@ import ./outlook
 import ./planner
 import ./report
 import ./roads { Road }
-import ./route { Conditions }
+import ./route { Conditions, Start }
 import ./tour { Tour }
 
 // Plans an evening of aurora photography around the clouds and the closed roads.
@@ -116,21 +116,25 @@ fn run(options: Options) {
 fn print_plan(conditions: Conditions, local: Zone) {
   // The route is the planner's, and the fallback is its own route and not the first one again.
   spec words = report.Report { conditions, local }
-  claim succeeds == (planner.best_route(conditions) is not none)
-  claim if planner.best_route(conditions) is some(best) {
+  spec whole = Start { at: conditions.night.leave, place: conditions.trip.base }
+  claim succeeds == (planner.best_route(conditions, whole) is not none)
+  claim if planner.best_route(conditions, whole) is some(best) {
     lost = planner.mainstay(best, conditions)
-    fallback = words.fallback(lost, planner.best_route(conditions, without: lost))
+    fallback =
+      words.fallback(lost, planner.best_route(conditions, Start { ..whole, skipped: [lost] }))
     io.printed() == "{words.overview()}\n\n{words.itinerary("Route", best)}\n\n{fallback}\n"
   }
 
   page = report.Report { conditions, local }
   Console.print(page.overview())
-  best = planner.best_route(conditions)
+  start = Start { at: conditions.night.leave, place: conditions.trip.base }
+  best = planner.best_route(conditions, start)
     else fail failure(:no_route, "no route: no stop in reach is dark and clear for long enough")
   Console.print("\n" + page.itinerary("Route", best))
 
   mainstay = planner.mainstay(best, conditions)
-  Console.print("\n" + page.fallback(mainstay, planner.best_route(conditions, without: mainstay)))
+  second = planner.best_route(conditions, Start { ..start, skipped: [mainstay] })
+  Console.print("\n" + page.fallback(mainstay, second))
 }
 
 fn main() -> u8 {

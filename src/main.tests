@@ -11,7 +11,7 @@ import server/scenarios {
 import ./busy_server { Hiccup, RateLimit }
 import ./clouds
 import ./fake_forecast { FakeRun, Fault, Patch }
-import ./helpers { utc }
+import ./helpers { at_base, utc }
 import ./page_reader { Reader, section }
 import ./random_night { Night }
 import ./random_runs
@@ -819,7 +819,7 @@ test "a guide who follows the page follows the best checked route, or its fallba
   reader = Reader { conditions, offset: made_up.offset }
   with_servers(() => {
     result = made_up.plan()
-    best = planner.best_route(conditions) else {
+    best = planner.best_route(conditions, at_base(conditions)) else {
       expect result.exit_code == 1 and section(result.stdout, "Route").is_empty()
       return
     }
@@ -835,7 +835,7 @@ test "a guide who follows the page follows the best checked route, or its fallba
     mainstay = gains.keys().first_where(place => gains.get(place) == gains.values().max())
       else panic("a route has a visit")
     fallback = section(result.stdout, "Fallback if {mainstay} clouds over")
-    if planner.best_route(conditions, without: mainstay) is some(second) {
+    if planner.best_route(conditions, at_base(conditions, [mainstay])) is some(second) {
       expect reader.steps(fallback) == second.steps
       expect not fallback.any(line => line.has("Set up at {mainstay}"))
     } else {

@@ -2,23 +2,18 @@
 // most that the rest of the evening is worth from each place. That's exact, even where the best
 // plan is to wait for a road to open, or to go round it.
 import ./clouds { Percent }
-import ./route { Conditions, Route, Step, Visit }
+import ./evening { Evening }
+import ./route { Conditions, Route, Start, Step, Visit }
 
 // Returns the route with the most clear sky to photograph, or none if no visit fits in the evening.
-// It makes no visit at the place `without`, though it may drive through.
-pub fn best_route(conditions: Conditions, without: Str? = none) -> Route? {
-  claim if result is some(found) { route.checked(found.steps, conditions) is not none }
+pub fn best_route(conditions: Conditions, start: Start) -> Route? {
+  claim if result is some(found) { found.start == start and found.is_checked(conditions) }
 
-  // **A real fallback.** It never relies on the place that it's meant to replace.
-  claim if result is some(found) and without is some(place) {
-    route.makes_no_visit(found.steps, place)
-  }
-
-  var search = Search.new(conditions, without)
+  var search = Search.new(conditions, start)
   search.fill()
+  if (try search.free[0][search.origin]).clear == 0 { return none }
   steps = search.best_steps()
-  if steps.is_empty() { return none }
-  some(route.checked(steps, conditions) else panic("the planner made a route that breaks a rule"))
+  some(route.checked(start, steps, conditions) else panic("the planner's route breaks a rule"))
 }
 
 // Returns the place that gives a route the most clear sky, and the first if several tie. The
@@ -56,12 +51,15 @@ data Viewpoint { place: Size, chances: List<Percent?>, first_gains: List<Int?> }
 
 type Move = go_home | wait | drive(Exit) | set_up(stop: Size)
 
-// The base is the first of `places`. `free[minute][place]` is the worth of being there with the
-// cameras packed, and `shooting[minute][stop]` that of being there with them out, and free to stay
-// or pack. They're none where there's no way home in time.
+// `night` is what's left of the evening at the start, and minutes count from then. The base is the
+// first of `places`, and the van starts at `origin`. `free[minute][place]` is the worth of being
+// there with the cameras packed, and `shooting[minute][stop]` that of being there with them out,
+// and free to stay or pack. They're none where there's no way home in time.
 type Search {
   conditions: read Conditions,
+  night: Evening,
   places: List<Place>,
+  origin: Size,
   viewpoints: List<Viewpoint>,
   free: List<List<Worth?>>,
   shooting: List<List<Worth?>>,
@@ -69,14 +67,12 @@ type Search {
 
 const base = 0
 
-fn Search.new(conditions: Conditions, without: Str?) -> Search {
-  claim every place in result.places { place.name != without or place.stops.is_empty() }
-
+fn Search.new(conditions: Conditions, start: Start) -> Search {
+  night = Evening { ..conditions.night, leave: start.at }
   var places = Map<Text, Place>()
   _ = place_index(edit places, conditions.trip.base)
+  origin = place_index(edit places, start.place)
   for index, road in conditions.network {
-    invariant every name, place in places { place.name == name and place.stops.is_empty() }
-
     from = place_index(edit places, road.from)
     to = place_index(edit places, road.to)
     places[road.from].exits.push(Exit { road: index, to })
@@ -85,27 +81,23 @@ fn Search.new(conditions: Conditions, without: Str?) -> Search {
 
   var viewpoints = List<Viewpoint>()
   for index, stop in conditions.trip.stops {
-    invariant every name, place in places {
-      place.name == name and (name != without or place.stops.is_empty())
-    }
-
-    viewpoints.push(viewpoint(conditions, index, place_index(edit places, stop.place)))
-    if stop.place != without { places[stop.place].stops.push(index) }
+    viewpoints.push(viewpoint(conditions, night, index, place_index(edit places, stop.place)))
+    if not start.skipped.has(stop.place) { places[stop.place].stops.push(index) }
   }
 
-  times = conditions.night.minutes() + 1
+  times = night.minutes() + 1
   no_way: Worth? = none
   free = List.filled(times, List.filled(places.size, no_way))
   shooting = List.filled(times, List.filled(viewpoints.size, no_way))
-  Search { conditions, places: places.values(), viewpoints, free, shooting }
+  Search { conditions, night, places: places.values(), origin, viewpoints, free, shooting }
 }
 
 fn place_index(edit places: Map<Text, Place>, name: Str) -> Size {
   places.position_or_insert(name, Place { name })
 }
 
-fn viewpoint(conditions: Conditions, stop: Size, place: Size) -> Viewpoint {
-  Conditions { trip, night, skies, .. } = conditions
+fn viewpoint(conditions: Conditions, night: Evening, stop: Size, place: Size) -> Viewpoint {
+  Conditions { trip, skies, .. } = conditions
   chances = List.filled_by(night.minutes(), minute => skies.chance(trip, stop, night.at(minute)))
   first_gains = List.filled_by(night.minutes(), minute => {
     var gain = 0
@@ -132,8 +124,6 @@ fn Search.fill(edit self) {
 
 // Waiting wins a tie, so that the guests spend spare time at the base and not by the road.
 fn Search.best_move(self, minute: Int, place: Size) -> (Move, Worth)? {
-  claim if result is some((:set_up(stop), _)) { @places[place].stops.has(stop) }
-
   var best: (Move, Worth)? = none
   if place == base { best = (:go_home, Worth { home: u16(minute) }) }
   consider(edit best, :wait, @worth_if_free(minute + 1, place))
@@ -160,7 +150,7 @@ fn Search.worth_of_driving(self, minute: Int, exit: Exit) -> Worth? {
   road = @conditions.network[exit.road]
   arrival = try minute.checked_add(road.minutes)
   rest = try @worth_if_free(arrival, exit.to)
-  if not road.is_open(@conditions.night.at(minute), @conditions.night.at(arrival)) { return none }
+  if not road.is_open(@night.at(minute), @night.at(arrival)) { return none }
   Worth { ..rest, driving: u16(rest.driving + road.minutes) }
 }
 
@@ -185,18 +175,13 @@ fn Search.should_stay(self, minute: Int, stop: Size) -> Bool {
   not packing.beats(staying)
 }
 
-// Follows the best moves from the start of the evening.
+// Follows the best moves from the start.
 fn Search.best_steps(self) -> List<Step> {
-  claim every step in result {
-    step.activity is :drive(_)
-      or any place in @places { place.name == step.from and not place.stops.is_empty() }
-  }
-
-  Conditions { trip, night, network, .. } = @conditions
-  var steps = List<Step>(), minute = 0, place: Size = base
+  Conditions { trip, network, .. } = @conditions
+  var steps = List<Step>(), minute = 0, place = @origin
   loop {
     (move, _) = @best_move(minute, place) else panic("every move that's chosen leads home")
-    start = night.at(minute)
+    start = @night.at(minute)
     from = @places[place].name
     activity: route.Activity = match move {
       :go_home => return steps
@@ -214,10 +199,10 @@ fn Search.best_steps(self) -> List<Step> {
         var done = ready + trip.min_photo_minutes
         while @should_stay(done, stop) { done += 1 }
         minute = done + trip.pack_minutes
-        :visit(Visit { stop, photo_start: night.at(ready), photo_minutes: done - ready })
+        :visit(Visit { stop, photo_start: @night.at(ready), photo_minutes: done - ready })
       }
     }
 
-    steps.push(Step { start, end: night.at(minute), from, to: @places[place].name, activity })
+    steps.push(Step { start, end: @night.at(minute), from, to: @places[place].name, activity })
   }
 }

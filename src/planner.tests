@@ -1,6 +1,6 @@
 import random
 import zone
-import ./helpers { closed, evening_of, outlook_of, road, tonight, tour_of }
+import ./helpers { at_base, closed, evening_of, outlook_of, road, tonight, tour_of }
 import ./roads { Closure, Road }
 
 // Setting up takes 15 minutes, and packing 10.
@@ -11,6 +11,10 @@ fn conditions_of(network: [Road], chances: [List<Percent?>]) -> Conditions {
     network,
     skies: outlook_of("18:00", chances),
   }
+}
+
+fn from_base(conditions: Conditions, skipped: [Text] = []) -> Route? {
+  best_route(conditions, at_base(conditions, skipped))
 }
 
 fn summary(found: Route?) -> Text {
@@ -25,18 +29,18 @@ fn summary(found: Route?) -> Text {
 test "a clearer stop is worth a longer drive, but not any drive" {
   sky: List<List<Percent?>> = List.filled(4, [60, 90])
   near = [road("Base", "Fell", 10), road("Base", "Lake", 30)]
-  expect summary(best_route(conditions_of(near, sky)))
+  expect summary(from_base(conditions_of(near, sky)))
     == "18:00 to Lake, 18:30 155 min at Lake, 21:30 to Base"
 
   far = [road("Base", "Fell", 10), road("Base", "Lake", 60)]
-  expect summary(best_route(conditions_of(far, sky)))
+  expect summary(from_base(conditions_of(far, sky)))
     == "18:00 to Fell, 18:10 195 min at Fell, 21:50 to Base"
 }
 
 test "the route follows a gap as it moves, leaving no earlier and returning no later than it must" {
   network = [road("Base", "Fell", 20), road("Fell", "Lake", 5), road("Lake", "Base", 20)]
   conditions = conditions_of(network, [[0, 0], [90, 0], [0, 80], [none, none]])
-  expect summary(best_route(conditions))
+  expect summary(from_base(conditions))
     == "18:25 to Fell, 18:45 60 min at Fell, 20:10 to Lake, 20:15 30 min at Lake, 21:10 to Base"
 }
 
@@ -54,7 +58,7 @@ test "a closure is waited out, driven round, or beaten home" {
     road("Base", "Lake", 20),
     road("Lake", "Fell", 20),
   ]
-  expect summary(best_route(conditions_of(network, List.filled(4, [90, 0])))) == expected
+  expect summary(from_base(conditions_of(network, List.filled(4, [90, 0])))) == expected
 }
 
 test "there's no route to a clear stop that can't be left again, or reached in any time" {
@@ -62,29 +66,29 @@ test "there's no route to a clear stop that can't be left again, or reached in a
     road("Base", "Fell", 20, [Closure { from: tonight("19:34") }]),
     road("Base", "Fell", Int.max_value()),
   )
-  expect best_route(conditions_of([only_road], List.filled(4, [90, 90]))) is none
+  expect from_base(conditions_of([only_road], List.filled(4, [90, 90]))) is none
 }
 
 test "the base can be a stop" {
   var conditions = conditions_of([], List.filled(4, [90, 90]))
   conditions.trip.base = "Lake"
-  expect summary(best_route(conditions)) == "18:00 215 min at Lake"
+  expect summary(from_base(conditions)) == "18:00 215 min at Lake"
 }
 
 test "the fallback does without every view from the place that matters most" {
   network = [road("Base", "Fell", 10), road("Fell", "Lake", 10)]
   var conditions = conditions_of(network, [[0, 90, 0], [80, 40, 0], [0, 40, 80], [0, 0, 0]])
   conditions.trip.stops.push(conditions.trip.stops[0])
-  best = best_route(conditions) else panic("there's a route")
+  best = from_base(conditions) else panic("there's a route")
   expect mainstay(best, conditions) == "Fell"
-  expect summary(best_route(conditions, without: "Fell"))
+  expect summary(from_base(conditions, ["Fell"]))
     == "18:00 to Fell, 18:10 to Lake, 18:20 145 min at Lake, 21:10 to Fell, 21:20 to Base"
 }
 
 test "the place that matters most is judged by all of its visits together" {
   network = [road("Base", "Fell", 5), road("Fell", "Lake", 5), road("Lake", "Base", 5)]
   conditions = conditions_of(network, [[90, 0], [0, 100], [90, 0], [0, 0]])
-  best = best_route(conditions) else panic("there's a route")
+  best = from_base(conditions) else panic("there's a route")
   [first, middle, last] = best.visits().map(visit => visit.total_chance(conditions))
     else panic("the route goes back to the fell")
   expect max(first, last) < middle < first + last
@@ -111,6 +115,9 @@ data World {
   set_up: Brief,
   pack: Brief,
   extra_photo: Brief,
+  origin: PlaceNumber = 0,
+  begins: Minute = 0,
+  skipped: List<PlaceNumber> = [],
 }
 
 table chance_in(weather: Weather) -> Percent? {
@@ -139,7 +146,13 @@ fn World.conditions(self) -> Conditions {
   Conditions { trip, night, network, skies }
 }
 
+fn World.start(self) -> Start {
+  skipped = @skipped.map(place => Text() + names[place])
+  Start { at: tonight("18:54") + 1m * @begins, place: names[@origin], skipped }
+}
+
 fn World.gain(self, place: Int, minute: Int) -> Int {
+  if @skipped.any(skipped => skipped == place) { return 0 }
   match @weather[if minute < 6 { 0 } else { 1 }][place - 1] {
     :unknown | :overcast => 0
     :hazy => 50
@@ -151,11 +164,11 @@ fn World.gain(self, place: Int, minute: Int) -> Int {
 fn World.best(self) -> (Int, Int, Int, Int) {
   // Each of these is a place, the clear sky and the driving so far, and the time of leaving.
   var reached = List.filled(2 * length, Set<(Int, Int, Int, Int)>()), best = (0, 0, 0, 0)
-  for now in 0..=length {
-    reached[now].add((0, 0, 0, now))
+  for now in @begins..=length {
+    reached[now].add((@origin, 0, 0, now))
     for (place, clear, driving, left) in reached[now].keys() {
       worth = (clear, -driving, -now, left)
-      if place == 0 and worth > best { best = worth }
+      if place == 0 and clear > 0 and worth > best { best = worth }
       reached[now + 1].add((place, clear, driving, left))
       for small in @roads {
         arrival = now + 1 + small.extra
@@ -208,13 +221,29 @@ test "no route has more clear sky, or wins a tie on driving, return or leaving" 
   var rng = random.new(seed)
   for _ in 0..20 {
     world = random_world(edit rng)
-    expect world.score(best_route(world.conditions())) == world.best()
+    expect world.score(from_base(world.conditions())) == world.best()
 
     // Doing without the fell is the same as its being overcast.
     var worse = copy world
     for edit hour in worse.weather { hour[0] = :overcast }
-    expect worse.score(best_route(world.conditions(), without: "Fell")) == worse.best()
+    expect worse.score(from_base(world.conditions(), ["Fell"])) == worse.best()
   }
+}
+
+test "no route is better from any other place and minute, with any stops skipped" (seed: u64) {
+  var rng = random.new(seed)
+  for _ in 0..20 {
+    world = world_under_way(edit rng)
+    expect world.score(best_route(world.conditions(), world.start())) == world.best()
+  }
+}
+
+fn world_under_way(edit rng: random.Rng) -> World {
+  var world = random_world(edit rng)
+  world.origin = rng.below(4)
+  world.begins = rng.below(if rng.below(2) == 0 { 4 } else { 13 })
+  world.skipped = List.filled_by(rng.below(3), _ => rng.below(4))
+  world
 }
 
 // Generated records lean toward zeros, and most such worlds would have no route at all.

@@ -77,7 +77,7 @@ fn Report.closures(self) -> Text {
 }
 
 pub fn Report.itinerary(self, title: Str, plan: Route) -> Text {
-  proved require route.checked(plan.steps, @conditions) is not none
+  proved require plan.is_checked(@conditions)
 
   entries = timetable.of(plan, @conditions)
   last = entries[entries.size - 1]
@@ -90,8 +90,7 @@ pub fn Report.itinerary(self, title: Str, plan: Route) -> Text {
 
 pub fn Report.fallback(self, mainstay: Str, plan: Route?) -> Text {
   proved require if plan is some(found) {
-    route.checked(found.steps, @conditions) is not none
-      and route.makes_no_visit(found.steps, mainstay)
+    found.is_checked(@conditions) and route.makes_no_visit(found.steps, mainstay)
   }
 
   title = "Fallback if {mainstay} clouds over"

@@ -8,7 +8,12 @@ import ./tour { Tour }
 // All that's known about an evening.
 pub data Conditions { trip: Tour, night: Evening, network: List<Road>, skies: Outlook }
 
-// Any time between two steps is spent waiting.
+// Where the van is when a plan begins. `skipped` has the places that are ruled out for photography.
+pub data Start { at: Moment, place: Text, skipped: List<Text> = [] }
+
+pub fn Start.is_away(self, trip: Tour) -> Bool { @place != trip.base }
+
+// Any time before a step is spent waiting.
 pub data Step { start: Moment, end: Moment, from: Text, to: Text, activity: Activity }
 
 // `road` is a position in the network.
@@ -31,7 +36,11 @@ pub fn Visit.total_chance(self, conditions: Conditions) -> Int {
 }
 
 // Only `checked` makes one.
-pub type Route { pub readonly steps: List<Step> }
+pub type Route { pub readonly start: Start, pub readonly steps: List<Step> }
+
+pub spec fn Route.is_checked(self, conditions: Conditions) -> Bool {
+  checked(@start, @steps, conditions) is not none
+}
 
 pub fn Route.visits(self) -> List<Visit> {
   @steps.filter_map(step => if step.activity is :visit(visit) { visit } else { none })
@@ -42,21 +51,21 @@ pub spec fn makes_no_visit(steps: [Step], place: Str) -> Bool {
 }
 
 // Returns the steps as a route, or none if they break a rule.
-pub fn checked(steps: [Step], conditions: Conditions) -> Route? {
+pub fn checked(start: Start, steps: [Step], conditions: Conditions) -> Route? {
   spec trip = conditions.trip
-  claim if result is some(route) { route.steps == steps }
+  claim if result is some(route) { route.start == start and route.steps == steps }
 
-  // **Back by the promised minute.** The van goes from the base to the base, is never in two places
-  // at once, and does nothing outside the evening.
+  // **Back by the promised minute.** The van goes from where it is to the base, is never in two
+  // places at once, and does nothing before the start or outside the evening.
   claim if result is not none {
     steps.size > 0
-      and steps[0].from == trip.base
+      and steps[0].from == start.place
       and steps[steps.size - 1].to == trip.base
       and (every i in 1..steps.size {
         steps[i].from == steps[i - 1].to and steps[i].start >= steps[i - 1].end
       })
       and (every step in steps {
-        conditions.night.leave <= step.start <= step.end <= conditions.night.back_by
+        conditions.night.leave <= start.at <= step.start <= step.end <= conditions.night.back_by
       })
   }
 
@@ -77,13 +86,18 @@ pub fn checked(steps: [Step], conditions: Conditions) -> Route? {
     }
   }
 
+  // **No photography at a skipped place.**
+  claim if result is not none {
+    every place in start.skipped { makes_no_visit(steps, place) }
+  }
+
   (some(first), some(last)) = (steps.first(), steps.last()) else return none
-  if first.from != conditions.trip.base or last.to != conditions.trip.base { return none }
+  if first.from != start.place or last.to != conditions.trip.base { return none }
   for i in 1..steps.size {
     if steps[i].from != steps[i - 1].to or steps[i].start < steps[i - 1].end { return none }
   }
 
-  if steps.all(step => step.is_allowed(conditions)) { Route { steps } } else { none }
+  if steps.all(step => step.is_allowed(start, conditions)) { Route { start, steps } } else { none }
 }
 
 pub spec fn is_safe_drive(step: Step, road: Road) -> Bool {
@@ -107,11 +121,12 @@ spec fn is_worthwhile_visit(step: Step, visit: Visit, conditions: Conditions) ->
     }
 }
 
-fn Step.is_allowed(self, conditions: Conditions) -> Bool {
-  if not conditions.night.leave <= @start <= @end <= conditions.night.back_by { return false }
+fn Step.is_allowed(self, start: Start, conditions: Conditions) -> Bool {
+  Conditions { trip, night, network, skies } = conditions
+  if not night.leave <= start.at <= @start <= @end <= night.back_by { return false }
   match @activity {
-    :drive(index) => conditions.network.get(index) is some(road) and @can_drive(road)
-    :visit(visit) => @can_visit(visit, conditions.trip, conditions.skies)
+    :drive(index) => network.get(index) is some(road) and @can_drive(road)
+    :visit(visit) => not start.skipped.has(@from) and @can_visit(visit, trip, skies)
   }
 }
 

@@ -1,4 +1,4 @@
-import ./helpers { closed, evening_of, outlook_of, road, tonight, tour_of }
+import ./helpers { at_base, closed, evening_of, outlook_of, road, tonight, tour_of }
 
 fn fair_evening() -> Conditions {
   Conditions {
@@ -26,7 +26,7 @@ fn out_and_back() -> List<Step> {
 test "a route that only just keeps every rule is accepted" {
   var conditions = fair_evening()
   conditions.network[0].closures = [closed("18:30", "19:30")]
-  expect checked(out_and_back(), conditions)?.steps == out_and_back()
+  expect checked(at_base(conditions), out_and_back(), conditions)?.steps == out_and_back()
 }
 
 test "the same route is refused if any one condition is a little worse" {
@@ -44,7 +44,7 @@ test "the same route is refused if any one condition is a little worse" {
     else => conditions.trip.base = "Lake"
   }
 
-  expect checked(out_and_back(), conditions) is none
+  expect checked(at_base(conditions), out_and_back(), conditions) is none
 }
 
 test "steps that don't make a journey are refused" {
@@ -60,5 +60,20 @@ test "steps that don't make a journey are refused" {
       :visit(Visit { stop: 1, photo_start: tonight("18:45"), photo_minutes: 35 })
   }
 
-  expect checked(steps, fair_evening()) is none
+  expect checked(at_base(fair_evening()), steps, fair_evening()) is none
+}
+
+test "a route has to begin where the van is, once it's there, and not visit a skipped place" {
+  steps = copy out_and_back()[1..]
+  var start = Start { at: tonight("18:30"), place: "Fell", skipped: ["Lake", "Base"] }
+  expect checked(start, steps, fair_evening())?.start == start
+
+  match each(0..4) {
+    0 => start.at = tonight("18:31")
+    1 => start.at = tonight("17:59")
+    2 => start.place = "Base"
+    else => start.skipped.push("Fell")
+  }
+
+  expect checked(start, steps, fair_evening()) is none
 }

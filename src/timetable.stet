@@ -1,5 +1,5 @@
 // Spells a route out as the lines that the guide reads, and proves the rules again of those lines.
-import ./route { Conditions, Route, Step, Visit }
+import ./route { Conditions, Route, Start, Step, Visit }
 
 // One printed line.
 pub data Entry { start: Moment, end: Moment, from: Text, to: Text, task: Task }
@@ -8,27 +8,33 @@ pub data Entry { start: Moment, end: Moment, from: Text, to: Text, task: Task }
 pub type Task = wait | drive(road: Size) | set_up | photograph(Visit) | pack
 
 pub fn of(plan: Route, conditions: Conditions) -> List<Entry> {
-  proved require route.checked(plan.steps, conditions) is not none
+  proved require plan.is_checked(conditions)
 
-  // **From the base to the base,** with each line starting when and where the last one ended.
+  // **From where the van is to the base,** with each line starting when and where the last one
+  // ended.
   claim result.size > 0
-    and result[0].from == conditions.trip.base
+    and result[0].from == plan.start.place
     and result[result.size - 1].to == conditions.trip.base
     and is_unbroken(result)
 
+  // Only time at the base is left out.
+  claim if plan.start.place != conditions.trip.base { result[0].start == plan.start.at }
+
   // **Every line can be followed,** in the time that it gives.
-  claim every entry in result { entry.is_sound(conditions) }
+  claim every entry in result { entry.is_sound(plan.start, conditions) }
 
   // **The cameras are set up before each spell of photography, and packed after it.**
   claim has_cameras_ready(result)
 
-  var entries = List<Entry>(), free_at = plan.steps[0].start
+  begins = if plan.start.is_away(conditions.trip) { plan.start.at } else { plan.steps[0].start }
+  var entries = List<Entry>(), free_at = begins
   for i, step in plan.steps {
     invariant if i == 0 {
-      entries.is_empty() and free_at == plan.steps[0].start
+      entries.is_empty() and free_at == begins
     } else {
       entries.size > 0
-        and entries[0].from == conditions.trip.base
+        and entries[0].from == plan.start.place
+        and entries[0].start == begins
         and entries[entries.size - 1].to == plan.steps[i - 1].to
         and entries[entries.size - 1].end == free_at
         and free_at == plan.steps[i - 1].end
@@ -83,9 +89,9 @@ spec fn has_cameras_ready(entries: [Entry]) -> Bool {
   }
 }
 
-spec fn Entry.is_sound(self, conditions: Conditions) -> Bool {
+spec fn Entry.is_sound(self, start: Start, conditions: Conditions) -> Bool {
   Conditions { trip, night, network, skies } = conditions
-  night.leave <= @start <= @end <= night.back_by
+  night.leave <= start.at <= @start <= @end <= night.back_by
     and (@task is :drive(_) or @from == @to)
     and match @task {
       :wait => true
@@ -98,6 +104,7 @@ spec fn Entry.is_sound(self, conditions: Conditions) -> Bool {
       :photograph(visit) => {
         visit.stop < trip.stops.size
           and trip.stops[visit.stop].place == @from
+          and not start.skipped.has(@from)
           and @end == @start + 1m * visit.photo_minutes
           and every minute in 0..visit.photo_minutes {
             skies.chance(trip, visit.stop, @start + 1m * minute) is not none
