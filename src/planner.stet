@@ -9,11 +9,23 @@ import ./route { Conditions, Route, Start, Step, Visit }
 pub fn best_route(conditions: Conditions, start: Start) -> Route? {
   claim if result is some(found) { found.start == start and found.is_checked(conditions) }
 
-  var search = Search.new(conditions, start)
-  search.fill()
-  if (try search.free[0][search.origin]).clear == 0 { return none }
-  steps = search.best_steps()
-  some(route.checked(start, steps, conditions) else panic("the planner's route breaks a rule"))
+  search = Search.run(conditions, start, :clear_sky)
+  if (try search.worth()).clear == 0 { return none }
+  checked(start, search.best_steps(), conditions)
+}
+
+// Returns the way back with the earliest return, or none if there's none in time.
+pub fn way_home(conditions: Conditions, start: Start) -> Route? {
+  require start.is_away(conditions.trip)
+  claim if result is some(found) { found.start == start and found.is_checked(conditions) }
+
+  search = Search.run(conditions, start, :early_return)
+  if search.worth() is none { return none }
+  checked(start, search.best_steps(), conditions)
+}
+
+fn checked(start: Start, steps: [Step], conditions: Conditions) -> Route {
+  route.checked(start, steps, conditions) else panic("the planner made a route that breaks a rule")
 }
 
 // Returns the place that gives a route the most clear sky, and the first if several tie. The
@@ -32,7 +44,11 @@ pub fn mainstay(plan: Route, conditions: Conditions) -> Text {
 // of return. There's one of these for each place and minute, so its fields are small.
 data Worth { clear: i32 = 0, driving: u16 = 0, home: u16 }
 
-fn Worth.beats(self, other: Worth) -> Bool {
+// Only a search for clear sky makes any visits.
+type Goal = clear_sky | early_return
+
+fn Worth.beats(self, other: Worth, goal: Goal) -> Bool {
+  if goal is :early_return and @home != other.home { return @home < other.home }
   if @clear != other.clear { return @clear > other.clear }
   if @driving != other.driving { return @driving < other.driving }
   @home < other.home
@@ -57,6 +73,7 @@ type Move = go_home | wait | drive(Exit) | set_up(stop: Size)
 // and free to stay or pack. They're none where there's no way home in time.
 type Search {
   conditions: read Conditions,
+  goal: Goal,
   night: Evening,
   places: List<Place>,
   origin: Size,
@@ -67,7 +84,13 @@ type Search {
 
 const base = 0
 
-fn Search.new(conditions: Conditions, start: Start) -> Search {
+fn Search.run(conditions: Conditions, start: Start, goal: Goal) -> Search {
+  var search = Search.new(conditions, start, goal)
+  search.fill()
+  search
+}
+
+fn Search.new(conditions: Conditions, start: Start, goal: Goal) -> Search {
   night = Evening { ..conditions.night, leave: start.at }
   var places = Map<Text, Place>()
   _ = place_index(edit places, conditions.trip.base)
@@ -80,16 +103,18 @@ fn Search.new(conditions: Conditions, start: Start) -> Search {
   }
 
   var viewpoints = List<Viewpoint>()
-  for index, stop in conditions.trip.stops {
-    viewpoints.push(viewpoint(conditions, night, index, place_index(edit places, stop.place)))
-    if not start.skipped.has(stop.place) { places[stop.place].stops.push(index) }
+  if goal is :clear_sky {
+    for index, stop in conditions.trip.stops {
+      viewpoints.push(viewpoint(conditions, night, index, place_index(edit places, stop.place)))
+      if not start.skipped.has(stop.place) { places[stop.place].stops.push(index) }
+    }
   }
 
   times = night.minutes() + 1
   no_way: Worth? = none
   free = List.filled(times, List.filled(places.size, no_way))
   shooting = List.filled(times, List.filled(viewpoints.size, no_way))
-  Search { conditions, night, places: places.values(), origin, viewpoints, free, shooting }
+  Search { conditions, goal, night, places: places.values(), origin, viewpoints, free, shooting }
 }
 
 fn place_index(edit places: Map<Text, Place>, name: Str) -> Size {
@@ -122,25 +147,27 @@ fn Search.fill(edit self) {
   }
 }
 
+fn Search.worth(self) -> Worth? { @free[0][@origin] }
+
 // Waiting wins a tie, so that the guests spend spare time at the base and not by the road.
 fn Search.best_move(self, minute: Int, place: Size) -> (Move, Worth)? {
   var best: (Move, Worth)? = none
   if place == base { best = (:go_home, Worth { home: u16(minute) }) }
-  consider(edit best, :wait, @worth_if_free(minute + 1, place))
+  @consider(edit best, :wait, @worth_if_free(minute + 1, place))
   for stop in @places[place].stops {
-    consider(edit best, :set_up(stop), @worth_of_setting_up(minute, stop))
+    @consider(edit best, :set_up(stop), @worth_of_setting_up(minute, stop))
   }
 
   for exit in @places[place].exits {
-    consider(edit best, :drive(exit), @worth_of_driving(minute, exit))
+    @consider(edit best, :drive(exit), @worth_of_driving(minute, exit))
   }
 
   best
 }
 
-fn consider(edit best: (Move, Worth)?, move: Move, outcome: Worth?) {
+fn Search.consider(self, edit best: (Move, Worth)?, move: Move, outcome: Worth?) {
   worth = outcome else return
-  if best is some((_, so_far)) and not worth.beats(so_far) { return }
+  if best is some((_, so_far)) and not worth.beats(so_far, @goal) { return }
   best = (move, worth)
 }
 
@@ -172,7 +199,7 @@ fn Search.worth_of_packing(self, minute: Int, stop: Size) -> Worth? {
 fn Search.should_stay(self, minute: Int, stop: Size) -> Bool {
   staying = @worth_of_staying(minute, stop) else return false
   packing = @worth_of_packing(minute, stop) else return true
-  not packing.beats(staying)
+  not packing.beats(staying, @goal)
 }
 
 // Follows the best moves from the start.

@@ -95,6 +95,27 @@ test "the place that matters most is judged by all of its visits together" {
   expect mainstay(best, conditions) == "Fell"
 }
 
+test "the way home has the earliest return, then the least driving, and then the later leaving" {
+  (reopens, expected) = each(
+    ("18:14", "18:14 to Base"),
+    ("18:15", "18:15 to Base"),
+    ("18:16", "18:00 to Lake, 18:25 to Base"),
+  )
+  network = [
+    road("Fell", "Lake", 25),
+    road("Lake", "Base", 25),
+    road("Base", "Fell", 35, [closed("12:00", reopens)]),
+  ]
+  conditions = conditions_of(network, List.filled(4, [90, 90]))
+  expect summary(way_home(conditions, Start { at: tonight("18:00"), place: "Fell" })) == expected
+}
+
+test "spare time on the way home is spent before leaving" {
+  network = [road("Fell", "Lake", 25), road("Lake", "Base", 25, [closed("12:00", "19:00")])]
+  start = Start { at: tonight("18:00"), place: "Fell" }
+  expect summary(way_home(conditions_of(network, []), start)) == "18:35 to Lake, 19:00 to Base"
+}
+
 // ## A model that tries every route, forward, in a small world
 // The evening is 18:54 to 19:06, so that the sky changes halfway. Place 0 is the base.
 
@@ -160,15 +181,27 @@ fn World.gain(self, place: Int, minute: Int) -> Int {
   }
 }
 
-// Returns the best (clear sky, -driving, -time of return, time of leaving) of any route.
-fn World.best(self) -> (Int, Int, Int, Int) {
+// A route's (clear sky, -driving, -time of return, time of leaving).
+type Score = (Int, Int, Int, Int)
+
+const no_route: Score = (0, 0, 0, 0)
+
+fn World.best(self) -> Score {
+  @every_score().filter(score => score.0 > 0).max() else no_route
+}
+
+fn World.best_way_home(self) -> Score {
+  ways = @every_score().filter(score => score.0 == 0)
+  ways.max_by(((_, driving, home, left)) => (home, driving, left)) else no_route
+}
+
+fn World.every_score(self) -> List<Score> {
   // Each of these is a place, the clear sky and the driving so far, and the time of leaving.
-  var reached = List.filled(2 * length, Set<(Int, Int, Int, Int)>()), best = (0, 0, 0, 0)
+  var reached = List.filled(2 * length, Set<(Int, Int, Int, Int)>()), scores = List<Score>()
   for now in @begins..=length {
     reached[now].add((@origin, 0, 0, now))
     for (place, clear, driving, left) in reached[now].keys() {
-      worth = (clear, -driving, -now, left)
-      if place == 0 and clear > 0 and worth > best { best = worth }
+      if place == 0 { scores.push((clear, -driving, -now, left)) }
       reached[now + 1].add((place, clear, driving, left))
       for small in @roads {
         arrival = now + 1 + small.extra
@@ -197,11 +230,11 @@ fn World.best(self) -> (Int, Int, Int, Int) {
     }
   }
 
-  best
+  scores
 }
 
-fn World.score(self, found: Route?) -> (Int, Int, Int, Int) {
-  steps = (found else return (0, 0, 0, 0)).steps
+fn World.score(self, found: Route?) -> Score {
+  steps = (found else return no_route).steps
   var clear = 0, driving = 0, home = 0
   for step in steps {
     home = (step.end - tonight("18:54")).seconds() / 60
@@ -235,6 +268,14 @@ test "no route is better from any other place and minute, with any stops skipped
   for _ in 0..20 {
     world = world_under_way(edit rng)
     expect world.score(best_route(world.conditions(), world.start())) == world.best()
+  }
+}
+
+test "no way home is back sooner, or wins a tie on driving or leaving" (seed: u64) {
+  var rng = random.new(seed)
+  for _ in 0..20 {
+    world = World { ..world_under_way(edit rng), origin: 1 + rng.below(3) }
+    expect world.score(way_home(world.conditions(), world.start())) == world.best_way_home()
   }
 }
 
