@@ -42,8 +42,7 @@ Route: 190 min of photography, about 157 of them clear
   23:10-23:45  Drive to Ivalo by E75
   23:45        Back at Ivalo
 
-Fallback if Inari clouds over: 165 min of photography, about 156 of them clear
-  19:00-19:35  Drive to Inari by E75
+Fallback if Inari is clouded over at 19:35: 165 min of photography, about 156 of them clear
   19:35-20:00  Drive to Kaamanen by E75
   20:00-20:15  Set up at Kaamanen
   20:15-23:00  Photograph (N 20°, 20° up) for 165 min, 95% clear

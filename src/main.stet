@@ -119,9 +119,8 @@ fn print_plan(conditions: Conditions, local: Zone) {
   spec whole = Start { at: conditions.night.leave, place: conditions.trip.base }
   claim succeeds == (planner.best_route(conditions, whole) is not none)
   claim if planner.best_route(conditions, whole) is some(best) {
-    lost = planner.mainstay(best, conditions)
-    fallback =
-      words.fallback(lost, planner.best_route(conditions, Start { ..whole, skipped: [lost] }))
+    rest = best.branch_at(planner.mainstay(best, conditions))
+    fallback = words.fallback(rest, planner.best_plan(conditions, rest))
     io.printed() == "{words.overview()}\n\n{words.itinerary("Route", best)}\n\n{fallback}\n"
   }
 
@@ -132,9 +131,8 @@ fn print_plan(conditions: Conditions, local: Zone) {
     else fail failure(:no_route, "no route: no stop in reach is dark and clear for long enough")
   Console.print("\n" + page.itinerary("Route", best))
 
-  mainstay = planner.mainstay(best, conditions)
-  second = planner.best_route(conditions, Start { ..start, skipped: [mainstay] })
-  Console.print("\n" + page.fallback(mainstay, second))
+  branch = best.branch_at(planner.mainstay(best, conditions))
+  Console.print("\n" + page.fallback(branch, planner.best_plan(conditions, branch)))
 }
 
 fn main() -> u8 {

@@ -133,6 +133,10 @@ test "a stop is scored in the direction that the guide is told to face, and in n
   with_servers(() => {
     turned = `27.05, "bearing": ` + "{facing.bearing}"
     write_file("tour.json", tour_file.replace(`27.05, "bearing": 0`, turned))
+
+    // With Kiilopää out of reach, the route goes to Inari whatever it scores.
+    body = road_list.replace("CLOSURES", "").replace("45", "90")
+    set_peer_behavior("roads", Behavior { body })
     result = run_command("tour.json --leave 20:00 --back-by 23:00")
     (score, chance) = if cloud == facing { ("60% H", 60) } else { ("100%", 100) }
     expect row(result, "Inari ({facing.label}, 10° up)") == "{score} | {score} | {score}"
@@ -424,7 +428,7 @@ test "an older run that fails doesn't cost the guide the plan" {
       and row(result, "Nellim") == all_evening("?")
     expect result.stdout.contains("Route: 85 min of photography, about 68 of them clear")
     expect result.stdout.contains("Set up at Inari\n  19:50-21:15  Photograph")
-    expect result.stdout.contains("Fallback if Inari clouds over\n  None:")
+    expect result.stdout.contains("Fallback if Inari is clouded over at 19:35: go home\n")
   })
 }
 
@@ -710,7 +714,10 @@ test "the route follows the clear sky, and waits for a road to open" {
         01:15-02:00  Drive to Ivalo by E75
         02:00        Back at Ivalo
 
-      Fallback if Inari clouds over: 125 min of photography, about 112 of them clear
+      Fallback if Inari is clouded over at 20:35: 125 min of photography, about 112 of them clear
+        20:35-20:55  Wait at Inari
+        20:55-21:30  Drive to Ivalo by E75
+        21:30-22:00  Wait at Ivalo
         22:00-22:45  Drive to Kiilopää by E75
         22:45-23:00  Set up at Kiilopää
         23:00-01:05  Photograph (N, 10° up) for 125 min, 90% clear
@@ -732,7 +739,7 @@ test "a stop with a missing cell, or behind a closed road, is neither the route 
   with_servers(() => {
     result = plan_evening()
     expect result.exit_code == 0 and not result.stdout.contains("Drive to Inari")
-    expect result.stdout.contains("Fallback if Kiilopää clouds over\n  None:")
+    expect result.stdout.contains("Fallback if Kiilopää is clouded over at 20:45: go home\n")
   })
 }
 
@@ -775,6 +782,7 @@ test "on a night when the clocks change, each time says which clock it's on" {
     expect result.stdout.contains("23:00 EET-23:35 EET")
     expect result.stdout.contains("02:35 EET-02:45 EET   Pack")
     expect result.stdout.contains("02:45 EET-04:20 EEST  Drive to Ivalo")
+    expect result.stdout.contains("Fallback if Inari is clouded over at 23:35 EET: ")
   })
 }
 
@@ -784,6 +792,86 @@ test "in the hour that the autumn clocks repeat, the times aren't ambiguous" {
     result = run_command("tour.json --date 2027-10-30 --leave 23:00 --back-by 04:00")
     expect result.stdout.contains("03:15 EET-03:25 EET    Pack")
     expect result.stdout.contains("23:00 EEST-23:35 EEST  Drive to Inari")
+  })
+}
+
+// ## From where the van is
+
+const three_stops: Str = """
+  \{"base": "Ivalo", "set_up_minutes": 15, "pack_minutes": 10, "stops": [
+    \{"place": "Inari", "latitude": 68.906, "longitude": 27.029, "bearing": 0, "elevation": 15\},
+    \{"place": "Nellim", "latitude": 68.847, "longitude": 28.312, "bearing": 0, "elevation": 15\},
+    \{"place": "Kaamanen", "latitude": 69.093, "longitude": 27.19, "bearing": 0, "elevation": 15\}
+  ]\}
+  """
+
+// Nellim scores 70% and Kaamanen 60%. `e75` and `old_road` have the closures between Ivalo and
+// Inari.
+data Lapland {
+  tour: Text = three_stops,
+  inari: clouds.Percent = 90,
+  e75: List<roads.Closure> = [],
+  old_road: List<roads.Closure> = [],
+}
+
+fn Lapland.run(self, options: Str) -> CommandResult {
+  patches: List<Patch> = [
+    Patch { layer: :low, south: 68.0, north: 70.0, west: 27.7, cover: 30 },
+    Patch { layer: :low, south: 69.035, north: 70.0, cover: 40 },
+  ]
+  (issued, last_hour) = (utc("2028-01-09T12:00"), utc("2028-01-12T00:00"))
+  Peers.runs = [FakeRun { issued, last_hour, cover: [100 - @inari, 0, 0], patches }]
+  body = roads_reply([
+    Road { name: "E75", from: "Ivalo", to: "Inari", minutes: 35, closures: @e75 },
+    Road { name: "E75", from: "Inari", to: "Kaamanen", minutes: 25, closures: [] },
+    Road { name: "the old road", from: "Ivalo", to: "Inari", minutes: 50, closures: @old_road },
+    Road { name: "969", from: "Ivalo", to: "Nellim", minutes: 45, closures: [] },
+  ])
+  set_peer_behavior("roads", Behavior { body })
+  write_file("tour.json", @tour)
+  run_command("tour.json --back-by 01:30 {options}")
+}
+
+// Returns the parts of the page that follow the closed roads.
+fn plans(result: CommandResult) -> List<Text> {
+  parts = result.stdout.trim_end().split_text("\n\n").map(part => Text() + part)
+  roads_at = parts.find_where(part => part.starts_with("Closed") or part.starts_with("No roads"))
+  copy parts[(roads_at else panic("there's no page: {result.stderr}")) + 1..]
+}
+
+test "the fallback branches off the route, where and when it would have set up" {
+  with_servers(() => {
+    result = Lapland {}.run("--date 2028-01-09 --leave 19:00")
+    [best, fallback] = plans(result) else panic("there are two")
+    expect result.exit_code == 0 and best.contains("Set up at Inari\n  19:50-00:45  Photograph")
+    expect fallback == """
+      Fallback if Inari is clouded over at 19:35: 245 min of photography, about 147 of them clear
+        19:35-20:00  Drive to Kaamanen by E75
+        20:00-20:15  Set up at Kaamanen
+        20:15-00:20  Photograph (N, 15° up) for 245 min, 60% clear
+        00:20-00:30  Pack
+        00:30-00:55  Drive to Inari by E75
+        00:55-01:30  Drive to Ivalo by E75
+        01:30        Back at Ivalo
+      """
+  })
+}
+
+test "a fallback with no photography is the way home, unless it starts at the base" {
+  with_servers(() => {
+    away = Lapland {}.run("--date 2028-01-09 --leave 23:20")
+    expect away.exit_code == 0 and plans(away)[1] == """
+      Fallback if Inari is clouded over at 23:55: go home
+        23:55-00:30  Drive to Ivalo by E75
+        00:30        Back at Ivalo
+      """
+
+    based_at_inari = Lapland { tour: three_stops.replace("Ivalo", "Inari") }
+    home = based_at_inari.run("--date 2028-01-10 --leave 00:30")
+    expect home.exit_code == 0 and plans(home)[1] == """
+      Fallback if Inari is clouded over at 00:30
+        None: no other stop in reach is dark and clear for long enough.
+      """
   })
 }
 
@@ -825,7 +913,7 @@ test "a guide who follows the page follows the best checked route, or its fallba
     }
 
     expect result.exit_code == 0
-    expect reader.steps(section(result.stdout, "Route: ")) == best.steps
+    expect reader.steps(section(result.stdout, "Route: "), best.start) == best.steps
 
     var gains = Map<Text, Int>()
     for visit in best.visits() {
@@ -834,12 +922,16 @@ test "a guide who follows the page follows the best checked route, or its fallba
 
     mainstay = gains.keys().first_where(place => gains.get(place) == gains.values().max())
       else panic("a route has a visit")
-    fallback = section(result.stdout, "Fallback if {mainstay} clouds over")
-    if planner.best_route(conditions, at_base(conditions, [mainstay])) is some(second) {
-      expect reader.steps(fallback) == second.steps
+    first = best.steps.first_where(step => step.activity is :visit(_) and step.to == mainstay)
+      else panic("the route visits it")
+    branch = Start { at: first.start, place: mainstay, skipped: [mainstay] }
+    title = "Fallback if {mainstay} is clouded over at {made_up.clock(branch.at)}"
+    fallback = section(result.stdout, title)
+    if planner.best_plan(conditions, branch) is some(second) {
+      expect reader.steps(fallback, branch) == second.steps
       expect not fallback.any(line => line.has("Set up at {mainstay}"))
     } else {
-      expect fallback.size == 2 and fallback[1][0].starts_with("None: ")
+      expect mainstay == "Ivalo" and fallback.size == 2 and fallback[1][0].starts_with("None: ")
     }
   })
 }

@@ -1,7 +1,7 @@
 // Reads a printed plan back, as the guide would. It shares nothing with the code that prints it.
 import time
 import zone
-import ./route { Conditions, Step, Visit }
+import ./route { Conditions, Start, Step, Visit }
 
 // Returns each line of the section whose title starts like this, as a list of its cells.
 pub fn section(page: Str, title: Str) -> List<List<Text>> {
@@ -42,9 +42,15 @@ pub fn past_time(text: Str, now: Moment) -> Moment {
 pub data Reader { conditions: read Conditions, offset: Duration }
 
 // Returns the steps that an itinerary describes, and expects its own figures to be true of them.
-pub fn Reader.steps(self, lines: [List<Text>]) -> List<Step> {
-  var steps = List<Step>(), here = copy @conditions.trip.base, total = 0, clear = 0
+pub fn Reader.steps(self, lines: [List<Text>], van: Start) -> List<Step> {
+  var steps = List<Step>(), here = copy van.place, total = 0, clear = 0
   var free_at = @span(lines[1][0]).0, at = 1
+  if here == @conditions.trip.base {
+    expect free_at >= van.at and not lines[1][1].starts_with("Wait")
+  } else {
+    expect free_at == van.at
+  }
+
   while at < lines.size - 1 {
     (start, end) = @span(lines[at][0])
     words = lines[at][1]
@@ -69,7 +75,8 @@ pub fn Reader.steps(self, lines: [List<Text>]) -> List<Step> {
   }
 
   expect @time(lines[at][0]) == free_at and lines[at][1] == "Back at {here}"
-  expect lines[0][0].ends_with(": {total} min of photography, about {clear / 100} of them clear")
+  totals = ": {total} min of photography, about {clear / 100} of them clear"
+  expect lines[0][0].ends_with(if total > 0 { totals } else { ": go home" })
   steps
 }
 

@@ -5,6 +5,14 @@ import ./clouds { Percent }
 import ./evening { Evening }
 import ./route { Conditions, Route, Start, Step, Visit }
 
+// Returns the best route. If there's none and the van is away from the base, it's the way home.
+pub fn best_plan(conditions: Conditions, start: Start) -> Route? {
+  claim if result is some(found) { found.start == start and found.is_checked(conditions) }
+
+  if best_route(conditions, start) is some(best) { return best }
+  if start.is_away(conditions.trip) { way_home(conditions, start) } else { none }
+}
+
 // Returns the route with the most clear sky to photograph, or none if no visit fits in the evening.
 pub fn best_route(conditions: Conditions, start: Start) -> Route? {
   claim if result is some(found) { found.start == start and found.is_checked(conditions) }
@@ -15,7 +23,7 @@ pub fn best_route(conditions: Conditions, start: Start) -> Route? {
 }
 
 // Returns the way back with the earliest return, or none if there's none in time.
-pub fn way_home(conditions: Conditions, start: Start) -> Route? {
+fn way_home(conditions: Conditions, start: Start) -> Route? {
   require start.is_away(conditions.trip)
   claim if result is some(found) { found.start == start and found.is_checked(conditions) }
 

@@ -93,6 +93,9 @@ test "the place that matters most is judged by all of its visits together" {
     else panic("the route goes back to the fell")
   expect max(first, last) < middle < first + last
   expect mainstay(best, conditions) == "Fell"
+
+  // Its fallback starts at the first of them.
+  expect best.branch_at("Fell") == Start { at: tonight("18:05"), place: "Fell", skipped: ["Fell"] }
 }
 
 test "the way home has the earliest return, then the least driving, and then the later leaving" {

@@ -3,7 +3,7 @@ import printf
 import unicode
 import zone { Zone }
 import ./clouds { View }
-import ./route { Conditions, Route }
+import ./route { Conditions, Route, Start }
 import ./timetable { Entry }
 import ./tour { Stop }
 
@@ -79,23 +79,37 @@ fn Report.closures(self) -> Text {
 pub fn Report.itinerary(self, title: Str, plan: Route) -> Text {
   proved require plan.is_checked(@conditions)
 
+  total = plan.visits().sum(visit => visit.photo_minutes)
+  clear = plan.visits().sum(visit => visit.total_chance(@conditions)) / 100
+  @timed_lines("{title}: {total} min of photography, about {clear} of them clear", plan)
+}
+
+pub fn Report.fallback(self, branch: Start, plan: Route?) -> Text {
+  proved require if plan is some(found) {
+    found.start == branch
+      and found.is_checked(@conditions)
+      and route.makes_no_visit(found.steps, branch.place)
+  }
+
+  // The rest of the route's own drives would be a way home.
+  require plan is not none or not branch.is_away(@conditions.trip)
+
+  title = "Fallback if {branch.place} is clouded over at {@time(branch.at)}"
+  match plan {
+    none => section(title, [["None: no other stop in reach is dark and clear for long enough."]])
+    some(home) if home.visits().is_empty() => @timed_lines("{title}: go home", home)
+    some(found) => @itinerary(title, found)
+  }
+}
+
+fn Report.timed_lines(self, title: Str, plan: Route) -> Text {
+  proved require plan.is_checked(@conditions)
+
   entries = timetable.of(plan, @conditions)
   last = entries[entries.size - 1]
   var rows: List<List<Text>> = entries.map(entry => @row(entry))
   rows.push([@time(last.end), "Back at {last.to}"])
-  total = plan.visits().sum(visit => visit.photo_minutes)
-  clear = plan.visits().sum(visit => visit.total_chance(@conditions)) / 100
-  section("{title}: {total} min of photography, about {clear} of them clear", rows)
-}
-
-pub fn Report.fallback(self, mainstay: Str, plan: Route?) -> Text {
-  proved require if plan is some(found) {
-    found.is_checked(@conditions) and route.makes_no_visit(found.steps, mainstay)
-  }
-
-  title = "Fallback if {mainstay} clouds over"
-  if plan is some(found) { return @itinerary(title, found) }
-  section(title, [["None: no other stop in reach is dark and clear for long enough."]])
+  section(title, rows)
 }
 
 fn Report.row(self, entry: Entry) -> List<Text> {

@@ -46,6 +46,23 @@ pub fn Route.visits(self) -> List<Visit> {
   @steps.filter_map(step => if step.activity is :visit(visit) { visit } else { none })
 }
 
+// Returns the start of the fallback that replaces a place.
+pub fn Route.branch_at(self, place: Str) -> Start {
+  claim result.place == place and result.skipped == @start.skipped + [result.place]
+
+  // It's the moment when the route's first visit there would have begun.
+  claim any i, step in @steps {
+    step.activity is :visit(_)
+      and step.from == place
+      and result.at == step.start
+      and makes_no_visit(@steps[..i], place)
+  }
+
+  first = @steps.first_where(step => step.activity is :visit(_) and step.from == place)
+    else panic("a fallback replaces a place that the route visits")
+  Start { at: first.start, place, skipped: @start.skipped + [first.from] }
+}
+
 pub spec fn makes_no_visit(steps: [Step], place: Str) -> Bool {
   every step in steps { step.activity is :drive(_) or step.from != place }
 }
