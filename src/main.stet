@@ -1,4 +1,4 @@
-// gap-in-the-clouds TOUR --leave HH:MM --back-by HH:MM [--date YYYY-MM-DD]
+// gap-in-the-clouds TOUR --leave HH:MM --back-by HH:MM [--date YYYY-MM-DD] [--skip PLACE]...
 //
 // Plans an aurora tour's evening. FORECAST_URL and ROADS_URL say where the two servers are.
 import cli
@@ -24,13 +24,15 @@ data Options {
   leave: time.TimeOfDay,  // the earliest time to leave the base
   back_by: time.TimeOfDay,  // the promised time of return
   date: time.Date?,  // the day of leaving, if it isn't today's evening or one that's under way
+  skip: List<Text>,  // a stop's place where there's to be no photography
 }
 
 Options is cli.Cli {
   file as "TOUR",
   leave as "--leave HH:MM",
   back_by as "--back-by HH:MM",
-  date as "--date YYYY-MM-DD"
+  date as "--date YYYY-MM-DD",
+  skip as "--skip PLACE"
 }
 
 table Problem | exit_code: u8 {
@@ -58,6 +60,14 @@ fn still_to_come(night: Evening) -> Evening {
   night.left_at(Clock.now()) else fail failure(:bad_input, "no time is left before --back-by")
 }
 
+fn check_options(options: Options, trip: Tour) {
+  for place in options.skip {
+    if not trip.has_stop_at(place) {
+      fail failure(:bad_input, "--skip: the tour has no stop at {place}")
+    }
+  }
+}
+
 // A misspelled stop would otherwise just look unreachable, every evening.
 fn check_places(trip: Tour, network: [Road]) {
   for place in [trip.base] + trip.stops.map(stop => stop.place) {
@@ -71,7 +81,7 @@ fn run(options: Options) {
   claim never uses Console except [print_plan]
 
   // The plan is for the guide's own tour, on its clock, and inside the evening that was asked for.
-  claim before print_plan(conditions, local) {
+  claim before print_plan(conditions, _, local) {
     (any settings.json_file<Tour>(_, _) returned trip { identical(conditions.trip, trip) })
       and identical(tzdata.load(conditions.trip.time_zone), some(local))
       and any requested_evening(_, used) returned asked {
@@ -79,8 +89,15 @@ fn run(options: Options) {
       }
   }
 
+  // It starts as the guide said.
+  claim before print_plan(conditions, start, _) {
+    start.at == conditions.night.leave
+      and start.place == conditions.trip.base
+      and start.skipped == options.skip
+  }
+
   // It's made from just what the servers said, and the roads were asked about all of its time.
-  claim before print_plan(conditions, _) {
+  claim before print_plan(conditions, _, _) {
     (any roads.Server.roads(_, asked) returned network {
       conditions.network == network and conditions.night.is_end_of(asked)
     })
@@ -92,6 +109,7 @@ fn run(options: Options) {
   trip = settings.json_file<Tour>(options.file.path()) catch e { fail failure(:bad_input, "{e}") }
   local = tzdata.load(trip.time_zone)
     else fail failure(:bad_input, "no time zone is named {trip.time_zone}")
+  check_options(options, trip)
   night = still_to_come(requested_evening(options, local))
   weather = forecast.from_settings() catch e { fail failure(:bad_input, "{e}") }
   traffic = roads.from_settings() catch e { fail failure(:bad_input, "{e}") }
@@ -110,23 +128,23 @@ fn run(options: Options) {
   check_places(trip, network)
 
   // The servers may have been slow, and a route that should have left already can't be followed.
-  print_plan(Conditions { trip, night: still_to_come(night), network, skies }, local)
+  rest = still_to_come(night)
+  start = Start { at: rest.leave, place: trip.base, skipped: options.skip }
+  print_plan(Conditions { trip, night: rest, network, skies }, start, local)
 }
 
-fn print_plan(conditions: Conditions, local: Zone) {
+fn print_plan(conditions: Conditions, start: Start, local: Zone) {
   // The route is the planner's, and the fallback is its own route and not the first one again.
   spec words = report.Report { conditions, local }
-  spec whole = Start { at: conditions.night.leave, place: conditions.trip.base }
-  claim succeeds == (planner.best_route(conditions, whole) is not none)
-  claim if planner.best_route(conditions, whole) is some(best) {
+  claim succeeds == (planner.best_route(conditions, start) is not none)
+  claim if planner.best_route(conditions, start) is some(best) {
     rest = best.branch_at(planner.mainstay(best, conditions))
     fallback = words.fallback(rest, planner.best_plan(conditions, rest))
-    io.printed() == "{words.overview()}\n\n{words.itinerary("Route", best)}\n\n{fallback}\n"
+    io.printed() == "{words.overview(start)}\n\n{words.itinerary("Route", best)}\n\n{fallback}\n"
   }
 
   page = report.Report { conditions, local }
-  Console.print(page.overview())
-  start = Start { at: conditions.night.leave, place: conditions.trip.base }
+  Console.print(page.overview(start))
   best = planner.best_route(conditions, start)
     else fail failure(:no_route, "no route: no stop in reach is dark and clear for long enough")
   Console.print("\n" + page.itinerary("Route", best))

@@ -618,6 +618,9 @@ test "the name of a place or a road can't put a control character on the page" {
     set_peer_behavior("roads", Behavior { body })
     page = plan_evening().stdout
     expect page.contains("Fallback if \u{fffd}Inari") and not page.contains("\u{1b}")
+
+    other = run_command("tour.json --leave 20:00 --back-by 23:00 --skip \u{1b}Inari").stdout
+    expect other.contains("Skipping \u{fffd}Inari") and not other.contains("\u{1b}")
   })
 }
 
@@ -872,6 +875,38 @@ test "a fallback with no photography is the way home, unless it starts at the ba
       Fallback if Inari is clouded over at 00:30
         None: no other stop in reach is dark and clear for long enough.
       """
+  })
+}
+
+test "a skipped place keeps its scores, and is only driven through" {
+  with_servers(() => {
+    usual = Lapland {}.run("--date 2028-01-09 --leave 19:00")
+    usual_calls = Peers.calls.size
+    result = Lapland {}.run("--date 2028-01-09 --leave 19:00 --skip Inari")
+    expect result.exit_code == 0 and result.stdout.lines()[1] == "Skipping Inari"
+    expect row(result, "Inari").starts_with("90% L") and Peers.calls.size == 2 * usual_calls
+    expect section(result.stdout, "Chance") == section(usual.stdout, "Chance")
+
+    [best, fallback] = plans(result) else panic("there are two")
+    expect best.contains("Set up at Nellim\n  20:00-00:35  Photograph")
+    expect fallback.starts_with("""
+      Fallback if Nellim is clouded over at 19:45: 155 min of photography, about 93 of them clear
+        19:45-20:30  Drive to Ivalo by 969
+        20:30-21:05  Drive to Inari by E75
+        21:05-21:30  Drive to Kaamanen by E75
+        21:30-21:45  Set up at Kaamanen
+        21:45-00:20  Photograph
+      """)
+  })
+}
+
+test "each skipped place is listed once, in the tour's order" {
+  two_views = Lapland { tour: three_stops.replace("Kaamanen", "Inari") }
+  with_servers(() => {
+    result =
+      two_views.run("--date 2028-01-09 --leave 19:00 --skip Nellim --skip Inari --skip Nellim")
+    expect result.stdout.lines()[1..3] == ["Skipping Inari, Nellim", ""]
+    expect result.exit_code == 1 and plans(result).is_empty()
   })
 }
 
@@ -1142,6 +1177,18 @@ test "a mistake in the command line or the tour file is explained" {
     write_file("town.json", tour_file.replace(`"base"`, `"time_zone": "Europe/Ivalo", "base"`))
     write_file("place.json", tour_file.replace("Inari", "Enare"))
     result = run_command(arguments)
+    expect result.exit_code == 2 and result.stdout == "" and result.stderr.contains(message)
+  })
+}
+
+test "a mistake about a place is named before the servers' settings are read" {
+  (options, message) = each(
+    ("--date 2030-01-09 --skip Inari --skip nellim", "nellim"),
+    ("--date 2030-01-09 --skip Ivalo", "Ivalo"),
+  )
+  files: [(Str, [u8])] = [("tour.json", two_stops)]
+  scenarios.run(main, autostart: false, files: files, () => {
+    result = run_command("tour.json --leave 21:00 --back-by 01:30 {options}")
     expect result.exit_code == 2 and result.stdout == "" and result.stderr.contains(message)
   })
 }

@@ -10,12 +10,24 @@ import ./tour { Stop }
 pub data Report { conditions: read Conditions, local: read Zone }
 
 // Says what the plan is based on.
-pub fn Report.overview(self) -> Text { [@heading(), @sky_table(), @closures()].join("\n\n") }
+pub fn Report.overview(self, start: Start) -> Text {
+  [@heading() + @skipping(start), @sky_table(), @closures()].join("\n\n")
+}
 
 fn Report.heading(self) -> Text {
   leave = @local.format("%a %-d %b %Y %H:%M %Z", @conditions.night.leave)
   back_by = @local.format("%a %H:%M %Z", @conditions.night.back_by)
   printf.replace_control_chars("From {@conditions.trip.base}, {leave}, back by {back_by}")
+}
+
+fn Report.skipping(self, start: Start) -> Text {
+  var places = List<Text>()
+  for stop in @conditions.trip.stops {
+    if start.skipped.has(stop.place) { places.push_unique(stop.place) }
+  }
+
+  if places.is_empty() { return "" }
+  "\n" + printf.replace_control_chars("Skipping {places.join(", ")}")
 }
 
 // Has a row for each stop and a column for each dark hour.

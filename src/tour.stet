@@ -29,6 +29,8 @@ pub data Tour {
 
 pub Tour is Json
 
+pub fn Tour.has_stop_at(self, place: Str) -> Bool { @stops.any(stop => stop.place == place) }
+
 pub fn Stop.point(self) -> sight.Point {
   sight.Point { latitude: @latitude, longitude: @longitude }
 }
