@@ -30,6 +30,7 @@ RunList is Json
 
 // Returns what each stop will see in each of the hours.
 pub fn Server.outlook(self, stops: [Stop], hours: [Moment]) -> Outlook {
+  if hours.is_empty() { return Outlook { hours: Map() } }
   lines = stops.map(stop => stop.sight_line())
   area = sight.area_around(lines)
   newest_first = @api.get_json<RunList>("/runs").runs.sorted_by(run => run.issued).reversed()

@@ -1,10 +1,12 @@
-// gap-in-the-clouds TOUR --leave HH:MM --back-by HH:MM [--date YYYY-MM-DD] [--skip PLACE]...
+// gap-in-the-clouds TOUR --leave HH:MM --back-by HH:MM [--date YYYY-MM-DD]
+//   [--from PLACE] [--skip PLACE]...
 //
 // Plans an aurora tour's evening. FORECAST_URL and ROADS_URL say where the two servers are.
 import cli
 import clock
 import io
 import settings
+import system
 import tasks
 import time
 import tzdata
@@ -21,9 +23,10 @@ import ./tour { Tour }
 // Plans an evening of aurora photography around the clouds and the closed roads.
 data Options {
   file: cli.File,
-  leave: time.TimeOfDay,  // the earliest time to leave the base
+  leave: time.TimeOfDay,  // the earliest time to leave
   back_by: time.TimeOfDay,  // the promised time of return
   date: time.Date?,  // the day of leaving, if it isn't today's evening or one that's under way
+  from: Text?,  // where the van is, if it isn't at the base
   skip: List<Text>,  // a stop's place where there's to be no photography
 }
 
@@ -32,6 +35,7 @@ Options is cli.Cli {
   leave as "--leave HH:MM",
   back_by as "--back-by HH:MM",
   date as "--date YYYY-MM-DD",
+  from as "--from PLACE",
   skip as "--skip PLACE"
 }
 
@@ -39,11 +43,20 @@ table Problem | exit_code: u8 {
   no_route    | 1
   bad_input   | 2
   no_answer   | 3
+  no_way_back | 4
 }
 
 data Failure { problem: Problem, message: LogLine }
 
 fn failure(problem: Problem, take message: LogLine) -> Failure { Failure { problem, message } }
+
+fn no_route(is_ever_dark: Bool) -> Failure {
+  if not is_ever_dark {
+    return failure(:no_route, "no route: it isn't dark at any stop that evening")
+  }
+
+  failure(:no_route, "no route: no stop in reach is dark and clear for long enough")
+}
 
 fn requested_evening(options: Options, local: Zone) -> Evening {
   if options.leave == options.back_by {
@@ -69,8 +82,8 @@ fn check_options(options: Options, trip: Tour) {
 }
 
 // A misspelled stop would otherwise just look unreachable, every evening.
-fn check_places(trip: Tour, network: [Road]) {
-  for place in [trip.base] + trip.stops.map(stop => stop.place) {
+fn check_places(from: Text, trip: Tour, network: [Road]) {
+  for place in [from, trip.base] + trip.stops.map(stop => stop.place) {
     if not network.any(road => road.from == place or road.to == place) {
       fail failure(:bad_input, "the road server has no road to {place}")
     }
@@ -92,7 +105,7 @@ fn run(options: Options) {
   // It starts as the guide said.
   claim before print_plan(conditions, start, _) {
     start.at == conditions.night.leave
-      and start.place == conditions.trip.base
+      and start.place == (options.from else conditions.trip.base)
       and start.skipped == options.skip
   }
 
@@ -115,9 +128,8 @@ fn run(options: Options) {
   traffic = roads.from_settings() catch e { fail failure(:bad_input, "{e}") }
 
   hours = outlook.dark_hours(trip.stops, night)
-  if hours.is_empty() {
-    fail failure(:no_route, "no route: it isn't dark at any stop that evening")
-  }
+  place = options.from else trip.base
+  if hours.is_empty() and place == trip.base { fail no_route(is_ever_dark: false) }
 
   (skies, network) = tasks.all(
     () => weather.outlook(trip.stops, hours) catch e {
@@ -125,28 +137,50 @@ fn run(options: Options) {
     },
     () => traffic.roads(night) catch e { fail failure(:no_answer, "can't get the roads: {e}") },
   )
-  check_places(trip, network)
+  check_places(place, trip, network)
 
   // The servers may have been slow, and a route that should have left already can't be followed.
   rest = still_to_come(night)
-  start = Start { at: rest.leave, place: trip.base, skipped: options.skip }
+  start = Start { at: rest.leave, place, skipped: options.skip }
   print_plan(Conditions { trip, night: rest, network, skies }, start, local)
 }
 
 fn print_plan(conditions: Conditions, start: Start, local: Zone) {
-  // The route is the planner's, and the fallback is its own route and not the first one again.
   spec words = report.Report { conditions, local }
+  spec top = words.overview(start)
+
+  // The route is the planner's, and the fallback is its own route and not the first one again.
   claim succeeds == (planner.best_route(conditions, start) is not none)
   claim if planner.best_route(conditions, start) is some(best) {
     rest = best.branch_at(planner.mainstay(best, conditions))
     fallback = words.fallback(rest, planner.best_plan(conditions, rest))
-    io.printed() == "{words.overview(start)}\n\n{words.itinerary("Route", best)}\n\n{fallback}\n"
+    io.printed() == "{top}\n\n{words.itinerary("Route", best)}\n\n{fallback}\n"
+  }
+
+  // With no route, a guide who's away is given the planner's way home, or told that there's none.
+  claim if planner.best_route(conditions, start) is none {
+    if not start.is_away(conditions.trip) {
+      io.printed() == "{top}\n" and fails Failure { problem: :no_route, .. }
+    } else if planner.way_home(conditions, start) is some(home) {
+      io.printed() == "{top}\n\n{words.timed_lines("Way home", home)}\n"
+        and fails Failure { problem: :no_route, .. }
+    } else {
+      io.printed() == "{top}\n" and fails Failure { problem: :no_way_back, .. }
+    }
   }
 
   page = report.Report { conditions, local }
   Console.print(page.overview(start))
-  best = planner.best_route(conditions, start)
-    else fail failure(:no_route, "no route: no stop in reach is dark and clear for long enough")
+  best = planner.best_route(conditions, start) else {
+    if start.is_away(conditions.trip) {
+      home = planner.way_home(conditions, start)
+        else fail failure(:no_way_back, system.unquoted_line(page.no_way_back()))
+      Console.print("\n" + page.timed_lines("Way home", home))
+    }
+
+    fail no_route(is_ever_dark: not conditions.skies.hours.is_empty())
+  }
+
   Console.print("\n" + page.itinerary("Route", best))
 
   branch = best.branch_at(planner.mainstay(best, conditions))

@@ -830,7 +830,7 @@ fn Lapland.run(self, options: Str) -> CommandResult {
     Road { name: "the old road", from: "Ivalo", to: "Inari", minutes: 50, closures: @old_road },
     Road { name: "969", from: "Ivalo", to: "Nellim", minutes: 45, closures: [] },
   ])
-  set_peer_behavior("roads", Behavior { body })
+  set_peer_behavior("roads", Behavior { body }, optional: true)  // Some commands call no server.
   write_file("tour.json", @tour)
   run_command("tour.json --back-by 01:30 {options}")
 }
@@ -907,6 +907,88 @@ test "each skipped place is listed once, in the tour's order" {
       two_views.run("--date 2028-01-09 --leave 19:00 --skip Nellim --skip Inari --skip Nellim")
     expect result.stdout.lines()[1..3] == ["Skipping Inari, Nellim", ""]
     expect result.exit_code == 1 and plans(result).is_empty()
+  })
+}
+
+test "a plan from a stop can begin by setting up there" {
+  with_servers(() => {
+    result = Lapland {}.run("--date 2028-01-09 --leave 21:00 --from Inari")
+    expect result.exit_code == 0
+    expect result.stdout.lines()[..2]
+      == ["From Inari, Sun 9 Jan 2028 21:00 EET, back at Ivalo by Mon 01:30 EET", ""]
+
+    [best, fallback] = plans(result) else panic("there are two")
+    expect best.contains("clear\n  21:00-21:15  Set up at Inari\n  21:15-00:45  Photograph")
+    expect fallback.starts_with("Fallback if Inari is clouded over at 21:00: 160 min")
+    expect fallback.contains("Set up at Kaamanen\n  21:40-00:20  Photograph")
+  })
+}
+
+test "starting from the base is the same as not saying where" {
+  with_servers(() => {
+    evening = "--leave 19:00 --date {each("2028-01-09", "2028-01-20", "2028-06-21")}"
+    expect Lapland {}.run("{evening} --from Ivalo") == Lapland {}.run(evening)
+  })
+}
+
+const no_stops: Str = "--skip Inari --skip Nellim --skip Kaamanen"
+
+test "the way home waits for a road only if that's no later than going round" {
+  (reopens, lines) = each(
+    ("20:15", "22:00-22:15  Wait at Inari\n  22:15-22:50  Drive to Ivalo by E75"),
+    ("20:16", "22:00-22:50  Drive to Ivalo by the old road"),
+  )
+  closure = roads.Closure { from: utc("2028-01-09T19:00"), until: utc("2028-01-09T{reopens}") }
+  with_servers(() => {
+    result =
+      Lapland { e75: [closure] }.run("--date 2028-01-09 --leave 22:00 --from Inari {no_stops}")
+    expect plans(result) == ["Way home\n  {lines}\n  22:50        Back at Ivalo"]
+    expect result.exit_code == 1 and result.stderr.contains("no route: no stop in reach")
+  })
+}
+
+test "with no way back, the page ends with the closed roads" {
+  closures: List<roads.Closure> = [roads.Closure { from: utc("2028-01-09T19:00") }]
+  cut_off = Lapland { e75: closures, old_road: closures }
+  with_servers(() => {
+    result = cut_off.run("--date 2028-01-09 --leave 22:00 --from Inari {each(no_stops, "")}")
+    expect result.exit_code == 4
+    expect result.stderr == "gap-in-the-clouds: no way back to Ivalo by 01:30\n"
+    expect result.stdout.contains("Forecast run") and result.stdout.ends_with("""
+      Closed roads
+        from 22:00  E75, Ivalo to Inari
+        from 22:00  the old road, Ivalo to Inari
+
+      """)
+  })
+}
+
+test "with no dark there's still a way home, and only the road server is called" {
+  with_servers(() => {
+    result = Lapland {}.run("--date 2028-06-21 --leave 23:00 --from Nellim")
+    expect result.exit_code == 1 and result.stderr.contains("isn't dark")
+    expect result.stdout == """
+      From Nellim, Wed 21 Jun 2028 23:00 EEST, back at Ivalo by Thu 01:30 EEST
+
+      No roads are closed.
+
+      Way home
+        23:00-23:45  Drive to Ivalo by 969
+        23:45        Back at Ivalo
+
+      """
+
+    late = Lapland {}.run("--date 2028-06-22 --leave 00:46 --from Nellim")
+    expect late.exit_code == 4 and late.stdout.ends_with("EEST\n\nNo roads are closed.\n")
+    expect Peers.calls.all(call => call.peer != "forecast")
+  })
+}
+
+test "a start that's on no road is named" {
+  (date, place) = (each("2028-01-09", "2028-06-21"), each("Utsjoki", "inari"))
+  with_servers(() => {
+    result = Lapland {}.run("--date {date} --leave 23:00 --from {place}")
+    expect result.exit_code == 2 and result.stdout == "" and result.stderr.contains(place)
   })
 }
 
@@ -1184,7 +1266,7 @@ test "a mistake in the command line or the tour file is explained" {
 test "a mistake about a place is named before the servers' settings are read" {
   (options, message) = each(
     ("--date 2030-01-09 --skip Inari --skip nellim", "nellim"),
-    ("--date 2030-01-09 --skip Ivalo", "Ivalo"),
+    ("--date 2030-01-09 --from Inari --skip Ivalo", "Ivalo"),
   )
   files: [(Str, [u8])] = [("tour.json", two_stops)]
   scenarios.run(main, autostart: false, files: files, () => {

@@ -23,7 +23,7 @@ pub fn best_route(conditions: Conditions, start: Start) -> Route? {
 }
 
 // Returns the way back with the earliest return, or none if there's none in time.
-fn way_home(conditions: Conditions, start: Start) -> Route? {
+pub fn way_home(conditions: Conditions, start: Start) -> Route? {
   require start.is_away(conditions.trip)
   claim if result is some(found) { found.start == start and found.is_checked(conditions) }
 

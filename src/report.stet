@@ -11,13 +11,18 @@ pub data Report { conditions: read Conditions, local: read Zone }
 
 // Says what the plan is based on.
 pub fn Report.overview(self, start: Start) -> Text {
-  [@heading() + @skipping(start), @sky_table(), @closures()].join("\n\n")
+  var parts: List<Text> = [@heading(start) + @skipping(start)]
+  if not @conditions.skies.hours.is_empty() { parts.push(@sky_table()) }
+  parts.push(@closures())
+  parts.join("\n\n")
 }
 
-fn Report.heading(self) -> Text {
-  leave = @local.format("%a %-d %b %Y %H:%M %Z", @conditions.night.leave)
-  back_by = @local.format("%a %H:%M %Z", @conditions.night.back_by)
-  printf.replace_control_chars("From {@conditions.trip.base}, {leave}, back by {back_by}")
+fn Report.heading(self, start: Start) -> Text {
+  Conditions { trip, night, .. } = @conditions
+  leave = @local.format("%a %-d %b %Y %H:%M %Z", start.at)
+  back_by = @local.format("%a %H:%M %Z", night.back_by)
+  back = if start.is_away(trip) { "back at {trip.base}" } else { "back" }
+  printf.replace_control_chars("From {start.place}, {leave}, {back} by {back_by}")
 }
 
 fn Report.skipping(self, start: Start) -> Text {
@@ -114,7 +119,11 @@ pub fn Report.fallback(self, branch: Start, plan: Route?) -> Text {
   }
 }
 
-fn Report.timed_lines(self, title: Str, plan: Route) -> Text {
+pub fn Report.no_way_back(self) -> Text {
+  "no way back to {@conditions.trip.base} by {@time(@conditions.night.back_by)}"
+}
+
+pub fn Report.timed_lines(self, title: Str, plan: Route) -> Text {
   proved require plan.is_checked(@conditions)
 
   entries = timetable.of(plan, @conditions)
