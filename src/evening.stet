@@ -16,9 +16,13 @@ pub fn on(
   local: Zone,
 ) -> Evening? {
   last_date = if is_before(leave, back_by) { date } else { try date.plus_days(1) }
-  (_, start) = meanings(local, LocalTime { date, time: leave })
   (end, _) = meanings(local, LocalTime { date: last_date, time: back_by })
-  Evening { leave: start.round_up(1m), back_by: end.round_down(1m) }
+  Evening { leave: start(date, leave, local).round_up(1m), back_by: end.round_down(1m) }
+}
+
+// Returns the instant that `leave` means, before it's rounded to a whole minute.
+pub fn start(date: time.Date, leave: time.TimeOfDay, local: Zone) -> Moment {
+  meanings(local, LocalTime { date, time: leave }).1
 }
 
 // Returns yesterday if its evening is still under way, and otherwise today. It's under way until

@@ -63,8 +63,15 @@ fn requested_evening(options: Options, local: Zone) -> Evening {
     fail failure(:bad_input, "--leave and --back-by are the same time")
   }
 
-  date =
-    options.date else evening.day_of_leaving(Clock.now(), options.leave, options.back_by, local)
+  now = Clock.now()
+  date = options.date else evening.day_of_leaving(now, options.leave, options.back_by, local)
+
+  // A guide who's out after --back-by mustn't be given the next evening's plan.
+  is_out_now = options.from is not none and options.date is none
+  if is_out_now and now < evening.start(date, options.leave, local) {
+    fail failure(:bad_input, "--leave is still to come: give --date to plan ahead with --from")
+  }
+
   evening.on(date, options.leave, options.back_by, local)
     else fail failure(:bad_input, "--date is too far ahead")
 }

@@ -992,6 +992,42 @@ test "a start that's on no road is named" {
   })
 }
 
+test "after midnight, a plan from the roadside starts at the next whole minute" {
+  with_servers(() => {
+    wait(utc("2028-01-09T22:29") + 30s - Clock.now())
+    result = Lapland {}.run("--leave 19:00 --from Inari")
+    expect result.stdout.lines()[0]
+      == "From Inari, Mon 10 Jan 2028 00:30 EET, back at Ivalo by Mon 01:30 EET"
+    expect plans(result)
+      == ["Way home\n  00:30-01:05  Drive to Ivalo by E75\n  01:05        Back at Ivalo"]
+  })
+}
+
+test "with --from, an evening that's still to come needs a --date" {
+  now = each(
+    utc("2028-01-09T23:30"),
+    utc("2028-01-09T23:40"),
+    utc("2028-01-10T16:59"),
+    utc("2028-01-10T16:59") + 59s,
+  )
+  options = "--leave 19:00 --from {each("Inari", "Ivalo")}"
+  with_servers(() => {
+    wait(now - Clock.now())
+    result = Lapland {}.run(options)
+    expect result.exit_code == 2 and result.stdout == "" and result.stderr.contains("--date")
+    expect Lapland {}.run("{options} --date 2028-01-10").exit_code == 0
+  })
+}
+
+test "with --from, a --leave that has only just passed needs no --date" {
+  (leave, seconds) = each(("19:00", 0), ("19:00:20", 20))
+  with_servers(() => {
+    wait(utc("2028-01-10T17:00") + 1s * seconds - Clock.now())
+    result = Lapland {}.run("--leave {leave} --from Inari")
+    expect result.exit_code == 0 and result.stdout.starts_with("From Inari, Mon 10 Jan 2028 19:01")
+  })
+}
+
 // ## The printed page, read back
 
 fn roads_reply(network: [Road]) -> Text {
