@@ -73,7 +73,7 @@ data Place { name: Text, exits: List<Exit> = [], stops: List<Size> = [] }
 // visit's photography would if it began then. They're none where that isn't possible.
 data Viewpoint { place: Size, chances: List<Percent?>, first_gains: List<Int?> }
 
-type Move = go_home | wait | drive(Exit) | set_up(stop: Size)
+type Move = go_home | wait | drive(Exit) | set_up(stop: Size) | carry_on(stop: Size) | pack
 
 // `night` is what's left of the evening at the start, and minutes count from then. The base is the
 // first of `places`, and the van starts at `origin`. `free[minute][place]` is the worth of being
@@ -85,6 +85,7 @@ type Search {
   night: Evening,
   places: List<Place>,
   origin: Size,
+  cameras_out: Bool,
   viewpoints: List<Viewpoint>,
   free: List<List<Worth?>>,
   shooting: List<List<Worth?>>,
@@ -122,7 +123,17 @@ fn Search.new(conditions: Conditions, start: Start, goal: Goal) -> Search {
   no_way: Worth? = none
   free = List.filled(times, List.filled(places.size, no_way))
   shooting = List.filled(times, List.filled(viewpoints.size, no_way))
-  Search { conditions, goal, night, places: places.values(), origin, viewpoints, free, shooting }
+  Search {
+    conditions,
+    goal,
+    night,
+    places: places.values(),
+    origin,
+    cameras_out: start.cameras_out,
+    viewpoints,
+    free,
+    shooting,
+  }
 }
 
 fn place_index(edit places: Map<Text, Place>, name: Str) -> Size {
@@ -155,7 +166,19 @@ fn Search.fill(edit self) {
   }
 }
 
-fn Search.worth(self) -> Worth? { @free[0][@origin] }
+fn Search.worth(self) -> Worth? { @first_move()?.1 }
+
+// Cameras that are out are used or packed at once, and using them wins a tie.
+fn Search.first_move(self) -> (Move, Worth)? {
+  if not @cameras_out { return @best_move(0, @origin) }
+  var best: (Move, Worth)? = none
+  for stop in @places[@origin].stops {
+    @consider(edit best, :carry_on(stop), @worth_of_staying(0, stop))
+  }
+
+  @consider(edit best, :pack, @worth_if_free(@conditions.trip.pack_minutes, @origin))
+  best
+}
 
 // Waiting wins a tie, so that the guests spend spare time at the base and not by the road.
 fn Search.best_move(self, minute: Int, place: Size) -> (Move, Worth)? {
@@ -215,7 +238,9 @@ fn Search.best_steps(self) -> List<Step> {
   Conditions { trip, network, .. } = @conditions
   var steps = List<Step>(), minute = 0, place = @origin
   loop {
-    (move, _) = @best_move(minute, place) else panic("every move that's chosen leads home")
+    is_first = minute == 0 and steps.is_empty()
+    next = if is_first { @first_move() } else { @best_move(minute, place) }
+    (move, _) = next else panic("every move that's chosen leads home")
     start = @night.at(minute)
     from = @places[place].name
     activity: route.Activity = match move {
@@ -231,13 +256,28 @@ fn Search.best_steps(self) -> List<Step> {
       }
       :set_up(stop) => {
         ready = minute + trip.set_up_minutes
-        var done = ready + trip.min_photo_minutes
-        while @should_stay(done, stop) { done += 1 }
-        minute = done + trip.pack_minutes
-        :visit(Visit { stop, photo_start: @night.at(ready), photo_minutes: done - ready })
+        visit = @visit(stop, ready, at_least: trip.min_photo_minutes)
+        minute = ready + visit.photo_minutes + trip.pack_minutes
+        :visit(visit)
+      }
+      :carry_on(stop) => {
+        visit = @visit(stop, minute, at_least: 1)
+        minute += visit.photo_minutes + trip.pack_minutes
+        :carry_on(visit)
+      }
+      :pack => {
+        minute += trip.pack_minutes
+        :pack
       }
     }
 
     steps.push(Step { start, end: @night.at(minute), from, to: @places[place].name, activity })
   }
+}
+
+// Returns the spell of photography that begins at `ready`, and goes on while that's worthwhile.
+fn Search.visit(self, stop: Size, ready: Int, at_least: Int) -> Visit {
+  var done = ready + at_least
+  while @should_stay(done, stop) { done += 1 }
+  Visit { stop, photo_start: @night.at(ready), photo_minutes: done - ready }
 }

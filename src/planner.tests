@@ -20,7 +20,13 @@ fn from_base(conditions: Conditions, skipped: [Text] = []) -> Route? {
 fn summary(found: Route?) -> Text {
   (found else return "none").steps
     .map(step => {
-      what = if step.activity is :visit(visit) { "{visit.photo_minutes} min at" } else { "to" }
+      what = match step.activity {
+        :drive(_) => "to"
+        :visit(visit) => "{visit.photo_minutes} min at"
+        :carry_on(visit) => "{visit.photo_minutes} min more of view {visit.stop} at"
+        :pack => "pack at"
+      }
+
       "{zone.format("%H:%M", step.start)} {what} {step.to}"
     })
     .join(", ")
@@ -119,6 +125,28 @@ test "spare time on the way home is spent before leaving" {
   expect summary(way_home(conditions_of(network, []), start)) == "18:35 to Lake, 19:00 to Base"
 }
 
+test "cameras that are out can face any of the place's directions, for as little as a minute" {
+  (views, expected) = each(
+    ([50, 0, 60], "18:59 1 min more of view 2 at Fell, 19:10 to Base"),
+    ([60, 0, 50], "18:59 1 min more of view 0 at Fell, 19:10 to Base"),
+    ([29, 90, 29], "18:59 pack at Fell, 19:09 to Base"),
+  )
+  var conditions = conditions_of([road("Base", "Fell", 10)], [views.map(view => Percent.of(view))])
+  conditions.trip.stops.push(conditions.trip.stops[0])
+  start = Start { at: tonight("18:59"), place: "Fell", cameras_out: true }
+  expect summary(best_plan(conditions, start)) == expected
+}
+
+test "a fallback only has the cameras out if the route began by photographing there" {
+  start = Start { at: tonight("18:50"), place: "Fell", cameras_out: true }
+  (now, branch) = each(
+    (90, Start { ..start, skipped: ["Fell"] }),
+    (0, Start { at: tonight("19:45"), place: "Fell", skipped: ["Fell"] }),
+  )
+  conditions = conditions_of([road("Base", "Fell", 10)], [[now, 0], [0, 0], [90, 0]])
+  expect best_route(conditions, start)?.branch_at("Fell") == branch
+}
+
 // ## A model that tries every route, forward, in a small world
 // The evening is 18:54 to 19:06, so that the sky changes halfway. Place 0 is the base.
 
@@ -141,6 +169,7 @@ data World {
   extra_photo: Brief,
   origin: PlaceNumber = 0,
   begins: Minute = 0,
+  cameras_out: Bool = false,
   skipped: List<PlaceNumber> = [],
 }
 
@@ -172,7 +201,12 @@ fn World.conditions(self) -> Conditions {
 
 fn World.start(self) -> Start {
   skipped = @skipped.map(place => Text() + names[place])
-  Start { at: tonight("18:54") + 1m * @begins, place: names[@origin], skipped }
+  Start {
+    at: tonight("18:54") + 1m * @begins,
+    place: names[@origin],
+    cameras_out: @cameras_out,
+    skipped,
+  }
 }
 
 fn World.gain(self, place: Int, minute: Int) -> Int {
@@ -201,8 +235,18 @@ fn World.best_way_home(self) -> Score {
 fn World.every_score(self) -> List<Score> {
   // Each of these is a place, the clear sky and the driving so far, and the time of leaving.
   var reached = List.filled(2 * length, Set<(Int, Int, Int, Int)>()), scores = List<Score>()
+  if @cameras_out {
+    reached[@begins + @pack].add((@origin, 0, 0, @begins))
+    var gained = 0
+    for minute in @begins..length {
+      if @origin is not 1 | 2 or @gain(@origin, minute) == 0 { break }
+      gained += @gain(@origin, minute)
+      reached[minute + 1 + @pack].add((@origin, gained, 0, @begins))
+    }
+  }
+
   for now in @begins..=length {
-    reached[now].add((@origin, 0, 0, now))
+    if not @cameras_out { reached[now].add((@origin, 0, 0, now)) }
     for (place, clear, driving, left) in reached[now].keys() {
       if place == 0 { scores.push((clear, -driving, -now, left)) }
       reached[now + 1].add((place, clear, driving, left))
@@ -243,7 +287,8 @@ fn World.score(self, found: Route?) -> Score {
     home = (step.end - tonight("18:54")).seconds() / 60
     match step.activity {
       :drive(_) => driving += (step.end - step.start).seconds() / 60
-      :visit(visit) => {
+      :pack => {}
+      :visit(visit) | :carry_on(visit) => {
         first = (visit.photo_start - tonight("18:54")).seconds() / 60
         for minute in first..first + visit.photo_minutes { clear += @gain(visit.stop + 1, minute) }
       }
@@ -286,6 +331,7 @@ fn world_under_way(edit rng: random.Rng) -> World {
   var world = random_world(edit rng)
   world.origin = rng.below(4)
   world.begins = rng.below(if rng.below(2) == 0 { 4 } else { 13 })
+  world.cameras_out = rng.below(2) == 0
   world.skipped = List.filled_by(rng.below(3), _ => rng.below(4))
   world
 }

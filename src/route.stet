@@ -9,17 +9,29 @@ import ./tour { Tour }
 pub data Conditions { trip: Tour, night: Evening, network: List<Road>, skies: Outlook }
 
 // Where the van is when a plan begins. `skipped` has the places that are ruled out for photography.
-pub data Start { at: Moment, place: Text, skipped: List<Text> = [] }
+pub data Start { at: Moment, place: Text, cameras_out: Bool = false, skipped: List<Text> = [] }
 
 pub fn Start.is_away(self, trip: Tour) -> Bool { @place != trip.base }
 
 // Any time before a step is spent waiting.
 pub data Step { start: Moment, end: Moment, from: Text, to: Text, activity: Activity }
 
-// `road` is a position in the network.
-pub type Activity = drive(road: Size) | visit(Visit)
+// A plan that starts with the cameras out begins with one of the last two, and they come nowhere
+// else.
+pub type Activity =
+  | drive(road: Size)  // `road` is a position in the network.
+  | visit(Visit)       // Set up, photograph and pack.
+  | carry_on(Visit)    // Photograph and pack.
+  | pack
 
-// `stop` is a position in the tour. The step begins with setting up, and ends with packing.
+pub fn Step.visit(self) -> Visit? {
+  match @activity {
+    :visit(visit) | :carry_on(visit) => visit
+    :drive(_) | :pack => none
+  }
+}
+
+// A spell of photography. `stop` is a position in the tour.
 pub data Visit { stop: Size, photo_start: Moment, photo_minutes: Size }
 
 pub fn Visit.photo_end(self) -> Moment { @photo_start + 1m * @photo_minutes }
@@ -42,9 +54,7 @@ pub spec fn Route.is_checked(self, conditions: Conditions) -> Bool {
   checked(@start, @steps, conditions) is not none
 }
 
-pub fn Route.visits(self) -> List<Visit> {
-  @steps.filter_map(step => if step.activity is :visit(visit) { visit } else { none })
-}
+pub fn Route.visits(self) -> List<Visit> { @steps.filter_map(step => step.visit()) }
 
 // Returns the start of the fallback that replaces a place.
 pub fn Route.branch_at(self, place: Str) -> Start {
@@ -52,19 +62,21 @@ pub fn Route.branch_at(self, place: Str) -> Start {
 
   // It's the moment when the route's first visit there would have begun.
   claim any i, step in @steps {
-    step.activity is :visit(_)
+    step.activity is :visit(_) | :carry_on(_)
       and step.from == place
       and result.at == step.start
+      and result.cameras_out == (step.activity is :carry_on(_))
       and makes_no_visit(@steps[..i], place)
   }
 
-  first = @steps.first_where(step => step.activity is :visit(_) and step.from == place)
+  first = @steps.first_where(step => step.visit() is not none and step.from == place)
     else panic("a fallback replaces a place that the route visits")
-  Start { at: first.start, place, skipped: @start.skipped + [first.from] }
+  cameras_out = first.activity is :carry_on(_)
+  Start { at: first.start, place, cameras_out, skipped: @start.skipped + [first.from] }
 }
 
 pub spec fn makes_no_visit(steps: [Step], place: Str) -> Bool {
-  every step in steps { step.activity is :drive(_) or step.from != place }
+  every step in steps { step.activity is :drive(_) | :pack or step.from != place }
 }
 
 // Returns the steps as a route, or none if they break a rule.
@@ -99,7 +111,28 @@ pub fn checked(start: Start, steps: [Step], conditions: Conditions) -> Route? {
   // enough.
   claim if result is not none {
     every step in steps {
-      if step.activity is :visit(visit) { is_worthwhile_visit(step, visit, conditions) }
+      match step.activity {
+        :drive(_) => true
+        :visit(visit) => {
+          visit.photo_start - step.start >= 1m * trip.set_up_minutes
+            and visit.photo_minutes >= trip.min_photo_minutes
+            and is_worthwhile_visit(step, visit, conditions)
+        }
+        :carry_on(visit) => {
+          visit.photo_start == step.start
+            and visit.photo_minutes >= 1
+            and is_worthwhile_visit(step, visit, conditions)
+        }
+        :pack => step.to == step.from and step.end - step.start >= 1m * trip.pack_minutes
+      }
+    }
+  }
+
+  // **Cameras that are out are used or packed at once,** and no other step counts on their being
+  // out.
+  claim if result is not none {
+    (not start.cameras_out or steps[0].start == start.at) and every i, step in steps {
+      (step.activity is :carry_on(_) | :pack) == (i == 0 and start.cameras_out)
     }
   }
 
@@ -110,7 +143,10 @@ pub fn checked(start: Start, steps: [Step], conditions: Conditions) -> Route? {
 
   (some(first), some(last)) = (steps.first(), steps.last()) else return none
   if first.from != start.place or last.to != conditions.trip.base { return none }
+  if first.needs_cameras_out() != start.cameras_out { return none }
+  if start.cameras_out and first.start != start.at { return none }
   for i in 1..steps.size {
+    if steps[i].needs_cameras_out() { return none }
     if steps[i].from != steps[i - 1].to or steps[i].start < steps[i - 1].end { return none }
   }
 
@@ -130,20 +166,29 @@ spec fn is_worthwhile_visit(step: Step, visit: Visit, conditions: Conditions) ->
   visit.stop < trip.stops.size
     and step.from == trip.stops[visit.stop].place
     and step.to == step.from
-    and visit.photo_start - step.start >= 1m * trip.set_up_minutes
     and step.end - (visit.photo_start + 1m * visit.photo_minutes) >= 1m * trip.pack_minutes
-    and visit.photo_minutes >= trip.min_photo_minutes
     and every minute in 0..visit.photo_minutes {
       conditions.skies.chance(trip, visit.stop, visit.photo_start + 1m * minute) is not none
     }
 }
 
+fn Step.needs_cameras_out(self) -> Bool { @activity is :carry_on(_) | :pack }
+
 fn Step.is_allowed(self, start: Start, conditions: Conditions) -> Bool {
   Conditions { trip, night, network, skies } = conditions
   if not night.leave <= start.at <= @start <= @end <= night.back_by { return false }
+  if @visit() is some(visit) {
+    if start.skipped.has(@from) or not @can_photograph(visit, trip, skies) { return false }
+  }
+
   match @activity {
     :drive(index) => network.get(index) is some(road) and @can_drive(road)
-    :visit(visit) => not start.skipped.has(@from) and @can_visit(visit, trip, skies)
+    :visit(visit) => {
+      visit.photo_start - @start >= 1m * trip.set_up_minutes
+        and visit.photo_minutes >= trip.min_photo_minutes
+    }
+    :carry_on(visit) => visit.photo_start == @start and visit.photo_minutes >= 1
+    :pack => @to == @from and @end - @start >= 1m * trip.pack_minutes
   }
 }
 
@@ -152,12 +197,10 @@ fn Step.can_drive(self, road: Road) -> Bool {
   joins and @end - @start >= 1m * road.minutes and road.is_open(@start, @end)
 }
 
-fn Step.can_visit(self, visit: Visit, trip: Tour, skies: Outlook) -> Bool {
+fn Step.can_photograph(self, visit: Visit, trip: Tour, skies: Outlook) -> Bool {
   stop = trip.stops.get(visit.stop) else return false
   if @from != stop.place or @to != stop.place { return false }
-  if visit.photo_start - @start < 1m * trip.set_up_minutes { return false }
   if @end - visit.photo_end() < 1m * trip.pack_minutes { return false }
-  if visit.photo_minutes < trip.min_photo_minutes { return false }
   for minute in 0..visit.photo_minutes {
     if skies.chance(trip, visit.stop, visit.photo_start + 1m * minute) is none { return false }
   }

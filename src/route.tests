@@ -77,3 +77,36 @@ test "a route has to begin where the van is, once it's there, and not visit a sk
 
   expect checked(start, steps, fair_evening()) is none
 }
+
+test "cameras that are out have to be used or packed at once, with the full time to pack" {
+  minute = Visit { stop: 0, photo_start: tonight("19:19"), photo_minutes: 1 }
+  var start = Start { at: tonight("19:19"), place: "Fell", cameras_out: true }
+  first = each(
+    step("19:19", "19:30", "Fell", "Fell", :carry_on(minute)),
+    step("19:19", "19:29", "Fell", "Fell", :pack),
+  )
+  var steps: List<Step> = [first, out_and_back()[2]]
+  expect checked(start, steps, fair_evening()) is not none
+
+  match each(0..8) {
+    0 => start.cameras_out = false
+    1 => start.at = tonight("19:18")
+    2 => steps[0].end -= 1m
+    3 => steps = [step("19:19", "19:49", "Fell", "Base", :drive(0))]
+    4 => steps = [Step { ..steps[0], to: "Base" }]
+    5 => steps[0].activity = :carry_on(Visit { ..minute, photo_minutes: 0 })
+    6 => steps[0].activity = :carry_on(Visit { ..minute, photo_start: tonight("19:18") })
+    else => {
+      start.skipped = ["Fell"]
+      steps[0] = step("19:19", "19:30", "Fell", "Fell", :carry_on(minute))
+    }
+  }
+
+  expect checked(start, steps, fair_evening()) is none
+}
+
+test "cameras that have been packed have to be set up again" {
+  var steps = out_and_back()
+  steps[1].activity = :carry_on(Visit { stop: 0, photo_start: tonight("18:30"), photo_minutes: 50 })
+  expect checked(at_base(fair_evening()), steps, fair_evening()) is none
+}

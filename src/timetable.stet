@@ -17,14 +17,18 @@ pub fn of(plan: Route, conditions: Conditions) -> List<Entry> {
     and result[result.size - 1].to == conditions.trip.base
     and is_unbroken(result)
 
-  // Only time at the base is left out.
-  claim if plan.start.place != conditions.trip.base { result[0].start == plan.start.at }
+  // Only time at the base, with the cameras packed, is left out.
+  claim if plan.start.place != conditions.trip.base or plan.start.cameras_out {
+    result[0].start == plan.start.at
+  }
 
   // **Every line can be followed,** in the time that it gives.
   claim every entry in result { entry.is_sound(plan.start, conditions) }
 
-  // **The cameras are set up before each spell of photography, and packed after it.**
-  claim has_cameras_ready(result)
+  // **The cameras are set up before each spell of photography, and packed after it.** If they're
+  // out at the start, the first line uses them or packs them.
+  claim has_cameras_ready(result, plan.start.cameras_out)
+  claim if plan.start.cameras_out { result[0].task is :photograph(_) | :pack }
 
   begins = if plan.start.is_away(conditions.trip) { plan.start.at } else { plan.steps[0].start }
   var entries = List<Entry>(), free_at = begins
@@ -72,6 +76,11 @@ fn entries_for(step: Step) -> List<Entry> {
       },
       Entry { start: visit.photo_end(), end, from, to, task: :pack },
     ]
+    :carry_on(visit) => [
+      Entry { start, end: visit.photo_end(), from, to, task: :photograph(visit) },
+      Entry { start: visit.photo_end(), end, from, to, task: :pack },
+    ]
+    :pack => [Entry { start, end, from, to, task: :pack }]
   }
 }
 
@@ -81,10 +90,12 @@ spec fn is_unbroken(entries: [Entry]) -> Bool {
   }
 }
 
-spec fn has_cameras_ready(entries: [Entry]) -> Bool {
+spec fn has_cameras_ready(entries: [Entry], are_out: Bool) -> Bool {
   every i, entry in entries {
     if entry.task is :photograph(_) {
-      0 < i < entries.size - 1 and entries[i - 1].task is :set_up and entries[i + 1].task is :pack
+      (if i == 0 { are_out } else { entries[i - 1].task is :set_up })
+        and i < entries.size - 1
+        and entries[i + 1].task is :pack
     }
   }
 }
