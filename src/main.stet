@@ -1,5 +1,5 @@
 // gap-in-the-clouds TOUR --leave HH:MM --back-by HH:MM [--date YYYY-MM-DD]
-//   [--from PLACE] [--skip PLACE]...
+//   [--from PLACE [--cameras-out]] [--skip PLACE]...
 //
 // Plans an aurora tour's evening. FORECAST_URL and ROADS_URL say where the two servers are.
 import cli
@@ -27,6 +27,7 @@ data Options {
   back_by: time.TimeOfDay,  // the promised time of return
   date: time.Date?,  // the day of leaving, if it isn't today's evening or one that's under way
   from: Text?,  // where the van is, if it isn't at the base
+  cameras_out: Bool,  // the cameras are already set up at the --from place
   skip: List<Text>,  // a stop's place where there's to be no photography
 }
 
@@ -81,6 +82,13 @@ fn still_to_come(night: Evening) -> Evening {
 }
 
 fn check_options(options: Options, trip: Tour) {
+  if options.cameras_out {
+    place = options.from else fail failure(:bad_input, "--cameras-out needs --from")
+    if not trip.has_stop_at(place) {
+      fail failure(:bad_input, "--cameras-out: the tour has no stop at {place}")
+    }
+  }
+
   for place in options.skip {
     if not trip.has_stop_at(place) {
       fail failure(:bad_input, "--skip: the tour has no stop at {place}")
@@ -113,6 +121,7 @@ fn run(options: Options) {
   claim before print_plan(conditions, start, _) {
     start.at == conditions.night.leave
       and start.place == (options.from else conditions.trip.base)
+      and start.cameras_out == options.cameras_out
       and start.skipped == options.skip
   }
 
@@ -148,7 +157,7 @@ fn run(options: Options) {
 
   // The servers may have been slow, and a route that should have left already can't be followed.
   rest = still_to_come(night)
-  start = Start { at: rest.leave, place, skipped: options.skip }
+  start = Start { at: rest.leave, place, cameras_out: options.cameras_out, skipped: options.skip }
   print_plan(Conditions { trip, night: rest, network, skies }, start, local)
 }
 

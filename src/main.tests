@@ -1028,6 +1028,71 @@ test "with --from, a --leave that has only just passed needs no --date" {
   })
 }
 
+const out_at_inari: Str = "--from Inari --cameras-out"
+
+test "cameras that are out photograph from the first minute, or are packed to move on" {
+  options = "--date 2028-01-09 --leave 21:00 {out_at_inari}"
+  with_servers(() => {
+    [best, fallback] = plans(Lapland {}.run(options)) else panic("there are two")
+    expect best.starts_with("""
+      Route: 225 min of photography, about 202 of them clear
+        21:00-00:45  Photograph
+      """)
+    expect fallback.starts_with("""
+      Fallback if Inari is clouded over at 21:00: 150 min of photography, about 90 of them clear
+        21:00-21:10  Pack
+        21:10-21:35  Drive to Kaamanen by E75
+        21:35-21:50  Set up at Kaamanen
+        21:50-00:20  Photograph
+      """)
+
+    for clouded in [Lapland {}.run("{options} --skip Inari"), Lapland { inari: 20 }.run(options)] {
+      [moved, onward] = plans(clouded) else panic("there are two")
+      expect moved.lines()[1..] == fallback.lines()[1..]
+      expect onward.starts_with("Fallback if Kaamanen is clouded over at 21:35: ")
+      expect onward.contains("Set up at Nellim\n  23:35-00:35  Photograph")
+    }
+  })
+}
+
+test "the last minutes with the cameras out are a route, then the way home, and then too late" {
+  with_servers(() => {
+    short = Lapland {}.run("--date 2028-01-10 --leave 00:40 {out_at_inari}")
+    expect short.exit_code == 0 and plans(short).join("\n\n") == """
+      Route: 5 min of photography, about 4 of them clear
+        00:40-00:45  Photograph (N, 15° up) for 5 min, 90% clear
+        00:45-00:55  Pack
+        00:55-01:30  Drive to Ivalo by E75
+        01:30        Back at Ivalo
+
+      Fallback if Inari is clouded over at 00:40: go home
+        00:40-00:50  Pack
+        00:50-01:25  Drive to Ivalo by E75
+        01:25        Back at Ivalo
+      """
+
+    just = Lapland {}.run("--date 2028-01-10 --leave 00:45 {out_at_inari}")
+    expect just.exit_code == 1 and plans(just).join("\n\n") == """
+      Way home
+        00:45-00:55  Pack
+        00:55-01:30  Drive to Ivalo by E75
+        01:30        Back at Ivalo
+      """
+
+    late = Lapland {}.run("--date 2028-01-10 --leave 00:46 {out_at_inari}")
+    expect late.exit_code == 4 and plans(late).is_empty()
+    expect late.stderr.contains("no way back to Ivalo by 01:30")
+  })
+}
+
+test "at the base there's no way home to give, even with no time left to pack" {
+  based_at_inari = Lapland { tour: three_stops.replace("Ivalo", "Inari") }
+  with_servers(() => {
+    result = based_at_inari.run("--date 2028-01-10 --leave {each("01:20", "01:25")} {out_at_inari}")
+    expect result.exit_code == 1 and plans(result).is_empty()
+  })
+}
+
 // ## The printed page, read back
 
 fn roads_reply(network: [Road]) -> Text {
@@ -1299,8 +1364,12 @@ test "a mistake in the command line or the tour file is explained" {
   })
 }
 
-test "a mistake about a place is named before the servers' settings are read" {
+test "a mistake in how the plan starts is named before the servers' settings are read" {
   (options, message) = each(
+    ("--date 2030-01-09 --cameras-out", "--from"),
+    ("--date 2030-01-09 --from Kaamanen --cameras-out", "Kaamanen"),
+    ("--date 2030-01-09 --from Ivalo --cameras-out", "Ivalo"),
+    ("--date 2026-12-31 --from Inari --cameras-out --skip Inari", "left"),
     ("--date 2030-01-09 --skip Inari --skip nellim", "nellim"),
     ("--date 2030-01-09 --from Inari --skip Ivalo", "Ivalo"),
   )
