@@ -1108,12 +1108,12 @@ fn roads_reply(network: [Road]) -> Text {
   json.object().raw_list("roads", listed).finish()
 }
 
-fn Night.plan(self) -> CommandResult {
+fn Night.plan(self, options: Str = "") -> CommandResult {
   Conditions { trip, night, network, .. } = @conditions
   Peers.runs = @runs
   write_file("tour.json", json.encode(trip))
   set_peer_behavior("roads", Behavior { body: roads_reply(network) })
-  run_command("tour.json --leave {@clock(night.leave)} --back-by {@clock(night.back_by)}")
+  run_command("tour.json --leave {@clock(night.leave)} --back-by {@clock(night.back_by)}{options}")
 }
 
 fn Night.clock(self, at: Moment) -> Text { zone.format("%H:%M", at + @offset) }
@@ -1121,37 +1121,64 @@ fn Night.clock(self, at: Moment) -> Text { zone.format("%H:%M", at + @offset) }
 test "a guide who follows the page follows the best checked route, or its fallback" (seed: u64) {
   var rng = random.new(seed)
   made_up = random_night.new(edit rng)
-  conditions = made_up.conditions
-  reader = Reader { conditions, offset: made_up.offset }
-  with_servers(() => {
-    result = made_up.plan()
-    best = planner.best_route(conditions, at_base(conditions)) else {
-      expect result.exit_code == 1 and section(result.stdout, "Route").is_empty()
-      return
-    }
+  with_servers(() => made_up.check_plans(at_base(made_up.conditions), made_up.plan()))
+}
 
-    expect result.exit_code == 0
-    expect reader.steps(section(result.stdout, "Route: "), best.start) == best.steps
+test "the page can be followed from wherever the van is, whatever is skipped" (seed: u64) {
+  var rng = random.new(seed)
+  made_up = random_night.new(edit rng)
+  start = made_up.any_start(edit rng)
+  var options = " --date 2027-03-01 --from {start.place}"
+  if start.cameras_out { options.add(" --cameras-out") }
+  for place in start.skipped { options.add(" --skip {place}") }
+  with_servers(() => made_up.check_plans(start, made_up.plan(options)))
+}
 
-    var gains = Map<Text, Int>()
-    for visit in best.visits() {
-      gains.get_or_insert(conditions.trip.stops[visit.stop].place, 0) += reader.gain(visit)
-    }
+fn Night.check_plans(self, start: Start, result: CommandResult) {
+  reader = Reader { conditions: @conditions, offset: @offset }
+  best = planner.best_plan(@conditions, start) else {
+    expect result.exit_code == if start.place == "Ivalo" { 1 } else { 4 }
+    expect plans(result).is_empty()
+    return
+  }
 
-    mainstay = gains.keys().first_where(place => gains.get(place) == gains.values().max())
-      else panic("a route has a visit")
-    first = best.steps.first_where(step => step.activity is :visit(_) and step.to == mainstay)
-      else panic("the route visits it")
-    branch = Start { at: first.start, place: mainstay, skipped: [mainstay] }
-    title = "Fallback if {mainstay} is clouded over at {made_up.clock(branch.at)}"
-    fallback = section(result.stdout, title)
-    if planner.best_plan(conditions, branch) is some(second) {
-      expect reader.steps(fallback, branch) == second.steps
-      expect not fallback.any(line => line.has("Set up at {mainstay}"))
-    } else {
-      expect mainstay == "Ivalo" and fallback.size == 2 and fallback[1][0].starts_with("None: ")
-    }
-  })
+  if best.visits().is_empty() {
+    expect result.exit_code == 1 and plans(result).size == 1
+    expect reader.steps(section(result.stdout, "Way home"), start) == best.steps
+    return
+  }
+
+  expect result.exit_code == 0
+  expect reader.steps(section(result.stdout, "Route: "), start) == best.steps
+
+  var gains = Map<Text, Int>()
+  for visit in best.visits() {
+    gains.get_or_insert(@conditions.trip.stops[visit.stop].place, 0) += reader.gain(visit)
+  }
+
+  mainstay = gains.keys().first_where(place => gains.get(place) == gains.values().max())
+    else panic("a route has a visit")
+  done = best.steps.find_where(step => step.visit() is not none and step.to == mainstay)
+    else panic("the route visits it")
+  branch = Start {
+    at: best.steps[done].start,
+    place: mainstay,
+    cameras_out: done == 0 and start.cameras_out,
+    skipped: start.skipped + [mainstay],
+  }
+
+  fallback = section(result.stdout, "Fallback if {mainstay} is clouded over at {@clock(branch.at)}")
+  second = planner.best_plan(@conditions, branch) else {
+    expect mainstay == "Ivalo" and fallback.size == 2 and fallback[1][0].starts_with("None: ")
+    return
+  }
+
+  expect reader.steps(fallback, branch) == second.steps
+  expect not fallback.any(line => line.has("Set up at {mainstay}"))
+
+  // The route as far as the fallback's minute, and then the fallback, make one sound journey.
+  journey = best.steps[..done] + second.steps
+  expect route.checked(Start { ..start, skipped: branch.skipped }, journey, @conditions) is not none
 }
 
 test "the page has each stop's own score and run for each hour, and every closure" (seed: u64) {

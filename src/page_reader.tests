@@ -45,7 +45,7 @@ pub data Reader { conditions: read Conditions, offset: Duration }
 pub fn Reader.steps(self, lines: [List<Text>], van: Start) -> List<Step> {
   var steps = List<Step>(), here = copy van.place, total = 0, clear = 0
   var free_at = @span(lines[1][0]).0, at = 1
-  if here == @conditions.trip.base {
+  if here == @conditions.trip.base and not van.cameras_out {
     expect free_at >= van.at and not lines[1][1].starts_with("Wait")
   } else {
     expect free_at == van.at
@@ -60,14 +60,20 @@ pub fn Reader.steps(self, lines: [List<Text>], van: Start) -> List<Step> {
       road = @conditions.network.find_where(each => each.name == name) else panic("no such road")
       steps.push(Step { start, end, from: here, to, activity: :drive(road) })
       (here, free_at, at) = (Text() + to, end, at + 1)
-    } else if words == "Set up at {here}" {
-      (visit, gain) = @visit(here, lines[at + 1])
-      (packing, packed) = @span(lines[at + 2][0])
-      expect visit.photo_start == end and lines[at + 2][1] == "Pack"
-      expect packing == end + 1m * visit.photo_minutes
-      steps.push(Step { start, end: packed, from: here, to: here, activity: :visit(visit) })
+    } else if words == "Set up at {here}" or words.starts_with("Photograph") {
+      sets_up = words.starts_with("Set up")
+      (spell, ready) = if sets_up { (at + 1, end) } else { (at, start) }
+      (visit, gain) = @visit(here, lines[spell])
+      (packing, packed) = @span(lines[spell + 1][0])
+      expect visit.photo_start == ready and lines[spell + 1][1] == "Pack"
+      expect packing == ready + 1m * visit.photo_minutes
+      activity: route.Activity = if sets_up { :visit(visit) } else { :carry_on(visit) }
+      steps.push(Step { start, end: packed, from: here, to: here, activity })
       (total, clear) = (total + visit.photo_minutes, clear + gain)
-      (free_at, at) = (packed, at + 3)
+      (free_at, at) = (packed, spell + 2)
+    } else if words == "Pack" {
+      steps.push(Step { start, end, from: here, to: here, activity: :pack })
+      (free_at, at) = (end, at + 1)
     } else {
       expect words == "Wait at {here}" and start < end
       (free_at, at) = (end, at + 1)
@@ -76,7 +82,13 @@ pub fn Reader.steps(self, lines: [List<Text>], van: Start) -> List<Step> {
 
   expect @time(lines[at][0]) == free_at and lines[at][1] == "Back at {here}"
   totals = ": {total} min of photography, about {clear / 100} of them clear"
-  expect lines[0][0].ends_with(if total > 0 { totals } else { ": go home" })
+  title = lines[0][0]
+  expect if total > 0 {
+    title.ends_with(totals)
+  } else {
+    title == "Way home" or title.ends_with(": go home")
+  }
+
   steps
 }
 

@@ -6,7 +6,7 @@ import ./fake_forecast { FakeRun, Patch }
 import ./helpers { utc }
 import ./outlook { Hour, Outlook }
 import ./roads { Closure, Road }
-import ./route { Conditions }
+import ./route { Conditions, Start }
 import ./sun
 import ./tour { Stop, Tour }
 
@@ -74,6 +74,15 @@ pub fn new(edit rng: random.Rng) -> Night {
   }
 
   Night { conditions: Conditions { trip, night, network, skies: Outlook { hours } }, runs, offset }
+}
+
+// Puts the van anywhere at the evening's start, and skips some of the stops.
+pub fn Night.any_start(self, edit rng: random.Rng) -> Start {
+  Conditions { trip, night, .. } = @conditions
+  place = places[rng.below(4)]
+  cameras_out = trip.has_stop_at(place) and rng.below(2) == 0
+  skipped = List.filled_by(rng.below(3), _ => trip.stops[rng.below(trip.stops.size)].place)
+  Start { at: night.leave, place, cameras_out, skipped }
 }
 
 // Half of the time, it's the angle itself.
