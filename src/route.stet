@@ -69,10 +69,32 @@ pub fn Route.branch_at(self, place: Str) -> Start {
       and makes_no_visit(@steps[..i], place)
   }
 
+  // **No gap before the fallback.**
+  claim every conditions: Conditions {
+    if @is_checked(conditions) { @leads_to(result) }
+  }
+
   first = @steps.first_where(step => step.visit() is not none and step.from == place)
     else panic("a fallback replaces a place that the route visits")
   cameras_out = first.activity is :carry_on(_)
   Start { at: first.start, place, cameras_out, skipped: @start.skipped + [first.from] }
+}
+
+// A guide who has followed the route until then is between two steps, at that place, and has the
+// cameras as it says.
+spec fn Route.leads_to(self, branch: Start) -> Bool {
+  any i, next in @steps {
+    next.start == branch.at
+      and if i == 0 {
+        @start.place == branch.place
+          and @start.at <= branch.at
+          and @start.cameras_out == branch.cameras_out
+      } else {
+        @steps[i - 1].to == branch.place
+          and @steps[i - 1].end <= branch.at
+          and not branch.cameras_out
+      }
+  }
 }
 
 pub spec fn makes_no_visit(steps: [Step], place: Str) -> Bool {

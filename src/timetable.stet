@@ -39,6 +39,7 @@ pub fn of(plan: Route, conditions: Conditions) -> List<Entry> {
       entries.size > 0
         and entries[0].from == plan.start.place
         and entries[0].start == begins
+        and (not plan.start.cameras_out or entries[0].task is :photograph(_) | :pack)
         and entries[entries.size - 1].to == plan.steps[i - 1].to
         and entries[entries.size - 1].end == free_at
         and free_at == plan.steps[i - 1].end
