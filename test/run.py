@@ -14,10 +14,10 @@ import servers
 date = f"{datetime.date.today().year + 1}-01-09"
 
 
-def plan(tour, leave, back_by, routes):
+def plan(tour, leave, back_by, routes, options=(), exit_code=0):
     command = [os.environ["PROGRAM"], str(tour), "--date", date, "--leave", leave, "--back-by", back_by]
-    result = servers.run(command, routes, capture_output=True, encoding="utf-8", timeout=300)
-    assert (result.returncode, result.stderr) == (0, ""), result
+    result = servers.run(command + list(options), routes, capture_output=True, encoding="utf-8", timeout=300)
+    assert result.returncode == exit_code and (result.stderr == "") == (exit_code == 0), result
     return result.stdout
 
 
@@ -46,8 +46,18 @@ def check_large():
     tour = pathlib.Path("large.json")
     tour.write_text(json.dumps({"base": "0,0", "set_up_minutes": 15, "pack_minutes": 10, "stops": stops}))
 
-    output = plan(tour, "12:00", "11:59", {**servers.ROUTES, "/roads": lambda _: {"roads": roads}})
+    routes = {**servers.ROUTES, "/roads": lambda _: {"roads": roads}}
+    output = plan(tour, "12:00", "11:59", routes)
     assert "\nRoute: " in output and "\nFallback if " in output and output.count("Back at 0,0") == 2, output
+
+    # This takes the most searches: one for the route, one for the fallback, and one for its way home.
+    skips = [f"--skip={stop['place']}" for stop in stops[1:]]
+    output = plan(tour, "12:00", "11:59", routes, ["--from", "3,3", "--cameras-out", *skips])
+    assert "\n  12:00-12:10  Pack\n" in output and ": go home\n" in output and output.count("Back at 0,0") == 2, output
+
+    # The last two of these 138 lanes are closed from 14:00 to 14:40, whichever way the van comes.
+    output = plan(tour, "12:00", "11:59", routes, ["--from", "69,69", "--skip", "3,3", *skips], exit_code=1)
+    assert "\nWay home\n" in output and output.count("Drive to ") == 138 and "14:42        Back at 0,0" in output, output
 
 
 if __name__ == "__main__":
