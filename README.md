@@ -2,15 +2,26 @@
 
 Plans an aurora tour's evening. It fetches low, middle and high cloud grids from a forecast server,
 and driving times and closures from a road server. It scores the sight line from each stop through
-the dark hours, and prints the route with the most clear sky to photograph, and a fallback.
+the dark hours, and prints the route with the most clear sky to photograph, and a fallback that
+branches off it.
 
     gap-in-the-clouds TOUR --leave HH:MM --back-by HH:MM [--date YYYY-MM-DD]
+      [--from PLACE [--cameras-out]] [--skip PLACE]...
 
 `--date` is the day of leaving. Without it, the plan is for what's left of the evening that's under
 way, even after midnight, or else for today's.
 
+To plan again during the evening:
+
+| Option | Meaning |
+|-|-|
+| `--from PLACE` | Start at any place on the road server's roads. If no photography fits, you get the way home. An evening that's still to come needs a `--date` |
+| `--cameras-out` | The cameras are already set up at the `--from` place |
+| `--skip PLACE` | Plan no photography there, as when you see cloud that wasn't forecast. It may be repeated |
+
 `FORECAST_URL` and `ROADS_URL` say where the servers are. It exits with 0 if it found a route, 1 if
-there's none, 2 for a mistake in the command line, the settings or the tour, and 3 if a server failed.
+there's none, 2 for a mistake in the command line, the settings or the tour, 3 if a server failed,
+and 4 if there's no way back to the base in time.
 
 ## Try it
 
@@ -100,29 +111,37 @@ optional, and with no `until` it lasts until further notice.
   in either direction, or with its names in another case or with spaces around them.
 - The plan is made from the tour that was read, its own time zone and the two servers' answers. Its
   evening ends when the one worked out from the command line does, and starts no earlier.
-- The page has the planner's route, and then its fallback, which makes no visit at the place that it
-  replaces. The wording of each is only tested.
+- The plan starts at the `--from` place or else the base, with the cameras out just if you said so, and
+  skips just the places that you gave.
+- The page has the planner's route, and then its fallback. With no route, away from the base, it has the
+  planner's way home, or the command fails for want of one. The wording of each is only tested.
+- The fallback starts when the route's first visit to the place that it replaces would begin. If you've
+  followed the route until then, you're at that place, with the cameras as the fallback expects. It
+  skips that place, and all that the route skips.
 
-**Checked on every call.** The route and the fallback each go through a check before they're printed,
-and the program panics sooner than print one that fails. It's proved that only a route which passes is
-printed, and that its timetable, which has an entry for each timed line:
-- goes from the base to the base, with no gap or overlap, and is back by the promised time;
+**Checked on every call.** The route, the fallback and the way home each go through a check before
+they're printed, and the program panics sooner than print one that fails. It's proved that only one which
+passes is printed, and that its timetable, which has an entry for each timed line:
+- goes from where the van is to the base, with no gap or overlap, and is back by the promised time;
+- begins at the minute of its start, though it may begin later at the base with the cameras packed;
 - has the full time for each drive, and is on no road at any instant when the server says it's closed;
-- has the full time to set up before each spell of photography, and to pack after it;
-- only photographs in minutes that were found to be dark, with a score of at least your minimum.
+- has the full time to set up before each spell of photography, and to pack after it. If the cameras are
+  already out, it begins instead by photographing, or with the full time to pack;
+- only photographs in minutes that were found to be dark, with a score of at least your minimum, and
+  never at a skipped place.
 
 **Only tested**
 - Turning the timetable into words and local times. On made-up nights, the page is read back, and has
-  to give exactly the checked route and fallback, each stop's direction, and the servers' scores and
-  closures.
-- That a route is found if there is one, and that it's the best, against a model that tries every
-  route in small worlds. So is which place the fallback replaces.
+  to give exactly the checked route, fallback or way home, each stop's direction, and the servers' scores
+  and closures.
+- That a route or a way home is found if there is one, and that it's the best, against a model that tries
+  every route in small worlds, from any start. So is which place the fallback replaces.
 - The sight lines' geometry, against a model in three dimensions, and the sun's position. So is that a
   stop is scored in the direction that's printed, and that the grids asked for cover its line.
 - That every listed run is considered, that only a 404 counts as unpublished, that the newest run wins
   a tie, and which hour and stop a score is used for.
 - Working out the evening from the command line and the clock, in several time zones, after midnight
-  and on the nights when the clocks change.
+  and on the nights when the clocks change. So is which command lines are refused.
 - What's asked of the servers, and reading their replies, against fake servers that fail in many ways.
   So is when a call is tried again or given up, and that a rate limit doesn't change the page.
   A script runs the built program on 9,660 roads, 100 stops and 24 hours, which takes about a second
