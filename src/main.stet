@@ -175,7 +175,7 @@ fn print_plan(conditions: Conditions, start: Start, local: Zone) {
 
   // With no route, a guide who's away is given the planner's way home, or told that there's none.
   claim if planner.best_route(conditions, start) is none {
-    if not start.is_away(conditions.trip) {
+    if start.place == conditions.trip.base {
       io.printed() == "{top}\n" and fails Failure { problem: :no_route, .. }
     } else if planner.way_home(conditions, start) is some(home) {
       io.printed() == "{top}\n\n{words.timed_lines("Way home", home)}\n"
