@@ -1,16 +1,19 @@
 # Notes
 
 ## Open questions
-None.
+- Should "Closed roads" reach as far as a late return? The ticket for the late way home doesn't change
+  that list, so it still ends at `--back-by`. The late way home keeps off a road that closes after that,
+  but the page then doesn't say why it waits or goes round, and may even say "No roads are closed."
 
 ## Rules that must always hold
 1. The low, middle and high clouds for any one hour come from the same forecast run.
 2. A missing cell or a failed grid never counts as clear, and I'm never sent to photograph through it.
 3. A stop is judged by the clouds along its viewing direction, however far off, and not by those
    overhead.
-4. I'm never on a road while it's closed, on the route, the fallback or the way home.
-5. I'm back at the base by the promised minute, with the full time for every drive, for setting up
-   unless the cameras are already out, and for packing whenever they're out.
+4. I'm never on a road while it's closed, on the route, the fallback or the way home, even a late one.
+5. I'm back at the base by the promised minute, unless I'm given the late way home. Every plan has the
+   full time for every drive, for setting up unless the cameras are already out, and for packing
+   whenever they're out.
 6. Photography time is only planned when it's dark at that stop.
 7. No hour's scores come from a run more than 12 hours older than that hour's *leading run*, which is
    the newest that has all three layers of the hour and gives a score, even 0%, for at least one stop.
@@ -18,6 +21,9 @@ None.
 9. Every route, fallback and way home starts where the van is.
 10. I can follow the route until the fallback's minute, and then the fallback, with no gap.
 11. I'm never sent to photograph at a place that I've skipped.
+12. The late way home is the only plan that may end after the promised minute, and I'm given it only
+    when there's no way back in time.
+13. The time in the late way home's message, the minutes in its title and its "Back at" line all agree.
 
 ## Other rules
 - The servers' protocols are those in README.md.
@@ -69,7 +75,14 @@ None.
   cameras that are out. A fallback with no photography isn't a failure.
 - If no stop is dark, the forecast server isn't called. Away from the base the page has no table, and at
   the base there's no page.
-- With no way back to the base in time, the page ends with the closed roads.
+- With no way back to the base in time, the page ends with the late way home, which is chosen and worded
+  like the way home, and has no photography and no fallback. Its title counts the minutes that really
+  pass from `--back-by` to the return.
+- The late way home may be up to 12 hours late, and exactly 12 counts, but it can't end after the year
+  9999 in UTC. If there's none, the page ends with the closed roads, and the message has no earliest time.
+- If the clocks change between the start and the late return, the times in the late way home's lines and
+  in its message carry the zone. The page above it goes by the evening alone, and ends at `--back-by`.
+- Away from the base, the one call to the road server also asks about the 12 hours after `--back-by`.
 - With `--cameras-out`, the plan either photographs from its first minute, in any one of that place's
   directions and for as little as a minute, or begins by packing. If those tie, it photographs.
 - The van may drive through or wait at a skipped place. Skipping changes neither the table nor the
