@@ -126,9 +126,15 @@ fn run(options: Options) {
   }
 
   // It's made from just what the servers said, and the roads were asked about all of its time.
-  claim before print_plan(conditions, _, _) {
+  // Away from the base, that includes all that a late way home may take.
+  claim before print_plan(conditions, start, _) {
     (any roads.Server.roads(_, asked) returned network {
-      conditions.network == network and conditions.night.is_end_of(asked)
+      conditions.network == network
+        and if start.place == conditions.trip.base {
+          conditions.night.is_end_of(asked)
+        } else {
+          conditions.night.with_overtime().is_end_of(asked)
+        }
     })
       and any forecast.Server.outlook(_, stops, _) returned skies {
         identical(conditions.skies, skies) and identical(stops, conditions.trip.stops[..])
@@ -147,11 +153,15 @@ fn run(options: Options) {
   place = options.from else trip.base
   if hours.is_empty() and place == trip.base { fail no_route(is_ever_dark: false) }
 
+  // The road server may leave out any closure that begins after the time it's asked about.
+  on_the_road = if place == trip.base { night } else { night.with_overtime() }
   (skies, network) = tasks.all(
     () => weather.outlook(trip.stops, hours) catch e {
       fail failure(:no_answer, "can't get the forecast: {e}")
     },
-    () => traffic.roads(night) catch e { fail failure(:no_answer, "can't get the roads: {e}") },
+    () => traffic.roads(on_the_road) catch e {
+      fail failure(:no_answer, "can't get the roads: {e}")
+    },
   )
   check_places(place, trip, network)
 

@@ -43,10 +43,12 @@ const road_list: Str = """
   """
 
 // `closures` is the JSON for those of the road to Inari. `hiccups` has the replies to the next
-// calls for a path, such as "clouds". `limit` only applies to the forecast server.
+// calls for a path, such as "clouds". `limit` only applies to the forecast server. `network`
+// replaces the usual roads, and is served with just the closures in the time that's asked about.
 shared type Servers {
   runs: List<FakeRun>,
   closures: Text = "",
+  network: List<Road>? = none,
   hiccups: Map<Text, List<Hiccup>> = Map(),
   limit: RateLimit? = none,
   calls: List<PeerRequest> = [],
@@ -65,8 +67,19 @@ Servers is Peers {
     }
 
     expect request.route == ["GET", "roads"]
-    FakeResponse { body: road_list.replace("CLOSURES", @closures) }
+    network = @network else return FakeResponse { body: road_list.replace("CLOSURES", @closures) }
+    (from, until) = (asked_time(request, "from"), asked_time(request, "until"))
+    known = network.map(road => Road {
+      ..road,
+      closures: road.closures.filter(closure => closure.overlaps(from, until)),
+    })
+
+    FakeResponse { body: roads_reply(known) }
   }
+}
+
+fn asked_time(request: PeerRequest, name: Str) -> Moment {
+  time.parse(request.query[name]) else panic("not a time")
 }
 
 with Peers = Servers { runs: [run_at("00:00")] }
@@ -812,6 +825,7 @@ const three_stops: Str = """
 // Inari.
 data Lapland {
   tour: Text = three_stops,
+  back_by: Text = "01:30",
   inari: clouds.Percent = 90,
   e75: List<roads.Closure> = [],
   old_road: List<roads.Closure> = [],
@@ -824,15 +838,14 @@ fn Lapland.run(self, options: Str) -> CommandResult {
   ]
   (issued, last_hour) = (utc("2028-01-09T12:00"), utc("2028-01-12T00:00"))
   Peers.runs = [FakeRun { issued, last_hour, cover: [100 - @inari, 0, 0], patches }]
-  body = roads_reply([
+  Peers.network = [
     Road { name: "E75", from: "Ivalo", to: "Inari", minutes: 35, closures: @e75 },
     Road { name: "E75", from: "Inari", to: "Kaamanen", minutes: 25, closures: [] },
     Road { name: "the old road", from: "Ivalo", to: "Inari", minutes: 50, closures: @old_road },
     Road { name: "969", from: "Ivalo", to: "Nellim", minutes: 45, closures: [] },
-  ])
-  set_peer_behavior("roads", Behavior { body }, optional: true)  // Some commands call no server.
+  ]
   write_file("tour.json", @tour)
-  run_command("tour.json --back-by 01:30 {options}")
+  run_command("tour.json --back-by {@back_by} {options}")
 }
 
 // Returns the parts of the page that follow the closed roads.
@@ -1093,6 +1106,22 @@ test "at the base there's no way home to give, even with no time left to pack" {
   })
 }
 
+// ## The late way home
+
+test "away from the base, the roads are asked about 12 more hours, as far as the year 9999" {
+  (date, place, until) = each(
+    ("2028-01-09", "Ivalo", "2028-01-09T21:50"),
+    ("2028-01-09", "Inari", "2028-01-10T09:50"),
+    ("9999-12-31", "Inari", "9999-12-31T23:59"),
+  )
+  with_servers(() => {
+    expect Lapland { back_by: "23:50" }.run("--date {date} --leave 23:00 --from {place}").exit_code
+      == 1
+    [call] = Peers.calls.filter(call => call.peer == "roads") else panic("there's one call")
+    expect asked_time(call, "until") == utc(until)
+  })
+}
+
 // ## The printed page, read back
 
 fn roads_reply(network: [Road]) -> Text {
@@ -1112,7 +1141,7 @@ fn Night.plan(self, options: Str = "") -> CommandResult {
   Conditions { trip, night, network, .. } = @conditions
   Peers.runs = @runs
   write_file("tour.json", json.encode(trip))
-  set_peer_behavior("roads", Behavior { body: roads_reply(network) })
+  Peers.network = network
   run_command("tour.json --leave {@clock(night.leave)} --back-by {@clock(night.back_by)}{options}")
 }
 
