@@ -32,6 +32,21 @@ pub fn way_home(conditions: Conditions, start: Start) -> Route? {
   checked(start, search.best_steps(), conditions)
 }
 
+// Returns the way back with the earliest return, or none if even that would be too late.
+pub fn late_way_home(conditions: Conditions, start: Start) -> Route? {
+  require start.is_away(conditions.trip)
+
+  // **Only when there's no way back in time.**
+  proved require way_home(conditions, start) is none
+  claim if result is some(found) {
+    found.start == start and found.is_checked_as_late(conditions)
+  }
+
+  soonest = try way_home(conditions.until(conditions.night.with_overtime().back_by), start)
+  route.checked_as_late(start, soonest.steps, conditions)
+    else panic("the planner made a late way home that breaks a rule")
+}
+
 fn checked(start: Start, steps: [Step], conditions: Conditions) -> Route {
   route.checked(start, steps, conditions) else panic("the planner made a route that breaks a rule")
 }

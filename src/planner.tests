@@ -125,6 +125,18 @@ test "spare time on the way home is spent before leaving" {
   expect summary(way_home(conditions_of(network, []), start)) == "18:35 to Lake, 19:00 to Base"
 }
 
+test "the late way home packs and waits, under however clear a sky, for up to 12 hours" {
+  (reopens, expected) = each(
+    (tonight("21:41"), "18:00 pack at Fell, 21:41 to Base"),
+    (tonight("21:40") + 12h, "18:00 pack at Fell, 09:40 to Base"),
+    (tonight("21:40") + 12h + 1s, "none"),
+  )
+  only_road = road("Base", "Fell", 20, [Closure { from: tonight("12:00"), until: reopens }])
+  conditions = conditions_of([only_road], List.filled(4, [90, 90]))
+  start = Start { at: tonight("18:00"), place: "Fell", cameras_out: true }
+  expect summary(late_way_home(conditions, start)) == expected
+}
+
 test "cameras that are out can face any of the place's directions, for as little as a minute" {
   (views, expected) = each(
     ([50, 0, 60], "18:59 1 min more of view 2 at Fell, 19:10 to Base"),
@@ -324,6 +336,28 @@ test "no way home is back sooner, or wins a tie on driving or leaving" (seed: u6
   for _ in 0..20 {
     world = World { ..world_under_way(edit rng), origin: 1 + rng.below(3) }
     expect world.score(way_home(world.conditions(), world.start())) == world.best_way_home()
+  }
+}
+
+test "no late way home is back sooner, or wins a tie on driving or leaving" (seed: u64) {
+  var rng = random.new(seed)
+  for _ in 0..20 {
+    world = World { ..world_under_way(edit rng), origin: 1 + rng.below(3) }
+    (best, start) = (world.best_way_home(), world.start())
+
+    promised = tonight("19:06") - 1m * rng.below(length - world.begins + 1)
+    conditions = world.conditions().until(promised)
+    is_in_time = best != no_route and tonight("18:54") - 1m * best.2 <= promised
+    expect (way_home(conditions, start) is not none) == is_in_time
+    if is_in_time { continue }
+
+    // The model stops at 19:06.
+    late = late_way_home(conditions, start)
+    if best == no_route {
+      expect (late?.end() else tonight("19:07")) > tonight("19:06")
+    } else {
+      expect world.score(late) == best
+    }
   }
 }
 

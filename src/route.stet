@@ -8,6 +8,11 @@ import ./tour { Tour }
 // All that's known about an evening.
 pub data Conditions { trip: Tour, night: Evening, network: List<Road>, skies: Outlook }
 
+// Returns the same conditions, for a plan that has to be back by another time.
+pub fn Conditions.until(self, back_by: Moment) -> Conditions {
+  Conditions { ..self, night: Evening { ..@night, back_by } }
+}
+
 // Where the van is when a plan begins. `skipped` has the places that are ruled out for photography.
 pub data Start { at: Moment, place: Text, cameras_out: Bool = false, skipped: List<Text> = [] }
 
@@ -53,6 +58,19 @@ pub type Route { pub readonly start: Start, pub readonly steps: List<Step> }
 pub spec fn Route.is_checked(self, conditions: Conditions) -> Bool {
   checked(@start, @steps, conditions) is not none
 }
+
+// It keeps every rule but the promised minute, misses that by 12 hours at most, and spends none of
+// its time on photography.
+pub spec fn Route.is_checked_as_late(self, conditions: Conditions) -> Bool {
+  @steps.size > 0
+    and @end() == @end().round_down(1m)
+    and 0s < @end() - conditions.night.back_by <= 12h
+    and @is_checked(conditions.until(@end()))
+    and every step in @steps { step.activity is :drive(_) | :pack }
+}
+
+// Returns when the van is back at the base.
+pub fn Route.end(self) -> Moment { @steps[@steps.size - 1].end }
 
 pub fn Route.visits(self) -> List<Visit> { @steps.filter_map(step => step.visit()) }
 
@@ -173,6 +191,17 @@ pub fn checked(start: Start, steps: [Step], conditions: Conditions) -> Route? {
   }
 
   if steps.all(step => step.is_allowed(start, conditions)) { Route { start, steps } } else { none }
+}
+
+// Returns the steps as a late way home, or none if they aren't late, or break any other rule.
+pub fn checked_as_late(start: Start, steps: [Step], conditions: Conditions) -> Route? {
+  claim if result is some(late) { late.start == start and late.is_checked_as_late(conditions) }
+
+  night = conditions.night
+  end = (try steps.last()).end
+  if not night.back_by < end <= night.with_overtime().back_by { return none }
+  if steps.any(step => step.visit() is not none) { return none }
+  checked(start, steps, conditions.until(end))
 }
 
 pub spec fn is_safe_drive(step: Step, road: Road) -> Bool {

@@ -110,3 +110,30 @@ test "cameras that have been packed have to be set up again" {
   steps[1].activity = :carry_on(Visit { stop: 0, photo_start: tonight("18:30"), photo_minutes: 50 })
   expect checked(at_base(fair_evening()), steps, fair_evening()) is none
 }
+
+test "a late way home is late by a minute to 12 hours, and is no other kind of route" {
+  late = each(-1m, 0m, 1m, 12h, 12h + 1m)
+  end = tonight("20:00") + late
+  steps: List<Step> = [
+    Step { start: end - 30m, end, from: "Fell", to: "Base", activity: :drive(0) },
+  ]
+  start = Start { at: tonight("19:00"), place: "Fell" }
+  expect (checked_as_late(start, steps, fair_evening()) is not none) == (late == 1m or late == 12h)
+  expect (checked(start, steps, fair_evening()) is not none) == (late <= 0m)
+}
+
+test "being late excuses no closed road, unpacked camera or photography" {
+  var conditions = fair_evening().until(tonight("19:00"))
+  var start = Start { at: tonight("18:30"), place: "Fell" }
+  var steps = copy out_and_back()[2..]
+  expect checked_as_late(start, steps, conditions)?.end() == tonight("20:00")
+
+  match each(0..4) {
+    0 => conditions.network[0].closures = [closed("19:59", "21:00")]
+    1 => start.cameras_out = true
+    2 => steps = copy out_and_back()[1..]
+    else => steps.clear()
+  }
+
+  expect checked_as_late(start, steps, conditions) is none
+}
