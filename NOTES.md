@@ -78,8 +78,8 @@
 - With no way back to the base in time, the page ends with the late way home, which is chosen and worded
   like the way home, and has no photography and no fallback. Its title counts the minutes that really
   pass from `--back-by` to the return.
-- The late way home may be up to 12 hours late, and exactly 12 counts, but it can't end after the year
-  9999 in UTC. If there's none, the page ends with the closed roads, and the message has no earliest time.
+- The late way home may be up to 12 hours late, and exactly 12 counts. If there's none, the page ends
+  with the closed roads, and the message has no earliest time.
 - If the clocks change between the start and the late return, the times in the late way home's lines and
   in its message carry the zone. The page above it goes by the evening alone, and ends at `--back-by`.
 - Away from the base, the one call to the road server also asks about the 12 hours after `--back-by`.

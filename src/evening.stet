@@ -4,9 +4,6 @@ import zone { LocalTime, Zone }
 
 const max_lateness = 12h
 
-// The end of the year 9999. A later time can't be sent to a server, or printed.
-const last_minute = Moment.from_seconds(253_402_300_740)
-
 // Both ends are on a whole minute, since the plan is printed without seconds.
 pub data Evening { leave: Moment, back_by: Moment }
   where leave == leave.round_down(1m) and back_by == back_by.round_down(1m)
@@ -81,10 +78,9 @@ pub fn Evening.left_at(self, now: Moment) -> Evening? {
 
 // Adds the time that a late way home may take.
 pub fn Evening.with_overtime(self) -> Evening {
-  claim result.leave == @leave and @back_by <= result.back_by <= @back_by + 12h
-  claim if @back_by + 12h <= last_minute { result.back_by == @back_by + 12h }
+  claim result.leave == @leave and result.back_by == @back_by + 12h
 
-  Evening { leave: @leave, back_by: max(@back_by, min(@back_by + max_lateness, last_minute)) }
+  Evening { leave: @leave, back_by: @back_by + max_lateness }
 }
 
 pub fn Evening.minutes(self) -> Int { (@back_by - @leave).seconds() / 60 }

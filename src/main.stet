@@ -59,6 +59,8 @@ fn no_route(is_ever_dark: Bool) -> Failure {
   failure(:no_route, "no route: no stop in reach is dark and clear for long enough")
 }
 
+fn no_way_back(message: Str) -> Failure { failure(:no_way_back, system.unquoted_line(message)) }
+
 fn requested_evening(options: Options, local: Zone) -> Evening {
   if options.leave == options.back_by {
     fail failure(:bad_input, "--leave and --back-by are the same time")
@@ -183,13 +185,17 @@ fn print_plan(conditions: Conditions, start: Start, local: Zone) {
     io.printed() == "{top}\n\n{words.itinerary("Route", best)}\n\n{fallback}\n"
   }
 
-  // With no route, a guide who's away is given the planner's way home, or told that there's none.
+  // With no route, a guide who's away is given the planner's way home. If there's none in time,
+  // the command says so, and only then gives a late one.
   claim if planner.best_route(conditions, start) is none {
     if start.place == conditions.trip.base {
       io.printed() == "{top}\n" and fails Failure { problem: :no_route, .. }
     } else if planner.way_home(conditions, start) is some(home) {
       io.printed() == "{top}\n\n{words.timed_lines("Way home", home)}\n"
         and fails Failure { problem: :no_route, .. }
+    } else if planner.late_way_home(conditions, start) is some(late) {
+      io.printed() == "{top}\n\n{words.late_way_home(late)}\n"
+        and fails Failure { problem: :no_way_back, .. }
     } else {
       io.printed() == "{top}\n" and fails Failure { problem: :no_way_back, .. }
     }
@@ -199,8 +205,12 @@ fn print_plan(conditions: Conditions, start: Start, local: Zone) {
   Console.print(page.overview(start))
   best = planner.best_route(conditions, start) else {
     if start.is_away(conditions.trip) {
-      home = planner.way_home(conditions, start)
-        else fail failure(:no_way_back, system.unquoted_line(page.no_way_back()))
+      home = planner.way_home(conditions, start) else {
+        late = planner.late_way_home(conditions, start) else fail no_way_back(page.no_way_back())
+        Console.print("\n" + page.late_way_home(late))
+        fail no_way_back(page.earliest_return(late))
+      }
+
       Console.print("\n" + page.timed_lines("Way home", home))
     }
 

@@ -992,7 +992,8 @@ test "with no dark there's still a way home, and only the road server is called"
       """
 
     late = Lapland {}.run("--date 2028-06-22 --leave 00:46 --from Nellim")
-    expect late.exit_code == 4 and late.stdout.ends_with("EEST\n\nNo roads are closed.\n")
+    expect late.exit_code == 4
+    expect late.stdout.contains("EEST\n\nNo roads are closed.\n\nLate way home: 1 min late\n")
     expect Peers.calls.all(call => call.peer != "forecast")
   })
 }
@@ -1068,7 +1069,7 @@ test "cameras that are out photograph from the first minute, or are packed to mo
   })
 }
 
-test "the last minutes with the cameras out are a route, then the way home, and then too late" {
+test "the last minutes with the cameras out are a route, then the way home, and then a late one" {
   with_servers(() => {
     short = Lapland {}.run("--date 2028-01-10 --leave 00:40 {out_at_inari}")
     expect short.exit_code == 0 and plans(short).join("\n\n") == """
@@ -1093,8 +1094,16 @@ test "the last minutes with the cameras out are a route, then the way home, and 
       """
 
     late = Lapland {}.run("--date 2028-01-10 --leave 00:46 {out_at_inari}")
-    expect late.exit_code == 4 and plans(late).is_empty()
-    expect late.stderr.contains("no way back to Ivalo by 01:30")
+    expect late.exit_code == 4 and late.stdout.ends_with("""
+      No roads are closed.
+
+      Late way home: 1 min late
+        00:46-00:56  Pack
+        00:56-01:31  Drive to Ivalo by E75
+        01:31        Back at Ivalo
+
+      """)
+    expect late.stderr == complaint("01:30: the earliest is 01:31")
   })
 }
 
@@ -1108,17 +1117,138 @@ test "at the base there's no way home to give, even with no time left to pack" {
 
 // ## The late way home
 
+fn complaint(times: Str) -> Text { "gap-in-the-clouds: no way back to Ivalo by {times}\n" }
+
+// Closes a road from 21:00 on 9 January, until a time in Finland on the next day.
+fn closed_until(time_of_day: Str) -> List<roads.Closure> {
+  [roads.Closure { from: utc("2028-01-09T19:00"), until: utc("2028-01-10T{time_of_day}") - 2h }]
+}
+
+const at_inari_at_ten: Str = "--date 2028-01-09 --leave 22:00 --from Inari"
+
+test "the late way home waits for the quicker road only if that's no later" {
+  (reopens, lines) = each(
+    ("01:15", "22:00-01:15  Wait at Inari\n  01:15-01:50  Drive to Ivalo by E75"),
+    ("01:16", "22:00-01:00  Wait at Inari\n  01:00-01:50  Drive to Ivalo by the old road"),
+  )
+  snowed_in = Lapland { e75: closed_until(reopens), old_road: closed_until("01:00") }
+  with_servers(() => {
+    result = snowed_in.run(at_inari_at_ten)
+    expect plans(result) == ["Late way home: 20 min late\n  {lines}\n  01:50        Back at Ivalo"]
+    expect result.exit_code == 4 and result.stderr == complaint("01:30: the earliest is 01:50")
+  })
+}
+
+test "the late way home may be just 12 hours late, and leaves the page above it as it was" {
+  old_road: List<roads.Closure> = [roads.Closure { from: utc("2028-01-09T19:00") }]
+  with_servers(() => {
+    stuck = Lapland { e75: closed_until("12:56"), old_road }.run(at_inari_at_ten)
+    expect stuck.exit_code == 4 and stuck.stderr == complaint("01:30") and plans(stuck).is_empty()
+    expect stuck.stdout.lines()[0].ends_with("back at Ivalo by Mon 01:30 EET")
+    expect section(stuck.stdout, "Chance")[1] == ["22:00", "23:00", "00:00", "01:00"]
+
+    late = Lapland { e75: closed_until("12:55"), old_road }.run(at_inari_at_ten)
+    expect late.exit_code == 4 and late.stderr == complaint("01:30: the earliest is 13:30")
+    expect late.stdout == stuck.stdout + """
+
+      Late way home: 720 min late
+        22:00-12:55  Wait at Inari
+        12:55-13:30  Drive to Ivalo by E75
+        13:30        Back at Ivalo
+
+      """
+  })
+}
+
+test "the late way home keeps off a road that only closes after the promised minute" {
+  closure = roads.Closure { from: utc("2028-01-09T23:40") }
+  with_servers(() => {
+    result = Lapland { e75: [closure] }.run("--date 2028-01-10 --leave 01:10 --from Inari")
+    expect plans(result).join("\n\n") == """
+      Late way home: 30 min late
+        01:10-02:00  Drive to Ivalo by the old road
+        02:00        Back at Ivalo
+      """
+  })
+}
+
+test "with no dark there's still a late way home, and only the road server is called" {
+  with_servers(() => {
+    result = Lapland { back_by: "23:30" }.run("--date 2028-06-21 --leave 23:00 --from Nellim")
+    expect result.exit_code == 4 and result.stderr == complaint("23:30: the earliest is 23:45")
+    expect Peers.calls.all(call => call.peer != "forecast")
+    expect result.stdout == """
+      From Nellim, Wed 21 Jun 2028 23:00 EEST, back at Ivalo by Wed 23:30 EEST
+
+      No roads are closed.
+
+      Late way home: 15 min late
+        23:00-23:45  Drive to Ivalo by 969
+        23:45        Back at Ivalo
+
+      """
+  })
+}
+
+test "if the clocks change on the late way home, only its lines and its message carry the zone" {
+  with_servers(() => {
+    result = Lapland { back_by: "02:50" }.run("--date 2028-03-26 --leave 02:20 --from Kaamanen")
+    expect result.exit_code == 4 and section(result.stdout, "Chance")[1] == ["02:00"]
+    expect result.stderr == complaint("02:50 EET: the earliest is 04:20 EEST")
+    expect plans(result).join("\n\n") == """
+      Late way home: 30 min late
+        02:20 EET-02:45 EET   Drive to Inari by E75
+        02:45 EET-04:20 EEST  Drive to Ivalo by E75
+        04:20 EEST            Back at Ivalo
+      """
+  })
+}
+
+test "the zone goes by the late return, and the minutes are those that really pass" {
+  (date, leave, back_by, minutes, promised, earliest) = each(
+    ("2028-03-26", "01:59", "02:50", 9, "02:50", "02:59"),
+    ("2028-03-26", "02:00", "02:50", 10, "02:50 EET", "04:00 EEST"),
+    ("2028-03-26", "02:50", "04:10", 40, "04:10 EEST", "04:50 EEST"),
+    ("2028-03-26", "04:00", "04:10", 50, "04:10", "05:00"),
+    ("2028-10-29", "02:59", "03:30", 29, "03:30", "03:59"),
+    ("2028-10-29", "02:59:30", "03:30", 30, "03:30 EEST", "03:00 EET"),
+    ("9999-12-31", "23:40", "23:50", 50, "23:50", "00:40"),
+  )
+  with_servers(() => {
+    result = Lapland { back_by }.run("--date {date} --leave {leave} --from Kaamanen")
+    lines = section(result.stdout, "Late way home")
+    expect lines[0] == ["Late way home: {minutes} min late"]
+    expect lines[lines.size - 1] == [earliest, "Back at Ivalo"]
+    expect result.stderr == complaint("{promised}: the earliest is {earliest}")
+  })
+}
+
+test "a start that would be late is still refused for a mistake, before any settings are read" {
+  (options, message) = each(
+    ("--leave 01:00 --back-by 01:30 --date 2027-01-01 --from Nellim", "left"),
+    ("--leave 01:00 --back-by 10:59 --date 2027-03-01 --from Nellim", "left"),
+    ("--leave 01:30 --back-by 01:30 --date 2030-01-10 --from Inari", "same"),
+    ("--leave 23:50 --back-by 00:10 --date 9999-12-31 --from Inari", "ahead"),
+    ("--leave 01:20 --back-by 01:30 --date 2030-01-10 {out_at_inari} --skip Utsjoki", "Utsjoki"),
+  )
+  files: [(Str, [u8])] = [("tour.json", two_stops)]
+  scenarios.run(main, autostart: false, files: files, () => {
+    result = run_command("tour.json {options}")
+    expect result.exit_code == 2 and result.stdout == "" and result.stderr.contains(message)
+  })
+}
+
 test "away from the base, the roads are asked about 12 more hours, as far as the year 9999" {
   (date, place, until) = each(
-    ("2028-01-09", "Ivalo", "2028-01-09T21:50"),
-    ("2028-01-09", "Inari", "2028-01-10T09:50"),
-    ("9999-12-31", "Inari", "9999-12-31T23:59"),
+    ("2028-01-09", "Ivalo", "2028-01-09T21:50:00.000Z"),
+    ("2028-01-09", "Inari", "2028-01-10T09:50:00.000Z"),
+    ("9999-12-31", "Inari", "9999-12-31T23:59:59.999Z"),
   )
   with_servers(() => {
     expect Lapland { back_by: "23:50" }.run("--date {date} --leave 23:00 --from {place}").exit_code
       == 1
     [call] = Peers.calls.filter(call => call.peer == "roads") else panic("there's one call")
-    expect asked_time(call, "until") == utc(until)
+    expect call.query["until"] == until
   })
 }
 
@@ -1156,18 +1286,31 @@ test "a guide who follows the page follows the best checked route, or its fallba
 test "the page can be followed from wherever the van is, whatever is skipped" (seed: u64) {
   var rng = random.new(seed)
   made_up = random_night.new(edit rng)
-  start = made_up.any_start(edit rng)
+  made_up.check_plans_from(made_up.any_start(edit rng))
+}
+
+test "with little time left, the page has a way home that's in time, or else a late one" (
+  seed: u64,
+) {
+  var rng = random.new(seed)
+  made_up = random_night.new(edit rng, is_brief: true)
+  made_up.check_plans_from(made_up.any_start(edit rng))
+}
+
+fn Night.check_plans_from(self, start: Start) {
   var options = " --date 2027-03-01 --from {start.place}"
   if start.cameras_out { options.add(" --cameras-out") }
   for place in start.skipped { options.add(" --skip {place}") }
-  with_servers(() => made_up.check_plans(start, made_up.plan(options)))
+  with_servers(() => @check_plans(start, @plan(options)))
 }
 
 fn Night.check_plans(self, start: Start, result: CommandResult) {
   reader = Reader { conditions: @conditions, offset: @offset }
   best = planner.best_plan(@conditions, start) else {
-    expect result.exit_code == if start.place == "Ivalo" { 1 } else { 4 }
-    expect plans(result).is_empty()
+    if start.place != "Ivalo" { return @check_late_way_home(start, result) }
+    is_dark = not @conditions.skies.hours.is_empty()
+    expect result.exit_code == 1
+    expect if is_dark { plans(result).is_empty() } else { result.stdout == "" }
     return
   }
 
@@ -1208,6 +1351,23 @@ fn Night.check_plans(self, start: Start, result: CommandResult) {
   // The route as far as the fallback's minute, and then the fallback, make one sound journey.
   journey = best.steps[..done] + second.steps
   expect route.checked(Start { ..start, skipped: branch.skipped }, journey, @conditions) is not none
+}
+
+fn Night.check_late_way_home(self, start: Start, result: CommandResult) {
+  promised = @conditions.night.back_by
+  longer = @conditions.until(promised + 12h)
+  expect result.exit_code == 4
+  soonest = planner.way_home(longer, start) else {
+    expect plans(result).is_empty() and result.stderr == complaint(@clock(promised))
+    return
+  }
+
+  lines = section(result.stdout, "Late way home")
+  steps = Reader { conditions: @conditions, offset: @offset }.steps(lines, start)
+  back = steps[steps.size - 1].end
+  expect plans(result).size == 1 and steps == soonest.steps and back > promised
+  expect lines[0] == ["Late way home: {(back - promised).seconds() / 60} min late"]
+  expect result.stderr == complaint("{@clock(promised)}: the earliest is {@clock(back)}")
 }
 
 test "the page has each stop's own score and run for each hour, and every closure" (seed: u64) {

@@ -86,7 +86,7 @@ pub fn Reader.steps(self, lines: [List<Text>], van: Start) -> List<Step> {
   expect if total > 0 {
     title.ends_with(totals)
   } else {
-    title == "Way home" or title.ends_with(": go home")
+    title == "Way home" or title.starts_with("Late way home: ") or title.ends_with(": go home")
   }
 
   steps

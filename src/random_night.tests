@@ -24,10 +24,12 @@ const views: [(Str, F64, F64, F64); 4] = [
   ("Ivalo", 67.45, 180.0, 67.0),
 ]
 
-// The evening starts at about dusk, and often ends after midnight.
-pub fn new(edit rng: random.Rng) -> Night {
+// The evening starts at about dusk, and often ends after midnight. A brief one is shorter than many
+// a drive.
+pub fn new(edit rng: random.Rng, is_brief: Bool = false) -> Night {
   leave = utc("2027-03-01T16:30") + 1m * rng.below(180)
-  night = Evening { leave, back_by: leave + 1m * (120 + rng.below(180)) }
+  minutes = if is_brief { 1 + rng.below(40) } else { 120 + rng.below(180) }
+  night = Evening { leave, back_by: leave + 1m * minutes }
   (time_zone, offset) = if rng.below(2) == 0 {
     ("Europe/Helsinki", 2h)
   } else {

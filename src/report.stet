@@ -123,6 +123,21 @@ pub fn Report.no_way_back(self) -> Text {
   "no way back to {@conditions.trip.base} by {@time(@conditions.night.back_by)}"
 }
 
+pub fn Report.earliest_return(self, late: Route) -> Text {
+  // The times carry the zone if the clocks change before the van is back.
+  longer = Report { conditions: @conditions.until(late.end()), local: @local }
+  (promised, earliest) = (longer.time(@conditions.night.back_by), longer.time(late.end()))
+  "no way back to {@conditions.trip.base} by {promised}: the earliest is {earliest}"
+}
+
+pub fn Report.late_way_home(self, late: Route) -> Text {
+  proved require late.is_checked_as_late(@conditions)
+
+  minutes = (late.end() - @conditions.night.back_by).seconds() / 60
+  longer = Report { conditions: @conditions.until(late.end()), local: @local }
+  longer.timed_lines("Late way home: {minutes} min late", late)
+}
+
 pub fn Report.timed_lines(self, title: Str, plan: Route) -> Text {
   proved require plan.is_checked(@conditions)
 
@@ -154,7 +169,10 @@ fn Report.span(self, start: Moment, end: Moment) -> Text { "{@time(start)}-{@tim
 fn Report.time(self, at: Moment) -> Text {
   night = @conditions.night
   clocks_change = @local.offset_at(night.leave) != @local.offset_at(night.back_by)
-  @local.format(if clocks_change { "%H:%M %Z" } else { "%H:%M" }, at)
+
+  // The date is dropped, since a late return may be after the last one that `format` can show.
+  time_of_day = Moment.epoch() + (at - at.round_down(24h))
+  @local.offset_at(at).format(if clocks_change { "%H:%M %Z" } else { "%H:%M" }, time_of_day)
 }
 
 // format_table makes the servers' text safe to print.

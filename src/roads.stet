@@ -2,6 +2,7 @@
 import error
 import json { Json }
 import settings
+import time
 import unicode { name_key }
 import web
 import ./evening { Evening }
@@ -155,5 +156,7 @@ pub fn Server.roads(self, night: Evening) -> List<Road> {
     any web.Response.parse_json<RoadList>(_) returned reply { result == merged(reply.roads) }
   }
 
-  merged(@api.get_json<RoadList>("/roads?from={night.leave}&until={night.back_by}").roads)
+  // Unlike a Moment's own text, these stop at the end of the year 9999, as RFC 3339 does.
+  (from, until) = (time.format(night.leave), time.format(night.back_by))
+  merged(@api.get_json<RoadList>("/roads?from={from}&until={until}").roads)
 }
