@@ -59,6 +59,14 @@ def check_large():
     output = plan(tour, "12:00", "11:59", routes, ["--from", "69,69", "--skip", "3,3", *skips], exit_code=1)
     assert "\nWay home\n" in output and output.count("Drive to ") == 138 and "14:42        Back at 0,0" in output, output
 
+    # This is the longest search, over 36 hours. The van is held at the far corner until the next evening.
+    for road in roads:
+        if road["to"] == "69,69":
+            road["closures"] = [{"from": f"{date}T00:00:00Z", "until": f"{date[:-2]}10T19:41:00Z"}]
+    output = plan(tour, "12:00", "11:59", routes, ["--from", "69,69"], exit_code=4)
+    assert "\nLate way home: 720 min late\n  12:00-21:41  Wait at 69,69\n" in output, output
+    assert output.count("Drive to ") == 138 and output.endswith("23:59        Back at 0,0\n"), output
+
 
 if __name__ == "__main__":
     check_demo()
