@@ -195,7 +195,8 @@ fn print_plan(conditions: Conditions, start: Start, local: Zone) {
         and fails Failure { problem: :no_route, .. }
     } else if planner.late_way_home(conditions, start) is some(late) {
       io.printed() == "{top}\n\n{words.late_way_home(late)}\n"
-        and fails Failure { problem: :no_way_back, .. }
+        and fails Failure { problem: :no_way_back, message }
+        and message == system.unquoted_line(words.earliest_return(late))
     } else {
       io.printed() == "{top}\n" and fails Failure { problem: :no_way_back, .. }
     }

@@ -133,9 +133,8 @@ pub fn Report.earliest_return(self, late: Route) -> Text {
 pub fn Report.late_way_home(self, late: Route) -> Text {
   proved require late.is_checked_as_late(@conditions)
 
-  minutes = (late.end() - @conditions.night.back_by).seconds() / 60
   longer = Report { conditions: @conditions.until(late.end()), local: @local }
-  longer.timed_lines("Late way home: {minutes} min late", late)
+  longer.timed_lines("Late way home: {late.minutes_late(@conditions)} min late", late)
 }
 
 pub fn Report.timed_lines(self, title: Str, plan: Route) -> Text {

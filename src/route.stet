@@ -65,12 +65,22 @@ pub spec fn Route.is_checked_as_late(self, conditions: Conditions) -> Bool {
   @steps.size > 0
     and @end() == @end().round_down(1m)
     and 0s < @end() - conditions.night.back_by <= 12h
+    and is_whole_minutes(@end() - conditions.night.back_by)
     and @is_checked(conditions.until(@end()))
     and every step in @steps { step.activity is :drive(_) | :pack }
 }
 
 // Returns when the van is back at the base.
 pub fn Route.end(self) -> Moment { @steps[@steps.size - 1].end }
+
+pub fn Route.minutes_late(self, conditions: Conditions) -> Int {
+  proved require @is_checked_as_late(conditions)
+
+  // **The minutes agree with the return,** with nothing rounded away.
+  claim conditions.night.back_by + 1m * result == @end() and 1 <= result <= 720
+
+  (@end() - conditions.night.back_by).seconds() / 60
+}
 
 pub fn Route.visits(self) -> List<Visit> { @steps.filter_map(step => step.visit()) }
 
@@ -200,9 +210,12 @@ pub fn checked_as_late(start: Start, steps: [Step], conditions: Conditions) -> R
   night = conditions.night
   end = (try steps.last()).end
   if not night.back_by < end <= night.with_overtime().back_by { return none }
+  if not is_whole_minutes(end - night.back_by) { return none }
   if steps.any(step => step.visit() is not none) { return none }
   checked(start, steps, conditions.until(end))
 }
+
+fn is_whole_minutes(span: Duration) -> Bool { span.micros() % 1m.micros() == 0 }
 
 pub spec fn is_safe_drive(step: Step, road: Road) -> Bool {
   ((step.from, step.to) == (road.from, road.to) or (step.from, step.to) == (road.to, road.from))

@@ -112,7 +112,7 @@ test "cameras that have been packed have to be set up again" {
 }
 
 test "a late way home is late by a minute to 12 hours, and is no other kind of route" {
-  late = each(-1m, 0m, 1m, 12h, 12h + 1m)
+  late = each(-1m, 0m, 1m, 90s, 12h, 12h + 1m)
   end = tonight("20:00") + late
   steps: List<Step> = [
     Step { start: end - 30m, end, from: "Fell", to: "Base", activity: :drive(0) },

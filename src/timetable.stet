@@ -17,6 +17,8 @@ pub fn of(plan: Route, conditions: Conditions) -> List<Entry> {
     and result[result.size - 1].to == conditions.trip.base
     and is_unbroken(result)
 
+  claim result[result.size - 1].end == plan.end()
+
   // Only time at the base, with the cameras packed, is left out.
   claim if plan.start.place != conditions.trip.base or plan.start.cameras_out {
     result[0].start == plan.start.at
