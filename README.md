@@ -23,6 +23,16 @@ To plan again during the evening:
 there's none, 2 for a mistake in the command line, the settings or the tour, 3 if a server failed,
 and 4 if there's no way back to the base in time.
 
+With no way back in time, the page ends with the way that gets you back soonest, if that's at most 12
+hours late, and the message is like "no way back to Ivalo by 01:30: the earliest is 01:31".
+
+```
+Late way home: 1 min late
+  00:46-00:56  Pack
+  00:56-01:31  Drive to Ivalo by E75
+  01:31        Back at Ivalo
+```
+
 ## Try it
 
 This builds the program as tmp/main, and runs it against made-up servers. Between March and
@@ -91,7 +101,8 @@ Times are in RFC 3339, and replies are JSON of up to 16 MB.
 edge. The steps are at least 0.0001 degrees. A cell is a whole percentage, or null if it's missing.
 
 A road takes a whole number of minutes, at least 1, and the same each way. A closure's `reason` is
-optional, and with no `until` it lasts until further notice.
+optional, and with no `until` it lasts until further notice. The roads are asked about the evening,
+and from anywhere but the base, about the 12 hours after it too.
 
 ## What's proved, and what isn't
 
@@ -114,15 +125,20 @@ optional, and with no `until` it lasts until further notice.
 - The plan starts at the `--from` place or else the base, with the cameras out just if you said so, and
   skips just the places that you gave.
 - The page has the planner's route, and then its fallback. With no route, away from the base, it has the
-  planner's way home, or the command fails for want of one. The wording of each is only tested.
+  planner's way home. The wording of each is only tested.
+- You're given the late way home only if the planner found no route and no way home in time, and the
+  command then still fails. The page and the message are worded from the same late way home, whose
+  minutes late are exactly those from the promised time to the end of its timetable.
+- The roads are fetched for all of the time that a plan may take, including a late way home's 12 hours.
 - The fallback starts when the route's first visit to the place that it replaces would begin. If you've
   followed the route until then, you're at that place, with the cameras as the fallback expects. It
   skips that place, and all that the route skips.
 
-**Checked on every call.** The route, the fallback and the way home each go through a check before
-they're printed, and the program panics sooner than print one that fails. It's proved that only one which
-passes is printed, and that its timetable, which has an entry for each timed line:
-- goes from where the van is to the base, with no gap or overlap, and is back by the promised time;
+**Checked on every call.** The route, the fallback and the way home, late or not, each go through a check
+before they're printed, and the program panics sooner than print one that fails. It's proved that only one
+which passes is printed, and that its timetable, which has an entry for each timed line:
+- goes from where the van is to the base, with no gap or overlap, and is back by the promised time. The
+  late way home alone is back after it, by 12 hours at most, and it has no photography;
 - begins at the minute of its start, though it may begin later at the base with the cameras packed;
 - has the full time for each drive, and is on no road at any instant when the server says it's closed;
 - has the full time to set up before each spell of photography, and to pack after it. If the cameras are
@@ -133,9 +149,9 @@ passes is printed, and that its timetable, which has an entry for each timed lin
 **Only tested**
 - Turning the timetable into words and local times. On made-up nights, the page is read back, and has
   to give exactly the checked route, fallback or way home, each stop's direction, and the servers' scores
-  and closures.
-- That a route or a way home is found if there is one, and that it's the best, against a model that tries
-  every route in small worlds, from any start. So is which place the fallback replaces.
+  and closures. A late way home's title and message have to agree with its "Back at" line.
+- That a route or a way home, late or not, is found if there is one, and that it's the best, against a
+  model that tries every route in small worlds, from any start. So is which place the fallback replaces.
 - The sight lines' geometry, against a model in three dimensions, and the sun's position. So is that a
   stop is scored in the direction that's printed, and that the grids asked for cover its line.
 - That every listed run is considered, that only a 404 counts as unpublished, that the newest run wins
@@ -145,4 +161,4 @@ passes is printed, and that its timetable, which has an entry for each timed lin
 - What's asked of the servers, and reading their replies, against fake servers that fail in many ways.
   So is when a call is tried again or given up, and that a rate limit doesn't change the page.
   A script runs the built program on 9,660 roads, 100 stops and 24 hours, which takes about a second
-  and 80 MB.
+  and 80 MB, or 110 MB for a late way home.
