@@ -106,59 +106,68 @@ and from anywhere but the base, about the 12 hours after it too.
 
 ## What's proved, and what isn't
 
-**Proved**
-- In each hour that's fetched, every stop's score comes from the same three grids, just as they were
-  read from the server, and labeled with one run and that hour. No other run that was fetched has fewer
-  sight lines with a cell missing.
-- No hour comes from a run more than 12 hours older than its *leading run*, the newest one that
-  has all three layers and scores a stop, and nothing older is fetched for it. Every other run that
-  reaches the hour is tried, until one lacks nothing.
-- The search for an hour fails just when a run fails before the leading run is found.
-- A sight line is followed as a row of points. It has no score if the forecast lacks the cell under
-  any of them, and is never scored clearer than any of those cells. The score is exactly the product
-  of the clear shares of each layer's cloudiest cell, among those that were found on the line, and
-  there's always one if none of those is missing. Where the points are is only tested.
-- No closure in the road server's reply is lost, and no road is made quicker, even if it's listed twice,
-  in either direction, or with its names in another case or with spaces around them.
-- The plan is made from the tour that was read, its own time zone and the two servers' answers. Its
-  evening ends when the one worked out from the command line does, and starts no earlier.
-- The plan starts at the `--from` place or else the base, with the cameras out just if you said so, and
-  skips just the places that you gave.
-- The page has the planner's route, and then its fallback. With no route, away from the base, it has the
-  planner's way home. The wording of each is only tested.
-- You're given the late way home only if the planner found no route and no way home in time, and the
-  command then still fails. The page and the message are worded from the same late way home, whose
-  minutes late are exactly those from the promised time to the end of its timetable.
-- The roads are fetched for all of the time that a plan may take, including a late way home's 12 hours.
+**Proved, of the clouds**
+- In any one hour, every stop is scored from the same three grids, just as the server sent them, all
+  labeled with that hour and with one run.
+- An hour is never taken from a run more than 12 hours older than its *leading run*, and nothing older
+  is fetched. The leading run is the newest one that has all three layers and gives some stop a score.
+- Within that limit, runs are tried from the newest until one has no cell missing on any sight line. If
+  none is whole, the one with the fewest such lines is used. Counting those lines is only tested.
+- A run that can't be fetched is passed over once the hour has its leading run. Before that, fetching the
+  forecast fails.
+- A sight line is followed as a row of points. It has no score if the cell under any point is missing,
+  and is never scored clearer than any of those cells.
+- If none of the cells found on a line is missing, it has a score: the clear shares of each layer's
+  cloudiest cell, multiplied together and rounded down.
+
+**Proved, of the plan**
+- The plan is made from your tour, its time zone and the two servers' answers. It starts at the `--from`
+  place or else the base, has the cameras out just if you said so, and skips just the places that you gave.
+- It starts no earlier than the evening that was worked out from the command line, and has that evening's
+  promised time.
+- The planner gets every closure in the road server's reply. A road that's listed twice keeps all of its
+  closures and its longest time, even if the entries differ in direction, case or outer spaces.
+- The page has the route and then its fallback. With no route, away from the base, it has the way home,
+  if the planner found one.
+- You're given the late way home only if the planner found no route and no way home in time. The page
+  and the message are made from the same one. Its minutes late are worked out exactly, from the promised
+  time to its return.
 - The fallback starts when the route's first visit to the place that it replaces would begin. If you've
   followed the route until then, you're at that place, with the cameras as the fallback expects. It
   skips that place, and all that the route skips.
 
-**Checked on every call.** The route, the fallback and the way home, late or not, each go through a check
-before they're printed, and the program panics sooner than print one that fails. It's proved that only one
-which passes is printed, and that its timetable, which has an entry for each timed line:
-- goes from where the van is to the base, with no gap or overlap, and is back by the promised time. The
-  late way home alone is back after it, by 12 hours at most, and it has no photography;
-- begins at the minute of its start, though it may begin later at the base with the cameras packed;
-- has the full time for each drive, and is on no road at any instant when the server says it's closed;
+**Checked on every call.** Every route, fallback and way home is checked before it's printed, and the
+program panics sooner than print one that fails. It's proved that a plan which passes:
+- goes from where the van is to the base, with no gap or overlap;
+- is back by the promised time. The late way home alone is back after it, by 12 hours at most, and it has
+  no photography;
+- accounts for every minute from its start, except for a first wait at the base with the cameras packed;
+- has the full time for each drive, and is never on a road during a closure that the server reported;
 - has the full time to set up before each spell of photography, and to pack after it. If the cameras are
   already out, it begins instead by photographing, or with the full time to pack;
 - only photographs in minutes that were found to be dark, with a score of at least your minimum, and
   never at a skipped place.
 
+The late way home is checked against a copy of the roads and the tour. That the copy is faithful, with
+every closure, is only tested.
+
 **Only tested**
-- Turning the timetable into words and local times. On made-up nights, the page is read back, and has
-  to give exactly the checked route, fallback or way home, each stop's direction, and the servers' scores
-  and closures. A late way home's title and message have to agree with its "Back at" line.
-- That a route or a way home, late or not, is found if there is one, and that it's the best, against a
-  model that tries every route in small worlds, from any start. So is which place the fallback replaces.
-- The sight lines' geometry, against a model in three dimensions, and the sun's position. So is that a
+- All of the page's words, numbers and local times, the messages and the exit codes. On made-up nights,
+  the page is read back, and has to give exactly the checked plan, each stop's direction, the scores and
+  the evening's closures. A late way home's title and message have to agree with its "Back at" line.
+  "Closed roads" ends at `--back-by`, so it may leave out a closure that the late way home avoids.
+- That a route or a way home is found if there is one, so that you aren't called late when you could be
+  in time, and that it's the best. The test is a model that tries every route in small worlds, from any
+  start. Which place the fallback replaces is only tested too.
+- Where a sight line's points are, against a model in three dimensions, and when it's dark. So is that a
   stop is scored in the direction that's printed, and that the grids asked for cover its line.
-- That every listed run is considered, that only a 404 counts as unpublished, that the newest run wins
-  a tie, and which hour and stop a score is used for.
-- Working out the evening from the command line and the clock, in several time zones, after midnight
-  and on the nights when the clocks change. So is which command lines are refused.
-- What's asked of the servers, and reading their replies, against fake servers that fail in many ways.
-  So is when a call is tried again or given up, and that a rate limit doesn't change the page.
-  A script runs the built program on 9,660 roads, 100 stops and 24 hours, which takes about a second
-  and 80 MB, or 110 MB for a late way home.
+- That no run in the server's list is overlooked, that only a 404 counts as unpublished, that the newest
+  run wins a tie, and that a score is used for the right hour and stop.
+- Working out the start and the promised time from the command line and the clock, in several time zones,
+  after midnight and on the nights when the clocks change. So is which command lines are refused.
+- What's asked of the servers, including that the roads are asked about all of the time that a plan may
+  take. So is reading their replies, against fake servers that fail in many ways, when a call is tried
+  again or given up, and that a rate limit doesn't change the page.
+
+A script runs the built program on 9,660 roads, 100 stops and 24 hours, which takes about a second and
+80 MB, or 110 MB for a late way home.
