@@ -84,3 +84,98 @@ corrected to call these only tested:
 - adding a minute to the late way home's title;
 - miscounting the sight lines that have a cell missing, which decides the run;
 - exiting with the wrong code.
+
+## 9 January 2027, a second review, at ccacf68
+
+Two more bugs, both of which need an unusual server, and six more questions. Each was seen in the built
+program. The code is the same as in the review above, so what that found still stands.
+
+The cases use the same base and times to set up and pack, with Inari and Nellim as stops. The E75 takes
+35 minutes from Ivalo to Inari, and road 969 takes 45 from Ivalo to Nellim. Unless a case says otherwise,
+the sky is 90% clear, no road is closed, and the command has `--date 2028-01-09 --leave 21:00 --back-by
+01:30`.
+
+### Bugs
+
+**1. The page lists a road as closed, and then sends the van along it.**
+
+- Input: Nellim is the only stop. The road server lists its road once each way. The second name has a
+  no-break space, which can't be told from a space on the page:
+
+  ```
+  {"roads": [
+    {"name": "road 969", "from": "Ivalo", "to": "Nellim", "minutes": 45, "closures": []},
+    {"name": "road\u00a0969", "from": "Nellim", "to": "Ivalo", "minutes": 45,
+     "closures": [{"from": "2028-01-09T12:00:00Z", "reason": "avalanche"}]}]}
+  ```
+
+- Right answer: no route, and exit 1, as it gives when the second name is `"Road 969 "`. The van is never
+  to be on a closed road (rule 4 in NOTES.md), and a guide who reads the page sees just one road.
+- What it did: exit 0, with "from 21:00  road 969, Nellim to Ivalo  avalanche" under "Closed roads", and
+  then "21:00-21:45  Drive to Nellim by road 969". The drive home and the fallback use it too. The same
+  happens with two spaces in `"road  969"`, and with `"road 969\u200e"`, where the two names are printed
+  as the very same bytes.
+
+NOTES.md only promises to overlook case, outer spaces and the encoding of accents. But no owner would
+want this page.
+
+**2. A run is lost if its time has more than six decimals.** This one is minor. RFC 3339 allows any
+number of them, and some servers write seven or nine.
+
+- Input: the one run is issued at `2028-01-09T12:00:00.123456789Z`, and all of its grids are published.
+  The server gives a 404 for a run that it doesn't have.
+- Right answer: the usual route, as it gives for `12:00:00.123456Z`. README.md says that `run` is the time
+  that the run was issued.
+- What it did: it asked for the run `12:00:00.123456Z`, and took the 404s to mean unpublished. Every
+  score was "?" and every run "none", and it exited with 1 and "no stop in reach is dark and clear for
+  long enough". Seven decimals do the same.
+
+### For the owner to decide
+
+These follow NOTES.md or a ticket, but could hurt a guide. The worst is first.
+
+1. **Should an older run outrank a newer one that shows a stop to be overcast?** The new run has 100% low
+   cloud on Inari's line, and lacks cells only on Nellim's. A run from 12 hours before is whole and clear.
+   Even with `--skip Nellim`, the page says "100%" and sends the van to Inari, with no sign that a newer
+   run disagrees. It's the same when Inari is the only stop and the new run lacks only some of its high
+   cells, though no value of those could make the line clear.
+2. **Should one missing or misspelled place cost the guide the way home?** If the road server leaves out
+   road 969, `--date 2028-01-10 --leave 00:46 --back-by 01:30 --from Inari --cameras-out --skip Nellim`
+   prints no page, and exits with 2 and "no road to Nellim". If it lists that road from `"Ivalo "`, with a
+   stray space, `--from Nellim` says "No roads are closed." and "no way back to Ivalo by 01:30".
+3. **Should there be a limit on waiting for older runs?** Nellim's cells are missing in every run, the
+   newest run answers at once, and the older ones' grids hang. With `--leave 19:00`, the page took 2
+   minutes when runs were six hours apart, and 12 minutes when they were hourly. None of the older runs
+   was used.
+4. **Should a slow or briefly absent forecast server end the command?** Each of these exits with 3:
+   - It answers one call at a time, in 3 seconds a grid, with `--leave 19:00`. The four hours that are
+     fetched at once queue past a timeout of 10 seconds, which neither README.md nor NOTES.md gives. It
+     failed five times out of five, and works at 2 seconds a grid.
+   - It takes one call every 6 seconds, and gives an accurate Retry-After for the rest, with `--leave
+     19:00`. It failed two times out of five, and works at one call every 5 seconds.
+   - It gives 502s for half a second, as in a restart. All three tries are spent in about a quarter.
+5. **Should a `--leave` just after midnight mean tonight?** At 23:31 at the base, `--leave 00:15 --back-by
+   03:00` with no `--date` is refused with "no time is left before --back-by". The message doesn't say
+   that it needs tomorrow's `--date`.
+6. **Should turning the cameras cost a whole new visit?** Inari has two views, and the clear sky moves
+   from north to west at 23:00. The route has "23:00-23:10  Pack" and "23:10-23:25  Set up at Inari",
+   which loses 25 clear minutes. `--cameras-out` lets them face either way at no cost.
+
+### What was tried, and found sound
+
+- 2,000 random nights, in 12,375 runs that each changed one thing. They had no time to set up or pack,
+  the base as a stop, two views from a place, roads that loop, and places named like the page's words.
+  - Planning again at the end of a drive gives the rest of the same route, or a way home that's no later.
+  - A fallback is just what `--from` and `--skip` give at its minute.
+  - A late way home becomes the way home when `--back-by` is its return, and is still late a minute before.
+  - A later `--back-by` or opening the roads never loses clear sky, and nor does the order of the roads
+    and stops. Listing each road both ways doesn't change the page.
+- Options in any order or repeated, odd times and dates, `--help`, a byte order mark, and a full disk.
+- Addresses with a path, a key or a password, which no message shows, and https with a trusted and an
+  untrusted certificate.
+- Kept connections that close without notice, chunks and 404s that break off, statuses 103, 201 to 204,
+  206 and 304, and a reply with `closures` twice.
+- Nuuk's change of the clocks at 23:00, a zone on the half hour, and stops on both sides of longitude 180.
+- 100 level sight lines over 16 hours and three runs took 2.4 s, and a list of 100,000 runs 0.1 s. One
+  road with 100,000 closures took 0.2 s, but 205 s with an entry for each closure (1.6 s for 10,000). That
+  isn't counted as a bug, since no real road would have so many.
