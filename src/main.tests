@@ -822,13 +822,14 @@ const three_stops: Str = """
   """
 
 // Nellim scores 70% and Kaamanen 60%. `e75` and `old_road` have the closures between Ivalo and
-// Inari.
+// Inari, and `to_nellim` those of road 969.
 data Lapland {
   tour: Text = three_stops,
   back_by: Text = "01:30",
   inari: clouds.Percent = 90,
   e75: List<roads.Closure> = [],
   old_road: List<roads.Closure> = [],
+  to_nellim: List<roads.Closure> = [],
 }
 
 fn Lapland.run(self, options: Str) -> CommandResult {
@@ -842,7 +843,7 @@ fn Lapland.run(self, options: Str) -> CommandResult {
     Road { name: "E75", from: "Ivalo", to: "Inari", minutes: 35, closures: @e75 },
     Road { name: "E75", from: "Inari", to: "Kaamanen", minutes: 25, closures: [] },
     Road { name: "the old road", from: "Ivalo", to: "Inari", minutes: 50, closures: @old_road },
-    Road { name: "969", from: "Ivalo", to: "Nellim", minutes: 45, closures: [] },
+    Road { name: "969", from: "Ivalo", to: "Nellim", minutes: 45, closures: @to_nellim },
   ]
   write_file("tour.json", @tour)
   run_command("tour.json --back-by {@back_by} {options}")
@@ -1169,6 +1170,83 @@ test "the late way home keeps off a road that only closes after the promised min
         01:10-02:00  Drive to Ivalo by the old road
         02:00        Back at Ivalo
       """
+  })
+}
+
+// Closes a road on 10 January, between two times in Finland.
+fn closed_on_monday(from: Str, until: Str? = none) -> List<roads.Closure> {
+  reopens = until.map(time_of_day => utc("2028-01-10T{time_of_day}") - 2h)
+  [roads.Closure { from: utc("2028-01-10T{from}") - 2h, until: reopens }]
+}
+
+// Returns the page from its closed roads on.
+fn ending(result: CommandResult) -> Text {
+  result.stdout.trim_end().split_text("\n\n")[2..].join("\n\n")
+}
+
+const at_inari_at_one: Str = "--date 2028-01-10 --leave 01:00 --from Inari"
+
+test "with no way back in time, the closed roads are listed until the late return" {
+  e75 = closed_on_monday("01:30", "06:00")
+  with_servers(() => {
+    round = Lapland { e75 }.run(at_inari_at_one)
+    expect round.exit_code == 4 and ending(round) == """
+      Closed roads
+        from 01:30  E75, Ivalo to Inari
+
+      Late way home: 20 min late
+        01:00-01:50  Drive to Ivalo by the old road
+        01:50        Back at Ivalo
+      """
+
+    held = Lapland { e75, old_road: closed_on_monday("01:30") }.run(at_inari_at_one)
+    expect held.exit_code == 4 and ending(held) == """
+      Closed roads
+        01:30-06:00  E75, Ivalo to Inari
+        from 01:30   the old road, Ivalo to Inari
+
+      Late way home: 305 min late
+        01:00-06:00  Wait at Inari
+        06:00-06:35  Drive to Ivalo by E75
+        06:35        Back at Ivalo
+      """
+
+    clear = Lapland { e75: closed_on_monday("01:35") }.run(at_inari_at_one)
+    expect clear.exit_code == 4 and ending(clear) == """
+      No roads are closed.
+
+      Late way home: 5 min late
+        01:00-01:35  Drive to Ivalo by E75
+        01:35        Back at Ivalo
+      """
+  })
+}
+
+test "with no late way home, the closed roads are listed for 12 hours after the promised minute" {
+  (closes, line) = each(("13:29", "\n  from 13:29  969, Ivalo to Nellim"), ("13:30", ""))
+  shut = closed_on_monday("01:30")
+  cut_off = Lapland { e75: shut, old_road: shut, to_nellim: closed_on_monday(closes) }
+  with_servers(() => {
+    result = cut_off.run(at_inari_at_one)
+    expect result.exit_code == 4 and ending(result) == """
+      Closed roads
+        from 01:30  E75, Ivalo to Inari
+        from 01:30  the old road, Ivalo to Inari{line}
+      """
+  })
+}
+
+test "the closed roads carry the zone if the clocks change before the late return" {
+  shut = [roads.Closure { from: utc("2028-03-26T00:55"), until: utc("2028-03-26T02:00") }]
+  snowed_in = Lapland { back_by: "02:50", e75: shut, old_road: shut }
+  with_servers(() => {
+    expect ending(snowed_in.run("--date 2028-03-26 --leave 02:30 --from Inari")).starts_with("""
+      Closed roads
+        02:55 EET-05:00 EEST  E75, Ivalo to Inari
+        02:55 EET-05:00 EEST  the old road, Ivalo to Inari
+
+      Late way home: 105 min late
+      """)
   })
 }
 
