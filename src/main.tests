@@ -1375,6 +1375,30 @@ test "with little time left, the page has a way home that's in time, or else a l
   made_up.check_plans_from(made_up.any_start(edit rng))
 }
 
+test "a guide who knows of no closures but those on the page can find no sooner way home" (
+  seed: u64,
+) {
+  var rng = random.new(seed)
+  var made_up = random_night.new(edit rng, is_brief: true)
+  night = made_up.conditions.night
+
+  // Every road closes at about the promised minute, and may stay closed for too long.
+  for edit road in made_up.conditions.network {
+    from = night.back_by + 1s * (rng.below(1800) - 600)
+    road.closures.push(roads.Closure { from, until: from + 1s * (1 + rng.below(20 * 3600)) })
+  }
+
+  start = Start { at: night.leave, place: "Saariselkä" }
+  actual = made_up.conditions.until(night.back_by + 12h)
+  with_servers(() => {
+    result = made_up.plan(" --date 2027-03-01 --from {start.place}")
+    network = Reader { conditions: actual, offset: made_up.offset }.roads(result.stdout)
+    believed = Conditions { ..actual, network }
+    expect planner.way_home(believed, start)?.end() == planner.way_home(actual, start)?.end()
+    made_up.check_plans(start, result)
+  })
+}
+
 fn Night.check_plans_from(self, start: Start) {
   var options = " --date 2027-03-01 --from {start.place}"
   if start.cameras_out { options.add(" --cameras-out") }
@@ -1392,6 +1416,7 @@ fn Night.check_plans(self, start: Start, result: CommandResult) {
     return
   }
 
+  @check_closures(result.stdout, @conditions.night.back_by)
   if best.visits().is_empty() {
     expect result.exit_code == 1 and plans(result).size == 1
     expect reader.steps(section(result.stdout, "Way home"), start) == best.steps
@@ -1436,6 +1461,7 @@ fn Night.check_late_way_home(self, start: Start, result: CommandResult) {
   longer = @conditions.until(promised + 12h)
   expect result.exit_code == 4
   soonest = planner.way_home(longer, start) else {
+    @check_closures(result.stdout, promised + 12h)
     expect plans(result).is_empty() and result.stderr == complaint(@clock(promised))
     return
   }
@@ -1443,15 +1469,37 @@ fn Night.check_late_way_home(self, start: Start, result: CommandResult) {
   lines = section(result.stdout, "Late way home")
   steps = Reader { conditions: @conditions, offset: @offset }.steps(lines, start)
   back = steps[steps.size - 1].end
+  @check_closures(result.stdout, back)
   expect plans(result).size == 1 and steps == soonest.steps and back > promised
   expect lines[0] == ["Late way home: {(back - promised).seconds() / 60} min late"]
   expect result.stderr == complaint("{@clock(promised)}: the earliest is {@clock(back)}")
 }
 
+// Expects the page to list just the closures from the evening's start until `end`.
+fn Night.check_closures(self, page: Str, end: Moment) {
+  Conditions { night, network, .. } = @conditions
+  var closed = List<List<Text>>()
+  for road in network {
+    for closure in road.closures {
+      until = closure.until else end
+      if until <= night.leave or closure.from >= end { continue }
+      from = @clock(max(closure.from, night.leave))
+      when = if until < end { "{from}-{@clock(until + 59s)}" } else { "from {from}" }
+      closed.push([when, "{road.name}, {road.from} to {road.to}"])
+    }
+  }
+
+  if closed.is_empty() {
+    expect page.contains("\nNo roads are closed.\n")
+  } else {
+    expect section(page, "Closed roads")[1..] == closed
+  }
+}
+
 test "the page has each stop's own score and run for each hour, and every closure" (seed: u64) {
   var rng = random.new(seed)
   made_up = random_night.new(edit rng)
-  Conditions { trip, night, network, skies } = made_up.conditions
+  Conditions { trip, night, skies, .. } = made_up.conditions
   hours = skies.hours.values()
   var scores: List<List<Text>> = [skies.hours.keys().map(hour => made_up.clock(hour))]
   for i, stop in trip.stops {
@@ -1471,22 +1519,6 @@ test "the page has each stop's own score and run for each hour, and every closur
     })
   )
 
-  var closed = List<List<Text>>()
-  for road in network {
-    for closure in road.closures {
-      until = closure.until else night.back_by
-      if until <= night.leave or closure.from >= night.back_by { continue }
-      from = made_up.clock(max(closure.from, night.leave))
-      when = if until < night.back_by {
-        "{from}-{made_up.clock(until + 59s)}"
-      } else {
-        "from {from}"
-      }
-
-      closed.push([when, "{road.name}, {road.from} to {road.to}"])
-    }
-  }
-
   with_servers(() => {
     page = made_up.plan().stdout
     var printed = copy section(page, "Chance")[1..]
@@ -1497,11 +1529,7 @@ test "the page has each stop's own score and run for each hour, and every closur
     }
 
     expect printed == scores
-    if closed.is_empty() {
-      expect page.contains("\nNo roads are closed.\n")
-    } else {
-      expect section(page, "Closed roads")[1..] == closed
-    }
+    made_up.check_closures(page, night.back_by)
   })
 }
 

@@ -1,6 +1,7 @@
 // Reads a printed plan back, as the guide would. It shares nothing with the code that prints it.
 import time
 import zone
+import ./roads { Closure, Road }
 import ./route { Conditions, Start, Step, Visit }
 
 // Returns each line of the section whose title starts like this, as a list of its cells.
@@ -90,6 +91,21 @@ pub fn Reader.steps(self, lines: [List<Text>], van: Start) -> List<Step> {
   }
 
   steps
+}
+
+// Returns the roads with just the closures that the page lists.
+pub fn Reader.roads(self, page: Str) -> List<Road> {
+  @conditions.network.map(road => {
+    name = "{road.name}, {road.from} to {road.to}"
+    lines = section(page, "Closed roads").filter(line => line.has(name))
+    Road { ..road, closures: lines.map(line => @closure(line[0])) }
+  })
+}
+
+fn Reader.closure(self, when: Str) -> Closure {
+  if when.strip_prefix("from ") is some(from) { return Closure { from: @time(from) } }
+  (from, until) = @span(when)
+  Closure { from, until }
 }
 
 // Also returns the sum of the chances over the visit's minutes.
