@@ -1,9 +1,7 @@
 # Notes
 
 ## Open questions
-- Should "Closed roads" reach as far as a late return? The ticket for the late way home doesn't change
-  that list, so it still ends at `--back-by`. The late way home keeps off a road that closes after that,
-  but the page then doesn't say why it waits or goes round, and may even say "No roads are closed."
+None about the spec. REVIEWS.md has the reviewers' questions.
 
 ## Rules that must always hold
 1. The low, middle and high clouds for any one hour come from the same forecast run.
@@ -24,6 +22,7 @@
 12. The late way home is the only plan that may end after the promised minute, and I'm given it only
     when there's no way back in time.
 13. The time in the late way home's message, the minutes in its title and its "Back at" line all agree.
+14. Every closure that could have delayed my late way home is on the page.
 
 ## Other rules
 - The servers' protocols are those in README.md.
@@ -80,8 +79,11 @@
   pass from `--back-by` to the return.
 - The late way home may be up to 12 hours late, and exactly 12 counts. If there's none, the page ends
   with the closed roads, and the message has no earliest time.
+- "Closed roads" covers the time from the start to `--back-by`. With no way back in time, it goes on to
+  the late return, or to 12 hours after `--back-by` if there's no late way home. A closure's end is shown
+  if it comes before the end of that span, and times carry the zone if the clocks change in it.
 - If the clocks change between the start and the late return, the times in the late way home's lines and
-  in its message carry the zone. The page above it goes by the evening alone, and ends at `--back-by`.
+  in its message carry the zone. The table, and a message with no earliest time, go by the evening alone.
 - Away from the base, the one call to the road server also asks about the 12 hours after `--back-by`.
 - With `--cameras-out`, the plan either photographs from its first minute, in any one of that place's
   directions and for as little as a minute, or begins by packing. If those tie, it photographs.

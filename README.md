@@ -24,7 +24,8 @@ there's none, 2 for a mistake in the command line, the settings or the tour, 3 i
 and 4 if there's no way back to the base in time.
 
 With no way back in time, the page ends with the way that gets you back soonest, if that's at most 12
-hours late, and the message is like "no way back to Ivalo by 01:30: the earliest is 01:31".
+hours late, and the message is like "no way back to Ivalo by 01:30: the earliest is 01:31". "Closed
+roads" then goes on until that return, or for 12 hours after `--back-by` if there's none.
 
 ```
 Late way home: 1 min late
@@ -155,7 +156,8 @@ every closure, is only tested.
 - All of the page's words, numbers and local times, the messages and the exit codes. On made-up nights,
   the page is read back, and has to give exactly the checked plan, each stop's direction, the scores and
   the evening's closures. A late way home's title and message have to agree with its "Back at" line.
-  "Closed roads" ends at `--back-by`, so it may leave out a closure that the late way home avoids.
+- That every closure that could have delayed the late way home is listed. Planning again with just the
+  closures on the page has to give the same return.
 - That a route or a way home is found if there is one, so that you aren't called late when you could be
   in time, and that it's the best. The test is a model that tries every route in small worlds, from any
   start. Which place the fallback replaces is only tested too.

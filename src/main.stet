@@ -186,7 +186,8 @@ fn print_plan(conditions: Conditions, start: Start, local: Zone) {
   }
 
   // With no route, a guide who's away is given the planner's way home. If there's none in time,
-  // the command says so, and only then gives a late one.
+  // the command says so, and only then gives a late one. The closed roads then go on as long as a
+  // closure could have delayed it.
   claim if planner.best_route(conditions, start) is none {
     if start.place == conditions.trip.base {
       io.printed() == "{top}\n" and fails Failure { problem: :no_route, .. }
@@ -194,30 +195,35 @@ fn print_plan(conditions: Conditions, start: Start, local: Zone) {
       io.printed() == "{top}\n\n{words.timed_lines("Way home", home)}\n"
         and fails Failure { problem: :no_route, .. }
     } else if planner.late_way_home(conditions, start) is some(late) {
-      io.printed() == "{top}\n\n{words.late_way_home(late)}\n"
+      io.printed() == "{words.overview(start, late.end())}\n\n{words.late_way_home(late)}\n"
         and fails Failure { problem: :no_way_back, message }
         and message == system.unquoted_line(words.earliest_return(late))
     } else {
-      io.printed() == "{top}\n" and fails Failure { problem: :no_way_back, .. }
+      io.printed() == "{words.overview(start, conditions.night.back_by + 12h)}\n"
+        and fails Failure { problem: :no_way_back, .. }
     }
   }
 
   page = report.Report { conditions, local }
-  Console.print(page.overview(start))
   best = planner.best_route(conditions, start) else {
-    if start.is_away(conditions.trip) {
-      home = planner.way_home(conditions, start) else {
-        late = planner.late_way_home(conditions, start) else fail no_way_back(page.no_way_back())
-        Console.print("\n" + page.late_way_home(late))
-        fail no_way_back(page.earliest_return(late))
-      }
-
+    if not start.is_away(conditions.trip) {
+      Console.print(page.overview(start))
+    } else if planner.way_home(conditions, start) is some(home) {
+      Console.print(page.overview(start))
       Console.print("\n" + page.timed_lines("Way home", home))
+    } else if planner.late_way_home(conditions, start) is some(late) {
+      Console.print(page.overview(start, late_until: late.end()))
+      Console.print("\n" + page.late_way_home(late))
+      fail no_way_back(page.earliest_return(late))
+    } else {
+      Console.print(page.overview(start, late_until: conditions.night.with_overtime().back_by))
+      fail no_way_back(page.no_way_back())
     }
 
     fail no_route(is_ever_dark: not conditions.skies.hours.is_empty())
   }
 
+  Console.print(page.overview(start))
   Console.print("\n" + page.itinerary("Route", best))
 
   branch = best.branch_at(planner.mainstay(best, conditions))

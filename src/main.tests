@@ -1140,7 +1140,7 @@ test "the late way home waits for the quicker road only if that's no later" {
   })
 }
 
-test "the late way home may be just 12 hours late, and leaves the page above it as it was" {
+test "the late way home may be just 12 hours late, and leaves the heading and the table as they were" {
   old_road: List<roads.Closure> = [roads.Closure { from: utc("2028-01-09T19:00") }]
   with_servers(() => {
     stuck = Lapland { e75: closed_until("12:56"), old_road }.run(at_inari_at_ten)
@@ -1150,7 +1150,7 @@ test "the late way home may be just 12 hours late, and leaves the page above it 
 
     late = Lapland { e75: closed_until("12:55"), old_road }.run(at_inari_at_ten)
     expect late.exit_code == 4 and late.stderr == complaint("01:30: the earliest is 13:30")
-    expect late.stdout == stuck.stdout + """
+    expect late.stdout == stuck.stdout.replace("22:00-12:56", "22:00-12:55") + """
 
       Late way home: 720 min late
         22:00-12:55  Wait at Inari
@@ -1268,7 +1268,7 @@ test "with no dark there's still a late way home, and only the road server is ca
   })
 }
 
-test "if the clocks change on the late way home, only its lines and its message carry the zone" {
+test "if the clocks change on the late way home, its lines and message carry the zone, but not the table" {
   with_servers(() => {
     result = Lapland { back_by: "02:50" }.run("--date 2028-03-26 --leave 02:20 --from Kaamanen")
     expect result.exit_code == 4 and section(result.stdout, "Chance")[1] == ["02:00"]

@@ -7,13 +7,16 @@ import ./route { Conditions, Route, Start }
 import ./timetable { Entry }
 import ./tour { Stop }
 
-pub data Report { conditions: read Conditions, local: read Zone }
+// A part of the page covers the evening, or goes on past the promised minute to `late_until`.
+pub data Report { conditions: read Conditions, local: read Zone, late_until: Moment? = none }
 
-// Says what the plan is based on.
-pub fn Report.overview(self, start: Start) -> Text {
+fn Report.end(self) -> Moment { @late_until else @conditions.night.back_by }
+
+// Says what the plan is based on. Only the closed roads go on to `late_until`.
+pub fn Report.overview(self, start: Start, late_until: Moment? = none) -> Text {
   var parts: List<Text> = [@heading(start) + @skipping(start)]
   if not @conditions.skies.hours.is_empty() { parts.push(@sky_table()) }
-  parts.push(@closures())
+  parts.push(Report { ..self, late_until }.closures())
   parts.join("\n\n")
 }
 
@@ -75,14 +78,14 @@ fn direction(stop: Stop) -> Text {
 }
 
 fn Report.closures(self) -> Text {
-  night = @conditions.night
+  leave = @conditions.night.leave
   var rows = List<List<Text>>()
   for road in @conditions.network {
     for closure in road.closures {
-      if not closure.overlaps(night.leave, night.back_by) { continue }
-      from = max(closure.from, night.leave)
+      if not closure.overlaps(leave, @end()) { continue }
+      from = max(closure.from, leave)
       when = match closure.until {
-        some(until) if until < night.back_by => @span(from, until.round_up(1m))
+        some(until) if until < @end() => @span(from, until.round_up(1m))
         else => "from {@time(from)}"
       }
 
@@ -125,7 +128,7 @@ pub fn Report.no_way_back(self) -> Text {
 
 pub fn Report.earliest_return(self, late: Route) -> Text {
   // The times carry the zone if the clocks change before the van is back.
-  longer = Report { conditions: @conditions.until(late.end()), local: @local }
+  longer = Report { ..self, late_until: late.end() }
   (promised, earliest) = (longer.time(@conditions.night.back_by), longer.time(late.end()))
   "no way back to {@conditions.trip.base} by {promised}: the earliest is {earliest}"
 }
@@ -133,7 +136,8 @@ pub fn Report.earliest_return(self, late: Route) -> Text {
 pub fn Report.late_way_home(self, late: Route) -> Text {
   proved require late.is_checked_as_late(@conditions)
 
-  longer = Report { conditions: @conditions.until(late.end()), local: @local }
+  end = late.end()
+  longer = Report { conditions: @conditions.until(end), local: @local, late_until: end }
   longer.timed_lines("Late way home: {late.minutes_late(@conditions)} min late", late)
 }
 
@@ -166,8 +170,7 @@ fn Report.row(self, entry: Entry) -> List<Text> {
 fn Report.span(self, start: Moment, end: Moment) -> Text { "{@time(start)}-{@time(end)}" }
 
 fn Report.time(self, at: Moment) -> Text {
-  night = @conditions.night
-  clocks_change = @local.offset_at(night.leave) != @local.offset_at(night.back_by)
+  clocks_change = @local.offset_at(@conditions.night.leave) != @local.offset_at(@end())
 
   // The date is dropped, since a late return may be after the last one that `format` can show.
   time_of_day = Moment.epoch() + (at - at.round_down(24h))
