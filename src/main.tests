@@ -1250,6 +1250,43 @@ test "the closed roads carry the zone if the clocks change before the late retur
   })
 }
 
+test "on a late page, a time that's a day or more after the start has its weekday" {
+  noon = utc("2028-01-09T10:00")
+  var snowed_in = Lapland {
+    back_by: "06:00",
+    e75: [roads.Closure { from: noon, until: utc("2028-01-10T15:20") }],
+    old_road: [roads.Closure { from: noon }],
+  }
+
+  options = "--date 2028-01-09 --leave 17:00 --from Inari"
+  with_servers(() => {
+    result = snowed_in.run(options)
+    expect result.exit_code == 4 and ending(result) == """
+      Closed roads
+        17:00-Mon 17:20  E75, Ivalo to Inari
+        from 17:00       the old road, Ivalo to Inari
+
+      Late way home: 715 min late
+        17:00-Mon 17:20      Wait at Inari
+        Mon 17:20-Mon 17:55  Drive to Ivalo by E75
+        Mon 17:55            Back at Ivalo
+      """
+    expect result.stderr == complaint("06:00: the earliest is Mon 17:55")
+
+    snowed_in.e75[0].until = utc("2028-01-10T14:25")
+    expect snowed_in.run(options).stdout.contains("\n  16:25-Mon 17:00  Drive to Ivalo by E75\n")
+  })
+}
+
+test "a return after the year 9999 has its weekday too" {
+  e75 = [roads.Closure { from: utc("9999-12-30T00:00"), until: utc("9999-12-31T23:00") }]
+  snowed_in = Lapland { back_by: "20:00", e75, old_road: e75 }
+  with_servers(() => {
+    result = snowed_in.run("--date 9999-12-31 --leave 00:10 --from Inari")
+    expect result.stderr == complaint("20:00: the earliest is Sat 01:35")
+  })
+}
+
 test "with no dark there's still a late way home, and only the road server is called" {
   with_servers(() => {
     result = Lapland { back_by: "23:30" }.run("--date 2028-06-21 --leave 23:00 --from Nellim")
