@@ -3,6 +3,7 @@
 import json
 import random
 import time
+import tzdata
 import zone
 import server/scenarios {
   Behavior, CommandResult, FakeResponse, PeerRequest, Peers, checkpoint, peer_address, run_command,
@@ -1275,6 +1276,41 @@ test "on a late page, a time that's a day or more after the start has its weekda
 
     snowed_in.e75[0].until = utc("2028-01-10T14:25")
     expect snowed_in.run(options).stdout.contains("\n  16:25-Mon 17:00  Drive to Ivalo by E75\n")
+  })
+}
+
+test "every time on a late page is read as the right minute, on whichever day it is" (seed: u64) {
+  var rng = random.new(seed)
+  finland = tzdata.load("Europe/Helsinki") else panic("it's a zone")
+
+  // The clocks stay as they are, go forward or go back. The van is held for about a day.
+  date = ["2028-02-05", "2028-03-25", "2028-10-28"][rng.below(3)]
+  leave = utc("{date}T10:00") + 1m * rng.below(600)
+  promised = leave + 16h + 1m * rng.below(180)
+  reopens = leave + 22h + 5m * rng.below(48)
+  drifts = reopens - 1m * (1 + rng.below(120))
+  back = reopens + 35m
+  snowed_in = Lapland {
+    back_by: finland.format("%H:%M", promised),
+    e75: [roads.Closure { from: leave, until: reopens }],
+    old_road: [roads.Closure { from: leave }],
+    to_nellim: [roads.Closure { from: drifts }],
+  }
+
+  with_servers(() => {
+    result = snowed_in.run("--date {date} --leave {finland.format("%H:%M", leave)} --from Inari")
+    lines = section(result.stdout, "Closed")[1..] + section(result.stdout, "Late way home")[1..]
+    var times = lines.flat_map(line => line[0].trim_prefix("from ").split('-').list())
+    times.extend(result.stderr.trim().split_text(" by ")[1].split_text(": the earliest is "))
+
+    meant = [leave, reopens, leave, drifts, leave, reopens, reopens, back, back, promised, back]
+    expect times.map(text => page_reader.coming_time(text, leave, finland)) == meant
+
+    // A weekday is only given once the clock has come round to the start again.
+    next_day = finland.to_local(leave).plus(24h) else panic("it's in 2028")
+    for i, at in meant {
+      expect times[i][0].is_letter() == ("{finland.to_local(at)}" >= "{next_day}")
+    }
   })
 }
 

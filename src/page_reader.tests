@@ -38,6 +38,19 @@ pub fn past_time(text: Str, now: Moment) -> Moment {
   time.date(now - 24h * meant).at(time_of_day)
 }
 
+// Returns the first minute, from `start` on, that fits a text such as "17:20" or "Mon 17:20 EET".
+pub fn coming_time(text: Str, start: Moment, local: zone.Zone) -> Moment {
+  weekday = if text[0].is_letter() { "%a " } else { "" }
+  label = if text[text.size - 1].is_letter() { " %Z" } else { "" }
+  var at = start
+  while local.format("{weekday}%H:%M{label}", at) != text {
+    at += 1m
+    expect at - start < 48h
+  }
+
+  at
+}
+
 // `offset` is how far the tour's clock is ahead of UTC. Each stop has to be the only one at its
 // place that faces its way, and each road the only one with its name.
 pub data Reader { conditions: read Conditions, offset: Duration }
