@@ -84,6 +84,8 @@ None about the spec. REVIEWS.md has the reviewers' questions.
   if it comes before the end of that span, and times carry the zone if the clocks change in it.
 - If the clocks change between the start and the late return, the times in the late way home's lines and
   in its message carry the zone. The table, and a message with no earliest time, go by the evening alone.
+- With no way back in time, a time in "Closed roads", the late way home or its message has its weekday
+  in front if it's 24 hours or more after the start, by the clock. No other page's times do.
 - Away from the base, the one call to the road server also asks about the 12 hours after `--back-by`.
 - With `--cameras-out`, the plan either photographs from its first minute, in any one of that place's
   directions and for as little as a minute, or begins by packing. If those tie, it photographs.

@@ -25,7 +25,8 @@ and 4 if there's no way back to the base in time.
 
 With no way back in time, the page ends with the way that gets you back soonest, if that's at most 12
 hours late, and the message is like "no way back to Ivalo by 01:30: the earliest is 01:31". "Closed
-roads" then goes on until that return, or for 12 hours after `--back-by` if there's none.
+roads" then goes on until that return, or for 12 hours after `--back-by` if there's none. A time that's
+24 hours or more after the start has its weekday in front, as in "Mon 17:20".
 
 ```
 Late way home: 1 min late

@@ -170,11 +170,15 @@ fn Report.row(self, entry: Entry) -> List<Text> {
 fn Report.span(self, start: Moment, end: Moment) -> Text { "{@time(start)}-{@time(end)}" }
 
 fn Report.time(self, at: Moment) -> Text {
-  clocks_change = @local.offset_at(@conditions.night.leave) != @local.offset_at(@end())
+  leave = @conditions.night.leave
+  (first, offset) = (@local.offset_at(leave), @local.offset_at(at))
+  on_the_clock = at - leave + 1s * (offset.seconds - first.seconds)
+  weekday = if @late_until is not none and on_the_clock >= 24h { "%a " } else { "" }
+  label = if first != @local.offset_at(@end()) { " %Z" } else { "" }
 
   // The date is dropped, since a late return may be after the last one that `format` can show.
-  time_of_day = Moment.epoch() + (at - at.round_down(24h))
-  @local.offset_at(at).format(if clocks_change { "%H:%M %Z" } else { "%H:%M" }, time_of_day)
+  time_of_week = Moment.epoch() + (at - at.round_down(24h * 7))
+  offset.format("{weekday}%H:%M{label}", time_of_week)
 }
 
 // format_table makes the servers' text safe to print.

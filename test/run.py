@@ -64,8 +64,9 @@ def check_large():
         if road["to"] == "69,69":
             road["closures"] = [{"from": f"{date}T00:00:00Z", "until": f"{date[:-2]}10T19:41:00Z"}]
     output = plan(tour, "12:00", "11:59", routes, ["--from", "69,69"], exit_code=4)
-    assert "\nLate way home: 720 min late\n  12:00-21:41  Wait at 69,69\n" in output, output
-    assert output.count("Drive to ") == 138 and output.endswith("23:59        Back at 0,0\n"), output
+    day = f"{datetime.date.fromisoformat(date) + datetime.timedelta(days=1):%a}"
+    assert f"\nLate way home: 720 min late\n  12:00-{day} 21:41      Wait at 69,69\n" in output, output
+    assert output.count("Drive to ") == 138 and output.endswith(f"{day} 23:59            Back at 0,0\n"), output
 
 
 if __name__ == "__main__":
