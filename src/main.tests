@@ -1389,6 +1389,26 @@ test "a start that would be late is still refused for a mistake, before any sett
   })
 }
 
+const over_20_hours: Str =
+  "gap-in-the-clouds: --back-by is over 20 hours after --leave: if it has passed, give a new one\n"
+
+const no_time_left: Str = "gap-in-the-clouds: no time is left before --back-by\n"
+
+test "with --from, an evening of over 20 hours is refused, before any settings are read" {
+  (options, stderr) = each(
+    ("--leave 01:35 --back-by 01:30 --date 2030-01-10 {out_at_inari}", over_20_hours),
+    ("--leave 01:35 --back-by 01:30 --from Inari", over_20_hours),
+    ("--leave 00:10 --back-by 23:50 --date 2030-01-10 --from Nellim", over_20_hours),
+    ("--leave 05:29 --back-by 01:30 --date 2027-01-01 --from Ivalo", over_20_hours),
+    ("--leave 05:30 --back-by 01:30 --date 2027-01-01 --from Inari", no_time_left),
+    ("--leave 01:35 --back-by 01:30 --date 2027-01-01", no_time_left),
+  )
+  files: [(Str, [u8])] = [("tour.json", two_stops)]
+  scenarios.run(main, autostart: false, files: files, () => {
+    expect run_command("tour.json {options}") == CommandResult { exit_code: 2, stderr }
+  })
+}
+
 test "away from the base, the roads are asked about 12 more hours, as far as the year 9999" {
   (date, place, until) = each(
     ("2028-01-09", "Ivalo", "2028-01-09T21:50:00.000Z"),
