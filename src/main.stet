@@ -107,6 +107,11 @@ fn check_places(from: Text, trip: Tour, network: [Road]) {
   }
 }
 
+spec fn Options.has_just_passed_back_by(self) -> Bool {
+  late_ms = @leave.ms_since_midnight() - @back_by.ms_since_midnight()
+  0 <= late_ms < 4h.ms() or 0 <= late_ms + 24h.ms() < 4h.ms()
+}
+
 fn run(options: Options) {
   claim never uses Console except [print_plan]
 
@@ -117,6 +122,14 @@ fn run(options: Options) {
       and any requested_evening(_, used) returned asked {
         identical(used, local) and conditions.night.is_end_of(asked)
       }
+  }
+
+  // A guide who's out, and under four hours late, is never given a plan for the next night.
+  claim if options.from is not none and options.has_just_passed_back_by() {
+    fails Failure { problem: :bad_input, .. }
+      and print_plan never called
+      and forecast.from_settings never called
+      and roads.from_settings never called
   }
 
   // It starts as the guide said.

@@ -1409,6 +1409,21 @@ test "with --from, an evening of over 20 hours is refused, before any settings a
   })
 }
 
+test "the limit is 20 hours on the clock, from any time on any day" (seed: u64) {
+  var rng = random.new(seed)
+  date = ["2028-01-09", "2028-03-25", "2028-10-28"][rng.below(3)]
+  leave = time.TimeOfDay.from_ms_since_midnight(60_000 * rng.below(1440))
+  length = each(1m * (120 + rng.below(1080)), 20h, 20h + 1s, 20h + 1m * (1 + rng.below(239)))
+  options = "tour.json --date {date} --leave {leave} --back-by {leave.plus(length)}"
+  files: [(Str, [u8])] = [("tour.json", two_stops)]
+  scenarios.run(main, autostart: false, files: files, () => {
+    allowed = run_command(options).stderr
+    expect allowed.contains("FORECAST_URL")
+    expect run_command("{options} --from Inari").stderr
+      == if length > 20h { over_20_hours } else { allowed }
+  })
+}
+
 test "away from the base, the roads are asked about 12 more hours, as far as the year 9999" {
   (date, place, until) = each(
     ("2028-01-09", "Ivalo", "2028-01-09T21:50:00.000Z"),
