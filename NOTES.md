@@ -96,6 +96,8 @@ None about the spec. REVIEWS.md has the reviewers' questions.
   earlier than `--leave`, and they can't be equal.
 - If `--leave` has passed, the plan starts at the next whole minute.
 - With `--from` and no `--date`, an evening whose `--leave` is still to come is refused, even at the base.
+- With any `--from`, an evening of over 20 hours is refused, before its date is looked at or the servers'
+  settings are read. That goes by the two times as they're given, to the second, even if the clocks change.
 - A `--skip` has to be a stop's place, and `--cameras-out` needs a `--from` that's a stop's place. Those
   are refused before the servers' settings are read. A `--from` has to be on one of the server's roads.
 - If a change of the clocks gives a time two meanings, the evening is the shorter one.

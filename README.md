@@ -15,7 +15,7 @@ To plan again during the evening:
 
 | Option | Meaning |
 |-|-|
-| `--from PLACE` | Start at any place on the road server's roads. If no photography fits, you get the way home. An evening that's still to come needs a `--date` |
+| `--from PLACE` | Start at any place on the road server's roads. If no photography fits, you get the way home. An evening that's still to come needs a `--date`. `--back-by` may be at most 20 hours after `--leave`, on the clock, so give a new one if it has passed |
 | `--cameras-out` | The cameras are already set up at the `--from` place |
 | `--skip PLACE` | Plan no photography there, as when you see cloud that wasn't forecast. It may be repeated |
 
@@ -127,6 +127,8 @@ and from anywhere but the base, about the 12 hours after it too.
   place or else the base, has the cameras out just if you said so, and skips just the places that you gave.
 - It starts no earlier than the evening that was worked out from the command line, and has that evening's
   promised time.
+- With `--from`, you get no plan if `--leave` is under four hours past `--back-by`, which would make it
+  an evening of over 20 hours. That a shorter one is allowed is only tested.
 - The planner gets every closure in the road server's reply. A road that's listed twice keeps all of its
   closures and its longest time, even if the entries differ in direction, case or outer spaces.
 - The page has the route and then its fallback. With no route, away from the base, it has the way home,

@@ -45,6 +45,11 @@ pub fn day_of_leaving(
   wall.date.plus_days(-1) else panic("the clock is past the year 0")
 }
 
+// Returns the time from `leave` to the next `back_by`, as if the clocks never changed.
+pub fn length_on_the_clock(leave: time.TimeOfDay, back_by: time.TimeOfDay) -> Duration {
+  1ms * (back_by.ms_since_midnight() - leave.ms_since_midnight()).floor_mod(24h.ms())
+}
+
 fn is_before(one: time.TimeOfDay, other: time.TimeOfDay) -> Bool {
   one.ms_since_midnight() < other.ms_since_midnight()
 }

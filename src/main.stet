@@ -66,6 +66,15 @@ fn requested_evening(options: Options, local: Zone) -> Evening {
     fail failure(:bad_input, "--leave and --back-by are the same time")
   }
 
+  // A --back-by that has just passed would otherwise be taken for tomorrow's.
+  if options.from is not none
+      and evening.length_on_the_clock(options.leave, options.back_by) > 20h {
+    fail failure(
+      :bad_input,
+      "--back-by is over 20 hours after --leave: if it has passed, give a new one",
+    )
+  }
+
   now = Clock.now()
   date = options.date else evening.day_of_leaving(now, options.leave, options.back_by, local)
 

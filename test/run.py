@@ -50,23 +50,24 @@ def check_large():
     output = plan(tour, "12:00", "11:59", routes)
     assert "\nRoute: " in output and "\nFallback if " in output and output.count("Back at 0,0") == 2, output
 
+    # With --from, an evening is 20 hours at most.
     # This takes the most searches: one for the route, one for the fallback, and one for its way home.
     skips = [f"--skip={stop['place']}" for stop in stops[1:]]
-    output = plan(tour, "12:00", "11:59", routes, ["--from", "3,3", "--cameras-out", *skips])
+    output = plan(tour, "12:00", "08:00", routes, ["--from", "3,3", "--cameras-out", *skips])
     assert "\n  12:00-12:10  Pack\n" in output and ": go home\n" in output and output.count("Back at 0,0") == 2, output
 
     # The last two of these 138 lanes are closed from 14:00 to 14:40, whichever way the van comes.
-    output = plan(tour, "12:00", "11:59", routes, ["--from", "69,69", "--skip", "3,3", *skips], exit_code=1)
+    output = plan(tour, "12:00", "08:00", routes, ["--from", "69,69", "--skip", "3,3", *skips], exit_code=1)
     assert "\nWay home\n" in output and output.count("Drive to ") == 138 and "14:42        Back at 0,0" in output, output
 
-    # This is the longest search, over 36 hours. The van is held at the far corner until the next evening.
+    # This is the longest search, over 32 hours. The van is held at the far corner until the next evening.
     for road in roads:
         if road["to"] == "69,69":
-            road["closures"] = [{"from": f"{date}T00:00:00Z", "until": f"{date[:-2]}10T19:41:00Z"}]
-    output = plan(tour, "12:00", "11:59", routes, ["--from", "69,69"], exit_code=4)
+            road["closures"] = [{"from": f"{date}T00:00:00Z", "until": f"{date[:-2]}10T15:42:00Z"}]
+    output = plan(tour, "12:00", "08:00", routes, ["--from", "69,69"], exit_code=4)
     day = f"{datetime.date.fromisoformat(date) + datetime.timedelta(days=1):%a}"
-    assert f"\nLate way home: 720 min late\n  12:00-{day} 21:41      Wait at 69,69\n" in output, output
-    assert output.count("Drive to ") == 138 and output.endswith(f"{day} 23:59            Back at 0,0\n"), output
+    assert f"\nLate way home: 720 min late\n  12:00-{day} 17:42      Wait at 69,69\n" in output, output
+    assert output.count("Drive to ") == 138 and output.endswith(f"{day} 20:00            Back at 0,0\n"), output
 
 
 if __name__ == "__main__":
