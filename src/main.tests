@@ -831,6 +831,7 @@ data Lapland {
   e75: List<roads.Closure> = [],
   old_road: List<roads.Closure> = [],
   to_nellim: List<roads.Closure> = [],
+  more_roads: List<Road> = [],
 }
 
 fn Lapland.run(self, options: Str) -> CommandResult {
@@ -844,8 +845,8 @@ fn Lapland.run(self, options: Str) -> CommandResult {
     Road { name: "E75", from: "Ivalo", to: "Inari", minutes: 35, closures: @e75 },
     Road { name: "E75", from: "Inari", to: "Kaamanen", minutes: 25, closures: [] },
     Road { name: "the old road", from: "Ivalo", to: "Inari", minutes: 50, closures: @old_road },
-    Road { name: "969", from: "Ivalo", to: "Nellim", minutes: 45, closures: @to_nellim },
-  ]
+    Road { name: "road 969", from: "Ivalo", to: "Nellim", minutes: 45, closures: @to_nellim },
+  ] + @more_roads
   write_file("tour.json", @tour)
   run_command("tour.json --back-by {@back_by} {options}")
 }
@@ -893,6 +894,28 @@ test "a fallback with no photography is the way home, unless it starts at the ba
   })
 }
 
+test "a closure counts even if its entry has an odd space or an invisible mark in the road's name" {
+  nellim_only = """
+    \{"base": "Ivalo", "set_up_minutes": 15, "pack_minutes": 10, "stops": [
+      \{"place": "Nellim", "latitude": 68.847, "longitude": 28.312, "bearing": 0, "elevation": 15\}
+    ]\}
+    """
+  name =
+    each("road\u{a0}969", "road  969", "road969", "road 969\u{200e}", "ro\u{ad}ad 969", "road 968")
+  closures = [roads.Closure { from: utc("2028-01-09T12:00") }]
+  back = Road { name, from: "Nellim", to: "Ivalo", minutes: 45, closures }
+  with_servers(() => {
+    result =
+      Lapland { tour: nellim_only, more_roads: [back] }.run("--date 2028-01-09 --leave 21:00")
+    expect section(result.stdout, "Closed roads")[1..].map(line => line[0]) == ["from 21:00"]
+    if name == "road 968" {
+      expect result.exit_code == 0 and plans(result)[0].contains("22:00-00:35  Photograph")
+    } else {
+      expect result.exit_code == 1 and plans(result).is_empty()
+    }
+  })
+}
+
 test "a skipped place keeps its scores, and is only driven through" {
   with_servers(() => {
     usual = Lapland {}.run("--date 2028-01-09 --leave 19:00")
@@ -906,7 +929,7 @@ test "a skipped place keeps its scores, and is only driven through" {
     expect best.contains("Set up at Nellim\n  20:00-00:35  Photograph")
     expect fallback.starts_with("""
       Fallback if Nellim is clouded over at 19:45: 155 min of photography, about 93 of them clear
-        19:45-20:30  Drive to Ivalo by 969
+        19:45-20:30  Drive to Ivalo by road 969
         20:30-21:05  Drive to Inari by E75
         21:05-21:30  Drive to Kaamanen by E75
         21:30-21:45  Set up at Kaamanen
@@ -988,7 +1011,7 @@ test "with no dark there's still a way home, and only the road server is called"
       No roads are closed.
 
       Way home
-        23:00-23:45  Drive to Ivalo by 969
+        23:00-23:45  Drive to Ivalo by road 969
         23:45        Back at Ivalo
 
       """
@@ -1224,7 +1247,7 @@ test "with no way back in time, the closed roads are listed until the late retur
 }
 
 test "with no late way home, the closed roads are listed for 12 hours after the promised minute" {
-  (closes, line) = each(("13:29", "\n  from 13:29  969, Ivalo to Nellim"), ("13:30", ""))
+  (closes, line) = each(("13:29", "\n  from 13:29  road 969, Ivalo to Nellim"), ("13:30", ""))
   shut = closed_on_monday("01:30")
   cut_off = Lapland { e75: shut, old_road: shut, to_nellim: closed_on_monday(closes) }
   with_servers(() => {
@@ -1334,7 +1357,7 @@ test "with no dark there's still a late way home, and only the road server is ca
       No roads are closed.
 
       Late way home: 15 min late
-        23:00-23:45  Drive to Ivalo by 969
+        23:00-23:45  Drive to Ivalo by road 969
         23:45        Back at Ivalo
 
       """
