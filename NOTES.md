@@ -8,7 +8,8 @@ None about the spec. REVIEWS.md has the reviewers' questions.
 2. A missing cell or a failed grid never counts as clear, and I'm never sent to photograph through it.
 3. A stop is judged by the clouds along its viewing direction, however far off, and not by those
    overhead.
-4. I'm never on a road while it's closed, on the route, the fallback or the way home, even a late one.
+4. I'm never on a road while it's closed, under any of its entries, on the route, the fallback or the way
+   home, even a late one.
 5. I'm back at the base by the promised minute, unless I'm given the late way home. Every plan has the
    full time for every drive, for setting up unless the cameras are already out, and for packing
    whenever they're out.
@@ -57,8 +58,10 @@ None about the spec. REVIEWS.md has the reviewers' questions.
   span a closure that ends as it begins.
 - There are no one-way closures. Each closes its road both ways.
 - Entries with the same name and the same two ends, in either order, are one road. It has all of their
-  closures, and the longest of their times. That holds even if they differ in case, in spaces at
-  either end or in how an accent is encoded. For all else, a place's name has to match exactly.
+  closures, and the longest of their times. That holds even if they differ in case, in how an accent is
+  encoded, or in any spaces or invisible marks, which include all control and format characters.
+- For all else, a place's name has to match exactly. So entries whose ends are spelled differently share
+  their closures, but each leads only to its own places, and has its own lines in "Closed roads".
 - A route has no margin, and may be back at exactly the promised minute.
 - The cameras are packed whenever the view falls below the minimum, and set up again if it recovers.
 - The fallback replaces the place that gives the route the most clear sky. It starts there, with the

@@ -106,6 +106,11 @@ A road takes a whole number of minutes, at least 1, and the same each way. A clo
 optional, and with no `until` it lasts until further notice. The roads are asked about the evening,
 and from anywhere but the base, about the 12 hours after it too.
 
+Entries with the same name and the same two ends, in either order, are one road, which is closed if any
+of them is. Case, the encoding of accents, and every space and invisible mark are overlooked for that.
+Different letters that look alike, such as a Latin and a Cyrillic "o", stay different. For all else, a
+place's name has to match exactly.
+
 ## What's proved, and what isn't
 
 **Proved, of the clouds**
@@ -130,7 +135,8 @@ and from anywhere but the base, about the 12 hours after it too.
 - With `--from`, you get no plan if `--leave` is under four hours past `--back-by`, which would make it
   an evening of over 20 hours. That a shorter one is allowed is only tested.
 - The planner gets every closure in the road server's reply. A road that's listed twice keeps all of its
-  closures and its longest time, even if the entries differ in direction, case or outer spaces.
+  closures and its longest time, even if the entries differ in direction. Which spellings count as the
+  same name is only tested, with every space and invisible mark.
 - The page has the route and then its fallback. With no route, away from the base, it has the way home,
   if the planner found one.
 - You're given the late way home only if the planner found no route and no way home in time. The page

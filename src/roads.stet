@@ -3,7 +3,7 @@ import error
 import json { Json }
 import settings
 import time
-import unicode { name_key }
+import unicode
 import web
 import ./evening { Evening }
 import ./retries
@@ -40,22 +40,37 @@ pub fn Road.is_open(self, start: Moment, end: Moment) -> Bool {
 }
 
 // The guide knows a road by its name and its two ends, in either order.
-fn Road.key(self) -> RoadKey { (name_key(@name), in_order(name_key(@from), name_key(@to))) }
+fn Road.key(self) -> RoadKey { (spelling(@name), in_order(spelling(@from), spelling(@to))) }
 
 type RoadKey = (Text, (Text, Text))
+
+// The blanks go first, since one could keep a letter apart from its accent.
+fn spelling(name: Str) -> Text {
+  unicode.name_key(Text.from_chars(name.char_list().filter(c => not is_blank(c))))
+}
+
+const braille_space = '\u{2800}'
+
+// Says whether it's a space or an invisible mark.
+fn is_blank(c: Char) -> Bool {
+  c.is_space()
+    or c == braille_space
+    or unicode.is_default_ignorable(c)
+    or unicode.category(c) is :control | :format
+}
 
 fn in_order(take one: Text, take other: Text) -> (Text, Text) {
   if one <= other { (one, other) } else { (other, one) }
 }
 
 // Two entries are one road just when a guide would take them for one, whatever their case, their
-// outer spaces or the encoding of their accents.
+// spaces, their invisible marks or the encoding of their accents.
 claim every one: Road, other: Road { (one.key() == other.key()) == one.reads_like(other) }
 
 spec fn Road.reads_like(self, other: Road) -> Bool {
-  name_key(@name) == name_key(other.name)
-    and ((name_key(@from) == name_key(other.from) and name_key(@to) == name_key(other.to))
-      or (name_key(@from) == name_key(other.to) and name_key(@to) == name_key(other.from)))
+  spelling(@name) == spelling(other.name)
+    and ((spelling(@from) == spelling(other.from) and spelling(@to) == spelling(other.to))
+      or (spelling(@from) == spelling(other.to) and spelling(@to) == spelling(other.from)))
 }
 
 spec fn Road.joins_the_places_of(self, other: Road) -> Bool {
