@@ -1461,6 +1461,58 @@ test "away from the base, the roads are asked about 12 more hours, as far as the
   })
 }
 
+// ## With no forecast
+
+fn take_down(peer: Str) { set_peer_behavior(peer, Behavior { response: :status(503) }) }
+
+test "with the forecast server down, a guide who's away still gets the way home" {
+  with_servers(() => {
+    take_down("forecast")
+    from_base = Lapland {}.run("--date 2028-01-10 --leave 00:40")
+    expect from_base.exit_code == 3 and from_base.stdout == ""
+    expect from_base.stderr.starts_with("gap-in-the-clouds: can't get the forecast: ")
+    expect Lapland {}.run("--date 2028-01-10 --leave 00:40 --from Ivalo") == from_base
+
+    in_time = Lapland {}.run("--date 2028-01-10 --leave 00:40 {out_at_inari}")
+    expect in_time.exit_code == 3 and in_time.stderr == from_base.stderr
+    expect in_time.stdout == """
+      From Inari, Mon 10 Jan 2028 00:40 EET, back at Ivalo by Mon 01:30 EET
+
+      No forecast.
+
+      No roads are closed.
+
+      Way home
+        00:40-00:50  Pack
+        00:50-01:25  Drive to Ivalo by E75
+        01:25        Back at Ivalo
+
+      """
+
+    late = Lapland {}.run("--date 2028-01-10 --leave 00:46 {out_at_inari}")
+    expect late.exit_code == 4 and plans(late)[0].starts_with("Late way home: 1 min late\n")
+    expect late.stderr == from_base.stderr + complaint("01:30: the earliest is 01:31")
+
+    shut = closed_on_monday("00:00")
+    stuck = Lapland { e75: shut, old_road: shut }.run(at_inari_at_one)
+    expect stuck.exit_code == 4 and stuck.stderr == from_base.stderr + complaint("01:30")
+    expect stuck.stdout.contains("\nNo forecast.\n\nClosed roads\n") and plans(stuck).is_empty()
+  })
+}
+
+test "with the forecast server down, there's no page without the roads, or from a place on none" {
+  with_servers(() => {
+    take_down("forecast")
+    lost = Lapland {}.run("--date 2028-01-10 --leave 00:40 --from Utsjoki")
+    expect lost.exit_code == 2 and lost.stdout == "" and lost.stderr.contains("no road to Utsjoki")
+
+    take_down("roads")
+    result = Lapland {}.run("--date 2028-01-10 --leave 00:40 {out_at_inari}")
+    expect result.exit_code == 3 and result.stdout == ""
+    expect result.stderr.contains("can't get the roads")
+  })
+}
+
 // ## The printed page, read back
 
 fn roads_reply(network: [Road]) -> Text {
