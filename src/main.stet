@@ -165,6 +165,14 @@ fn run(options: Options) {
       }
   }
 
+  // **The way home needs no clouds.** Of the two servers, only the road server can keep the page
+  // from a guide who's away.
+  claim if fails Failure { problem: :no_answer, .. } and print_plan never called {
+    roads.Server.roads failed _ or any settings.json_file<Tour>(_, _) returned trip {
+      (options.from else trip.base) == trip.base
+    }
+  }
+
   trip = settings.json_file<Tour>(options.file.path()) catch e { fail failure(:bad_input, "{e}") }
   local = tzdata.load(trip.time_zone)
     else fail failure(:bad_input, "no time zone is named {trip.time_zone}")

@@ -1513,6 +1513,25 @@ test "with the forecast server down, there's no page without the roads, or from 
   })
 }
 
+// Returns the page with no line of skipped places, and no table.
+fn without_forecast(usual: CommandResult) -> Text {
+  "{usual.stdout.lines()[0]}\n\nNo forecast.\n\n{ending(usual)}\n"
+}
+
+test "whatever fails on the way, a guide who's away gets the usual page, or the way home if any" {
+  options = "--date 2028-01-10 --leave 00:40 {out_at_inari}"
+  with_servers(() => {
+    usual = Lapland {}.run(options)
+    home = without_forecast(Lapland {}.run("{options} {no_stops}"))
+    result = simulate(() => run_command("tour.json --back-by 01:30 {options}"))
+    if result.stderr.contains("can't get the forecast") {
+      expect result.exit_code == 3 and result.stdout == home
+    } else {
+      expect result.stdout == if result.exit_code == 0 { usual.stdout } else { "" }
+    }
+  })
+}
+
 // ## The printed page, read back
 
 fn roads_reply(network: [Road]) -> Text {
@@ -1582,11 +1601,35 @@ test "a guide who knows of no closures but those on the page can find no sooner 
   })
 }
 
-fn Night.check_plans_from(self, start: Start) {
+test "however the forecast fails, the page ends as it does when no photography fits" (seed: u64) {
+  var rng = random.new(seed)
+  var made_up = random_night.new(edit rng, is_brief: rng.below(2) == 0)
+  Conditions { trip, skies, .. } = made_up.conditions
+  (hours, faults) = (skies.hours.keys(), Fault.of_each_kind())
+  hour = rng.choice(hours) else return
+  start = Start { ..made_up.any_start(edit rng), skipped: [] }
+  no_photography = Start { ..start, skipped: trip.stops.map(stop => stop.place) }
+  with_servers(() => {
+    usual = made_up.plan(options_for(no_photography))
+    made_up.runs[1].faults[(hour, :low)] = faults[rng.below(faults.size)]
+    result = made_up.plan(options_for(start))
+    expect result.stderr.starts_with("gap-in-the-clouds: can't get the forecast: ")
+    expect result.exit_code == if usual.exit_code == 4 { 4 } else { 3 }
+    expect result.stderr.lines()[1..]
+      == if usual.exit_code == 4 { usual.stderr.lines() } else { [] }
+    expect result.stdout == if start.place == "Ivalo" { "" } else { without_forecast(usual) }
+  })
+}
+
+fn options_for(start: Start) -> Text {
   var options = " --date 2027-03-01 --from {start.place}"
   if start.cameras_out { options.add(" --cameras-out") }
   for place in start.skipped { options.add(" --skip {place}") }
-  with_servers(() => @check_plans(start, @plan(options)))
+  options
+}
+
+fn Night.check_plans_from(self, start: Start) {
+  with_servers(() => @check_plans(start, @plan(options_for(start))))
 }
 
 fn Night.check_plans(self, start: Start, result: CommandResult) {
