@@ -24,6 +24,7 @@ None about the spec. REVIEWS.md has the reviewers' questions.
     when there's no way back in time.
 13. The time in the late way home's message, the minutes in its title and its "Back at" line all agree.
 14. Every closure that could have delayed my late way home is on the page.
+15. Without a forecast, I'm never sent to photograph.
 
 ## Other rules
 - The servers' protocols are those in README.md.
@@ -43,7 +44,9 @@ None about the spec. REVIEWS.md has the reviewers' questions.
   of leaving or the day before.
 - Only a 404 means that a grid isn't published. Once an hour has its leading run, an older run that
   fails in any way after its tries, even by a wrong label or a value that's out of range, is passed
-  over for that hour. Any other failure ends the command.
+  over for that hour. Any other failure means that there's no forecast.
+- With no forecast, there's only a page away from the base. If the road server fails too, a place is on
+  no road or the evening has run out meanwhile, there's no page, and only that is reported.
 - A call gets three tries after a 5xx, a 408, a timeout or a broken connection, even if they take over
   30 seconds. It may get fewer if one of those asks for a long wait.
 - A 429 doesn't use up a try. The call waits as long as Retry-After asks, but at least a tenth of a

@@ -35,6 +35,10 @@ Late way home: 1 min late
   01:31        Back at Ivalo
 ```
 
+If the forecast server fails while you're away from the base, the page has "No forecast." in place of the
+table, and ends with the way home. The failure is reported, and it exits with 3. If there's no way back
+in time, that message follows, and it exits with 4. From the base, or without the roads, there's no page.
+
 ## Try it
 
 This builds the program as tmp/main, and runs it against made-up servers. Between March and
@@ -128,7 +132,8 @@ place's name has to match exactly.
   cloudiest cell, multiplied together and rounded down.
 
 **Proved, of the plan**
-- The plan is made from your tour, its time zone and the two servers' answers. It starts at the `--from`
+- The plan is made from your tour, its time zone and the two servers' answers, or just the road
+  server's if you're away and the forecast failed. It starts at the `--from`
   place or else the base, has the cameras out just if you said so, and skips just the places that you gave.
 - It starts no earlier than the evening that was worked out from the command line, and has that evening's
   promised time.
@@ -139,6 +144,8 @@ place's name has to match exactly.
   same name is only tested, with every space and invisible mark.
 - The page has the route and then its fallback. With no route, away from the base, it has the way home,
   if the planner found one.
+- Away from the base, a failing server only costs you the page if the call to the road server failed. With
+  no forecast, no plan with photography passes the check below.
 - You're given the late way home only if the planner found no route and no way home in time. The page
   and the message are made from the same one. Its minutes late are worked out exactly, from the promised
   time to its return.

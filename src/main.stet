@@ -13,7 +13,7 @@ import tzdata
 import zone { Zone }
 import ./evening { Evening }
 import ./forecast
-import ./outlook
+import ./outlook { Outlook }
 import ./planner
 import ./report
 import ./roads { Road }
@@ -47,7 +47,8 @@ table Problem | exit_code: u8 {
   no_way_back | 4
 }
 
-data Failure { problem: Problem, message: LogLine }
+// `earlier` is about another failure, which is reported first.
+data Failure { problem: Problem, message: LogLine, earlier: LogLine? = none }
 
 fn failure(problem: Problem, take message: LogLine) -> Failure { Failure { problem, message } }
 
@@ -59,7 +60,9 @@ fn no_route(is_ever_dark: Bool) -> Failure {
   failure(:no_route, "no route: no stop in reach is dark and clear for long enough")
 }
 
-fn no_way_back(message: Str) -> Failure { failure(:no_way_back, system.unquoted_line(message)) }
+fn no_way_back(message: Str, skies: Outlook) -> Failure {
+  Failure { problem: :no_way_back, message: system.unquoted_line(message), earlier: skies.failure }
+}
 
 fn requested_evening(options: Options, local: Zone) -> Evening {
   if options.leave == options.back_by {
@@ -160,9 +163,16 @@ fn run(options: Options) {
           conditions.night.with_overtime().is_end_of(asked)
         }
     })
-      and any forecast.Server.outlook(_, stops, _) returned skies {
+      and ((any forecast.Server.outlook(_, stops, _) returned skies {
         identical(conditions.skies, skies) and identical(stops, conditions.trip.stops[..])
-      }
+      }) or (forecast.Server.outlook failed _ and conditions.skies.failure is not none))
+  }
+
+  // Only a guide who's away gets a page with no forecast.
+  claim before print_plan(conditions, start, _) {
+    if forecast.Server.outlook failed _ {
+      conditions.skies.failure is not none and start.place != conditions.trip.base
+    }
   }
 
   // **The way home needs no clouds.** Of the two servers, only the road server can keep the page
@@ -189,7 +199,9 @@ fn run(options: Options) {
   on_the_road = if place == trip.base { night } else { night.with_overtime() }
   (skies, network) = tasks.all(
     () => weather.outlook(trip.stops, hours) catch e {
-      fail failure(:no_answer, "can't get the forecast: {e}")
+      message: LogLine = "can't get the forecast: {e}"
+      if place == trip.base { fail failure(:no_answer, message) }
+      Outlook { hours: Map(), failure: message }
     },
     () => traffic.roads(on_the_road) catch e {
       fail failure(:no_answer, "can't get the roads: {e}")
@@ -206,6 +218,11 @@ fn run(options: Options) {
 fn print_plan(conditions: Conditions, start: Start, local: Zone) {
   spec words = report.Report { conditions, local }
   spec top = words.overview(start)
+  spec shortfall = if conditions.skies.failure is none {
+    Problem.no_route
+  } else {
+    Problem.no_answer
+  }
 
   // The route is the planner's, and the fallback is its own route and not the first one again.
   claim succeeds == (planner.best_route(conditions, start) is not none)
@@ -220,13 +237,14 @@ fn print_plan(conditions: Conditions, start: Start, local: Zone) {
   // closure could have delayed it.
   claim if planner.best_route(conditions, start) is none {
     if start.place == conditions.trip.base {
-      io.printed() == "{top}\n" and fails Failure { problem: :no_route, .. }
+      io.printed() == "{top}\n" and fails Failure { problem, .. } and problem == shortfall
     } else if planner.way_home(conditions, start) is some(home) {
       io.printed() == "{top}\n\n{words.timed_lines("Way home", home)}\n"
-        and fails Failure { problem: :no_route, .. }
+        and fails Failure { problem, .. }
+        and problem == shortfall
     } else if planner.late_way_home(conditions, start) is some(late) {
       io.printed() == "{words.overview(start, late.end())}\n\n{words.late_way_home(late)}\n"
-        and fails Failure { problem: :no_way_back, message }
+        and fails Failure { problem: :no_way_back, message, .. }
         and message == system.unquoted_line(words.earliest_return(late))
     } else {
       io.printed() == "{words.overview(start, conditions.night.back_by + 12h)}\n"
@@ -244,12 +262,13 @@ fn print_plan(conditions: Conditions, start: Start, local: Zone) {
     } else if planner.late_way_home(conditions, start) is some(late) {
       Console.print(page.overview(start, late_until: late.end()))
       Console.print("\n" + page.late_way_home(late))
-      fail no_way_back(page.earliest_return(late))
+      fail no_way_back(page.earliest_return(late), conditions.skies)
     } else {
       Console.print(page.overview(start, late_until: conditions.night.with_overtime().back_by))
-      fail no_way_back(page.no_way_back())
+      fail no_way_back(page.no_way_back(), conditions.skies)
     }
 
+    if conditions.skies.failure is some(message) { fail failure(:no_answer, message) }
     fail no_route(is_ever_dark: not conditions.skies.hours.is_empty())
   }
 
@@ -263,6 +282,7 @@ fn print_plan(conditions: Conditions, start: Start, local: Zone) {
 fn main() -> u8 {
   options = cli.read<Options>("gap-in-the-clouds") catch e { return cli.report(e) }
   run(options) catch e {
+    if e.earlier is some(message) { Log.line("gap-in-the-clouds: {message}") }
     return io.report(e.problem.exit_code, "gap-in-the-clouds: {e.message}")
   }
 

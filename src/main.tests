@@ -1611,12 +1611,17 @@ test "however the forecast fails, the page ends as it does when no photography f
   no_photography = Start { ..start, skipped: trip.stops.map(stop => stop.place) }
   with_servers(() => {
     usual = made_up.plan(options_for(no_photography))
-    made_up.runs[1].faults[(hour, :low)] = faults[rng.below(faults.size)]
+    fault = faults[rng.below(faults.size)]
+    made_up.runs[1].faults[(hour, :low)] = fault
     result = made_up.plan(options_for(start))
-    expect result.stderr.starts_with("gap-in-the-clouds: can't get the forecast: ")
+
+    // The HTTP client logs a line of its own when a call gets no reply.
+    has_no_reply = fault is :too_slow | :status(0)
+    messages =
+      result.stderr.lines().filter(line => not (has_no_reply and line.starts_with("client: ")))
+    expect messages[0].starts_with("gap-in-the-clouds: can't get the forecast: ")
+    expect messages[1..] == if usual.exit_code == 4 { usual.stderr.lines() } else { [] }
     expect result.exit_code == if usual.exit_code == 4 { 4 } else { 3 }
-    expect result.stderr.lines()[1..]
-      == if usual.exit_code == 4 { usual.stderr.lines() } else { [] }
     expect result.stdout == if start.place == "Ivalo" { "" } else { without_forecast(usual) }
   })
 }

@@ -19,8 +19,10 @@ pub fn Hour.unknown_views(self) -> Size { @views.count(view => view is none) }
 
 pub fn Hour.has_a_score(self) -> Bool { @views.any(view => view is not none) }
 
-// Each dark hour is listed by its start, in order. It's none if no run has all three layers.
-pub data Outlook { hours: Map<Moment, Hour?> }
+// Each dark hour is listed by its start, in order. It's none if no run has all three layers. If
+// there's no forecast, `failure` says why.
+pub data Outlook { hours: Map<Moment, Hour?>, failure: LogLine? = none }
+  where failure is none or hours.is_empty()
 
 pub fn Outlook.view(self, stop: Size, at: Moment) -> View? {
   hour = try try @hours.get(at.round_down(1h))

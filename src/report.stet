@@ -15,6 +15,7 @@ fn Report.end(self) -> Moment { @late_until else @conditions.night.back_by }
 // Says what the plan is based on. Only the closed roads go on to `late_until`.
 pub fn Report.overview(self, start: Start, late_until: Moment? = none) -> Text {
   var parts: List<Text> = [@heading(start) + @skipping(start)]
+  if @conditions.skies.failure is not none { parts.push("No forecast.") }
   if not @conditions.skies.hours.is_empty() { parts.push(@sky_table()) }
   parts.push(Report { ..self, late_until }.closures())
   parts.join("\n\n")

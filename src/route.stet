@@ -191,6 +191,11 @@ pub fn checked(start: Start, steps: [Step], conditions: Conditions) -> Route? {
     every place in start.skipped { makes_no_visit(steps, place) }
   }
 
+  // **No photography without a forecast.**
+  claim if result is not none and conditions.skies.failure is not none {
+    every step in steps { step.activity is :drive(_) | :pack }
+  }
+
   (some(first), some(last)) = (steps.first(), steps.last()) else return none
   if first.from != start.place or last.to != conditions.trip.base { return none }
   if first.needs_cameras_out() != start.cameras_out { return none }
