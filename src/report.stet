@@ -137,8 +137,12 @@ pub fn Report.earliest_return(self, late: Route) -> Text {
 pub fn Report.late_way_home(self, late: Route) -> Text {
   proved require late.is_checked_as_late(@conditions)
 
-  end = late.end()
-  longer = Report { conditions: @conditions.until(end), local: @local, late_until: end }
+  longer = Report {
+    conditions: @conditions.until(late.end()),
+    local: @local,
+    late_until: late.end(),
+  }
+
   longer.timed_lines("Late way home: {late.minutes_late(@conditions)} min late", late)
 }
 
