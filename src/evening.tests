@@ -29,8 +29,12 @@ test "seconds never lengthen an evening" {
 
 test "when the clocks change, the promise is kept on either reading" {
   expect in_finland("2027-10-30", "21:00", "03:30")?.back_by == utc("2027-10-31T00:30")
-  expect in_finland("2027-03-27", "21:00", "03:30")?.back_by == utc("2027-03-28T00:30")
   expect in_finland("2027-10-31", "03:30", "06:00")?.leave == utc("2027-10-31T01:30")
+}
+
+test "a skipped --back-by is when the clocks jump, and a skipped --leave is its later reading" {
+  expect in_finland("2027-03-27", "21:00", "03:30")?.back_by == utc("2027-03-28T01:00")
+  expect in_finland("2027-03-28", "03:30", "06:00")?.leave == utc("2027-03-28T01:30")
 }
 
 fn day_in_finland(now: Moment, leave: Str, back_by: Str) -> Text? {

@@ -832,6 +832,7 @@ data Lapland {
   old_road: List<roads.Closure> = [],
   to_nellim: List<roads.Closure> = [],
   more_roads: List<Road> = [],
+  last_day: Text = "2028-01-12",  // The forecast reaches the start of this day.
 }
 
 fn Lapland.run(self, options: Str) -> CommandResult {
@@ -839,7 +840,7 @@ fn Lapland.run(self, options: Str) -> CommandResult {
     Patch { layer: :low, south: 68.0, north: 70.0, west: 27.7, cover: 30 },
     Patch { layer: :low, south: 69.035, north: 70.0, cover: 40 },
   ]
-  (issued, last_hour) = (utc("2028-01-09T12:00"), utc("2028-01-12T00:00"))
+  (issued, last_hour) = (utc("2028-01-09T12:00"), utc("{@last_day}T00:00"))
   Peers.runs = [FakeRun { issued, last_hour, cover: [100 - @inari, 0, 0], patches }]
   Peers.network = [
     Road { name: "E75", from: "Ivalo", to: "Inari", minutes: 35, closures: @e75 },
@@ -1394,6 +1395,25 @@ test "the zone goes by the late return, and the minutes are those that really pa
     expect lines[0] == ["Late way home: {minutes} min late"]
     expect lines[lines.size - 1] == [earliest, "Back at Ivalo"]
     expect result.stderr == complaint("{promised}: the earliest is {earliest}")
+  })
+}
+
+test "a --back-by that the clocks skip is the moment when they skip it" {
+  back_by = each("03:00", "03:30")
+  with_servers(() => {
+    [early, in_time, late] = ["01:30", "02:10", "02:26"].map(leave => {
+      options = "--date 2028-03-26 --leave {leave} --from Inari"
+      result = Lapland { back_by, last_day: "2028-03-27" }.run(options)
+      expect result == Lapland { back_by: "04:00", last_day: "2028-03-27" }.run(options)
+      result
+    }) else panic("there are three")
+
+    expect early.exit_code == 0 and plans(early)[0].contains("01:45 EET-02:15 EET   Photograph")
+    expect early.stdout.lines()[0].ends_with("back at Ivalo by Sun 04:00 EEST")
+    expect in_time.exit_code == 1
+    expect section(in_time.stdout, "Way home")[2] == ["02:45 EET", "Back at Ivalo"]
+    expect late.exit_code == 4 and plans(late)[0].starts_with("Late way home: 1 min late\n")
+    expect section(late.stdout, "Late way home")[2] == ["04:01 EEST", "Back at Ivalo"]
   })
 }
 
