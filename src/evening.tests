@@ -37,6 +37,29 @@ test "a skipped --back-by is when the clocks jump, and a skipped --leave is its 
   expect in_finland("2027-03-28", "03:30", "06:00")?.leave == utc("2027-03-28T01:30")
 }
 
+// These clocks jump by an hour, by half of one or by two, and some do so at or just before
+// midnight.
+const zones: [Str; 5] = [
+  "Europe/Helsinki", "Australia/Lord_Howe", "Antarctica/Troll", "America/Nuuk", "America/Havana",
+]
+
+test "an evening ends just when a guide who watches the clock sees it reach --back-by" {
+  local = tzdata.load(each(zones)) else panic("it's a zone")
+  change = local.next_change(utc(each("2028-01-01T00:00", "2028-07-01T00:00")))
+    else panic("the clocks change twice a year")
+  leave = change - 6h
+  first = local.to_local(leave)
+
+  var now = leave
+  for minute in 1..600 {
+    promised = first.plus(1m * minute) else panic("it's in 2028")
+    while "{local.to_local(now)}" < "{promised}" { now += 1m }
+    expect on(first.date, first.time, promised.time, local) == Evening { leave, back_by: now }
+    expect day_of_leaving(now - 1ms, first.time, promised.time, local) == first.date
+    expect day_of_leaving(now, first.time, promised.time, local) == local.to_local(now).date
+  }
+}
+
 fn day_in_finland(now: Moment, leave: Str, back_by: Str) -> Text? {
   (start, end) = (try time.TimeOfDay.parse(leave), try time.TimeOfDay.parse(back_by))
   "{day_of_leaving(now, start, end, try tzdata.load("Europe/Helsinki"))}"
