@@ -106,6 +106,8 @@ None about the spec. REVIEWS.md has the reviewers' questions.
   settings are read. That goes by the two times as they're given, to the second, even if the clocks change.
 - A `--skip` has to be a stop's place, and `--cameras-out` needs a `--from` that's a stop's place. Those
   are refused before the servers' settings are read. A `--from` has to be on one of the server's roads.
-- If a change of the clocks gives a time two meanings, the evening is the shorter one.
+- If the clocks show a time twice, the evening is the shorter one.
+- A `--back-by` that the clocks skip means the moment when they skip it. A skipped `--leave` is read as if
+  they hadn't changed yet. So when 03:00 becomes 04:00, 03:30 is 04:00 as `--back-by`, and 04:30 as `--leave`.
 - A base or a stop that's on none of the server's roads is a mistake in the tour.
 - A stop is within 85 degrees of the equator, and none of the tour's durations is over a day.

@@ -9,7 +9,8 @@ branches off it.
       [--from PLACE [--cameras-out]] [--skip PLACE]...
 
 `--date` is the day of leaving. Without it, the plan is for what's left of the evening that's under
-way, even after midnight, or else for today's.
+way, even after midnight, or else for today's. A `--back-by` that the clocks skip in spring means the
+moment when they skip it.
 
 To plan again during the evening:
 

@@ -8,9 +8,9 @@ const max_lateness = 12h
 pub data Evening { leave: Moment, back_by: Moment }
   where leave == leave.round_down(1m) and back_by == back_by.round_down(1m)
 
-// `back_by` is on the next day if it isn't after `leave`. On a night when the clocks change, a time
-// can have two meanings, and the evening is then the shorter one, so that the promise holds on
-// either reading. Returns none if the evening would end after the year 9999.
+// `back_by` is on the next day if it isn't after `leave`. When the clocks go back, a time can come
+// twice, and the evening is then the shorter one, so that the promise holds on either reading.
+// Returns none if the evening would end after the year 9999.
 pub fn on(
   date: time.Date,
   leave: time.TimeOfDay,
@@ -18,13 +18,15 @@ pub fn on(
   local: Zone,
 ) -> Evening? {
   last_date = if is_before(leave, back_by) { date } else { try date.plus_days(1) }
-  (end, _) = meanings(local, LocalTime { date: last_date, time: back_by })
+  end = first_reaches(local, LocalTime { date: last_date, time: back_by })
   Evening { leave: start(date, leave, local).round_up(1m), back_by: end.round_down(1m) }
 }
 
 // Returns the instant that `leave` means, before it's rounded to a whole minute.
 pub fn start(date: time.Date, leave: time.TimeOfDay, local: Zone) -> Moment {
-  meanings(local, LocalTime { date, time: leave }).1
+  match local.to_moment(LocalTime { date, time: leave }) {
+    :unique(latest) | :ambiguous(_, latest) | :skipped(_, latest) => latest
+  }
 }
 
 // Returns yesterday if its evening is still under way, and otherwise today. It's under way until
@@ -35,14 +37,10 @@ pub fn day_of_leaving(
   back_by: time.TimeOfDay,
   local: Zone,
 ) -> time.Date {
-  wall = local.to_local(now)
-  has_reached_back_by = match local.to_moment(LocalTime { date: wall.date, time: back_by }) {
-    :unique(first) | :ambiguous(first, _) => now >= first
-    :skipped(_, _) => is_before(back_by, wall.time)
-  }
-
-  if is_before(leave, back_by) or has_reached_back_by { return wall.date }
-  wall.date.plus_days(-1) else panic("the clock is past the year 0")
+  today = local.to_local(now).date
+  has_reached_back_by = now >= first_reaches(local, LocalTime { date: today, time: back_by })
+  if is_before(leave, back_by) or has_reached_back_by { return today }
+  today.plus_days(-1) else panic("the clock is past the year 0")
 }
 
 // Returns the time from `leave` to the next `back_by`, as if the clocks never changed.
@@ -54,11 +52,11 @@ fn is_before(one: time.TimeOfDay, other: time.TimeOfDay) -> Bool {
   one.ms_since_midnight() < other.ms_since_midnight()
 }
 
-// Returns the earliest and the latest instant that a time on the clock could mean.
-fn meanings(local: Zone, wall: LocalTime) -> (Moment, Moment) {
+// Returns the instant when the clock first shows a time, or skips past it.
+fn first_reaches(local: Zone, wall: LocalTime) -> Moment {
   match local.to_moment(wall) {
-    :unique(only) => (only, only)
-    :ambiguous(earlier, later) | :skipped(earlier, later) => (earlier, later)
+    :unique(first) | :ambiguous(first, _) => first
+    :skipped(earlier, _) => local.next_change(earlier) else panic("only a change skips a time")
   }
 }
 
