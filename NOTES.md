@@ -1,7 +1,8 @@
 # Notes
 
 ## Open questions
-None about the spec. REVIEWS.md has the reviewers' questions.
+- Should a guide get the late way home if the evening's last minute passes while the forecast is failing?
+  They get "no time is left before --back-by", as they do after any slow answer, and have to give a new one.
 
 ## Rules that must always hold
 1. The low, middle and high clouds for any one hour come from the same forecast run.

@@ -134,8 +134,8 @@ place's name has to match exactly.
 
 **Proved, of the plan**
 - The plan is made from your tour, its time zone and the two servers' answers, or just the road
-  server's if you're away and the forecast failed. It starts at the `--from`
-  place or else the base, has the cameras out just if you said so, and skips just the places that you gave.
+  server's if you're away and the forecast failed. It starts at the `--from` place or else the base, has
+  the cameras out just if you said so, and skips just the places that you gave.
 - It starts no earlier than the evening that was worked out from the command line, and has that evening's
   promised time.
 - With `--from`, you get no plan if `--leave` is under four hours past `--back-by`, which would make it
@@ -188,5 +188,5 @@ every closure, is only tested.
   take. So is reading their replies, against fake servers that fail in many ways, when a call is tried
   again or given up, and that a rate limit doesn't change the page.
 
-A script runs the built program on 9,660 roads, 100 stops and 24 hours, which takes about a second and
-80 MB, or 110 MB for a late way home.
+A script runs the built program on 9,660 roads, 100 stops and 24 hours, or 20 with `--from`. That takes
+about a second and 80 MB, or 100 MB for a late way home.

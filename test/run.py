@@ -69,6 +69,11 @@ def check_large():
     assert f"\nLate way home: 720 min late\n  12:00-{day} 17:42      Wait at 69,69\n" in output, output
     assert output.count("Drive to ") == 138 and output.endswith(f"{day} 20:00            Back at 0,0\n"), output
 
+    # With only the road server, the page ends in the same way.
+    blind = plan(tour, "12:00", "08:00", {"/roads": routes["/roads"]}, ["--from", "69,69"], exit_code=4)
+    heading, _table, *rest = output.split("\n\n")
+    assert blind.split("\n\n") == [heading, "No forecast.", *rest], blind
+
 
 if __name__ == "__main__":
     check_demo()
