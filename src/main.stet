@@ -233,8 +233,7 @@ fn print_plan(conditions: Conditions, start: Start, local: Zone) {
   }
 
   // With no route, a guide who's away is given the planner's way home. If there's none in time,
-  // the command says so, and only then gives a late one. The closed roads then go on as long as a
-  // closure could have delayed it.
+  // the command says so, and only then gives a late one.
   claim if planner.best_route(conditions, start) is none {
     if start.place == conditions.trip.base {
       io.printed() == "{top}\n" and fails Failure { problem, .. } and problem == shortfall
@@ -243,11 +242,11 @@ fn print_plan(conditions: Conditions, start: Start, local: Zone) {
         and fails Failure { problem, .. }
         and problem == shortfall
     } else if planner.late_way_home(conditions, start) is some(late) {
-      io.printed() == "{words.overview(start, late.end())}\n\n{words.late_way_home(late)}\n"
+      io.printed() == "{words.late_overview(start, late)}\n\n{words.late_way_home(late)}\n"
         and fails Failure { problem: :no_way_back, message, .. }
         and message == system.unquoted_line(words.earliest_return(late))
     } else {
-      io.printed() == "{words.overview(start, conditions.night.back_by + 12h)}\n"
+      io.printed() == "{words.late_overview(start, none)}\n"
         and fails Failure { problem: :no_way_back, .. }
     }
   }
@@ -260,11 +259,11 @@ fn print_plan(conditions: Conditions, start: Start, local: Zone) {
       Console.print(page.overview(start))
       Console.print("\n" + page.timed_lines("Way home", home))
     } else if planner.late_way_home(conditions, start) is some(late) {
-      Console.print(page.overview(start, late_until: late.end()))
+      Console.print(page.late_overview(start, late))
       Console.print("\n" + page.late_way_home(late))
       fail no_way_back(page.earliest_return(late), conditions.skies)
     } else {
-      Console.print(page.overview(start, late_until: conditions.night.with_overtime().back_by))
+      Console.print(page.late_overview(start, none))
       fail no_way_back(page.no_way_back(), conditions.skies)
     }
 

@@ -12,13 +12,20 @@ pub data Report { conditions: read Conditions, local: read Zone, late_until: Mom
 
 fn Report.end(self) -> Moment { @late_until else @conditions.night.back_by }
 
-// Says what the plan is based on. Only the closed roads go on to `late_until`.
-pub fn Report.overview(self, start: Start, late_until: Moment? = none) -> Text {
-  var parts: List<Text> = [@heading(start) + @skipping(start)]
-  if @conditions.skies.failure is not none { parts.push("No forecast.") }
-  if not @conditions.skies.hours.is_empty() { parts.push(@sky_table()) }
-  parts.push(Report { ..self, late_until }.closures())
-  parts.join("\n\n")
+// Says what the plan is based on.
+pub fn Report.overview(self, start: Start) -> Text { @heading_and_sky(start) + @closures() }
+
+// With no way back in time, the closed roads go on for as long as one could have delayed the van.
+pub fn Report.late_overview(self, start: Start, late: Route?) -> Text {
+  late_until = late?.end() else @conditions.night.with_overtime().back_by
+  @heading_and_sky(start) + Report { ..self, late_until }.closures()
+}
+
+fn Report.heading_and_sky(self, start: Start) -> Text {
+  var text = @heading(start) + @skipping(start) + "\n\n"
+  if @conditions.skies.failure is not none { text.add("No forecast.\n\n") }
+  if not @conditions.skies.hours.is_empty() { text.add(@sky_table() + "\n\n") }
+  text
 }
 
 fn Report.heading(self, start: Start) -> Text {
