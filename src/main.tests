@@ -13,7 +13,7 @@ import ./busy_server { Hiccup, RateLimit }
 import ./clouds
 import ./fake_forecast { FakeRun, Fault, Patch }
 import ./helpers { at_base, utc }
-import ./page_reader { Reader, section }
+import ./page_reader { Reader, ending, plans, row, section }
 import ./random_night { Night }
 import ./random_runs
 import ./sight
@@ -100,13 +100,6 @@ fn with_servers(scene: fn()) {
 }
 
 fn plan_evening() -> CommandResult { run_command("tour.json --leave 20:00 --back-by 23:00") }
-
-// Returns the sky table's row with this name, with a bar between its cells.
-fn row(result: CommandResult, name: Str) -> Text {
-  lines = result.stdout.lines()
-  line = lines.first_where(each => each.trim().starts_with(name)) else return result.stderr
-  line.split_text("  ").map(cell => cell.trim()).filter(cell => cell != "")[1..].join(" | ")
-}
 
 // ## The forecast
 
@@ -852,13 +845,6 @@ fn Lapland.run(self, options: Str) -> CommandResult {
   run_command("tour.json --back-by {@back_by} {options}")
 }
 
-// Returns the parts of the page that follow the closed roads.
-fn plans(result: CommandResult) -> List<Text> {
-  parts = result.stdout.trim_end().split_text("\n\n").map(part => Text() + part)
-  roads_at = parts.find_where(part => part.starts_with("Closed") or part.starts_with("No roads"))
-  copy parts[(roads_at else panic("there's no page: {result.stderr}")) + 1..]
-}
-
 test "the fallback branches off the route, where and when it would have set up" {
   with_servers(() => {
     result = Lapland {}.run("--date 2028-01-09 --leave 19:00")
@@ -908,7 +894,7 @@ test "a closure counts even if its entry has an odd space or an invisible mark i
   with_servers(() => {
     result =
       Lapland { tour: nellim_only, more_roads: [back] }.run("--date 2028-01-09 --leave 21:00")
-    expect section(result.stdout, "Closed roads")[1..].map(line => line[0]) == ["from 21:00"]
+    expect section(result, "Closed roads")[1..].map(line => line[0]) == ["from 21:00"]
     if name == "road 968" {
       expect result.exit_code == 0 and plans(result)[0].contains("22:00-00:35  Photograph")
     } else {
@@ -924,7 +910,7 @@ test "a skipped place keeps its scores, and is only driven through" {
     result = Lapland {}.run("--date 2028-01-09 --leave 19:00 --skip Inari")
     expect result.exit_code == 0 and result.stdout.lines()[1] == "Skipping Inari"
     expect row(result, "Inari").starts_with("90% L") and Peers.calls.size == 2 * usual_calls
-    expect section(result.stdout, "Chance") == section(usual.stdout, "Chance")
+    expect section(result, "Chance") == section(usual, "Chance")
 
     [best, fallback] = plans(result) else panic("there are two")
     expect best.contains("Set up at Nellim\n  20:00-00:35  Photograph")
@@ -1171,7 +1157,7 @@ test "the late way home may be just 12 hours late, and leaves the heading and th
     stuck = Lapland { e75: closed_until("12:56"), old_road }.run(at_inari_at_ten)
     expect stuck.exit_code == 4 and stuck.stderr == complaint("01:30") and plans(stuck).is_empty()
     expect stuck.stdout.lines()[0].ends_with("back at Ivalo by Mon 01:30 EET")
-    expect section(stuck.stdout, "Chance")[1] == ["22:00", "23:00", "00:00", "01:00"]
+    expect section(stuck, "Chance")[1] == ["22:00", "23:00", "00:00", "01:00"]
 
     late = Lapland { e75: closed_until("12:55"), old_road }.run(at_inari_at_ten)
     expect late.exit_code == 4 and late.stderr == complaint("01:30: the earliest is 13:30")
@@ -1202,11 +1188,6 @@ test "the late way home keeps off a road that only closes after the promised min
 fn closed_on_monday(from: Str, until: Str? = none) -> List<roads.Closure> {
   reopens = until.map(time_of_day => utc("2028-01-10T{time_of_day}") - 2h)
   [roads.Closure { from: utc("2028-01-10T{from}") - 2h, until: reopens }]
-}
-
-// Returns the page from its closed roads on.
-fn ending(result: CommandResult) -> Text {
-  result.stdout.trim_end().split_text("\n\n")[2..].join("\n\n")
 }
 
 const at_inari_at_one: Str = "--date 2028-01-10 --leave 01:00 --from Inari"
@@ -1323,7 +1304,7 @@ test "every time on a late page is read as the right minute, on whichever day it
 
   with_servers(() => {
     result = snowed_in.run("--date {date} --leave {finland.format("%H:%M", leave)} --from Inari")
-    lines = section(result.stdout, "Closed")[1..] + section(result.stdout, "Late way home")[1..]
+    lines = section(result, "Closed")[1..] + section(result, "Late way home")[1..]
     var times = lines.flat_map(line => line[0].trim_prefix("from ").split('-').list())
     times.extend(result.stderr.trim().split_text(" by ")[1].split_text(": the earliest is "))
 
@@ -1368,7 +1349,7 @@ test "with no dark there's still a late way home, and only the road server is ca
 test "if the clocks change on the late way home, its lines and message carry the zone, but not the table" {
   with_servers(() => {
     result = Lapland { back_by: "02:50" }.run("--date 2028-03-26 --leave 02:20 --from Kaamanen")
-    expect result.exit_code == 4 and section(result.stdout, "Chance")[1] == ["02:00"]
+    expect result.exit_code == 4 and section(result, "Chance")[1] == ["02:00"]
     expect result.stderr == complaint("02:50 EET: the earliest is 04:20 EEST")
     expect plans(result).join("\n\n") == """
       Late way home: 30 min late
@@ -1391,7 +1372,7 @@ test "the zone goes by the late return, and the minutes are those that really pa
   )
   with_servers(() => {
     result = Lapland { back_by }.run("--date {date} --leave {leave} --from Kaamanen")
-    lines = section(result.stdout, "Late way home")
+    lines = section(result, "Late way home")
     expect lines[0] == ["Late way home: {minutes} min late"]
     expect lines[lines.size - 1] == [earliest, "Back at Ivalo"]
     expect result.stderr == complaint("{promised}: the earliest is {earliest}")
@@ -1411,9 +1392,9 @@ test "a --back-by that the clocks skip is the moment when they skip it" {
     expect early.exit_code == 0 and plans(early)[0].contains("01:45 EET-02:15 EET   Photograph")
     expect early.stdout.lines()[0].ends_with("back at Ivalo by Sun 04:00 EEST")
     expect in_time.exit_code == 1
-    expect section(in_time.stdout, "Way home")[2] == ["02:45 EET", "Back at Ivalo"]
+    expect section(in_time, "Way home")[2] == ["02:45 EET", "Back at Ivalo"]
     expect late.exit_code == 4 and plans(late)[0].starts_with("Late way home: 1 min late\n")
-    expect section(late.stdout, "Late way home")[2] == ["04:01 EEST", "Back at Ivalo"]
+    expect section(late, "Late way home")[2] == ["04:01 EEST", "Back at Ivalo"]
   })
 }
 
@@ -1614,7 +1595,7 @@ test "a guide who knows of no closures but those on the page can find no sooner 
   actual = made_up.conditions.until(night.back_by + 12h)
   with_servers(() => {
     result = made_up.plan(" --date 2027-03-01 --from {start.place}")
-    network = Reader { conditions: actual, offset: made_up.offset }.roads(result.stdout)
+    network = Reader { conditions: actual, offset: made_up.offset }.roads(result)
     believed = Conditions { ..actual, network }
     expect planner.way_home(believed, start)?.end() == planner.way_home(actual, start)?.end()
     made_up.check_plans(start, result)
@@ -1667,15 +1648,15 @@ fn Night.check_plans(self, start: Start, result: CommandResult) {
     return
   }
 
-  @check_closures(result.stdout, @conditions.night.back_by)
+  @check_closures(result, @conditions.night.back_by)
   if best.visits().is_empty() {
     expect result.exit_code == 1 and plans(result).size == 1
-    expect reader.steps(section(result.stdout, "Way home"), start) == best.steps
+    expect reader.steps(section(result, "Way home"), start) == best.steps
     return
   }
 
   expect result.exit_code == 0
-  expect reader.steps(section(result.stdout, "Route: "), start) == best.steps
+  expect reader.steps(section(result, "Route: "), start) == best.steps
 
   var gains = Map<Text, Int>()
   for visit in best.visits() {
@@ -1693,7 +1674,7 @@ fn Night.check_plans(self, start: Start, result: CommandResult) {
     skipped: start.skipped + [mainstay],
   }
 
-  fallback = section(result.stdout, "Fallback if {mainstay} is clouded over at {@clock(branch.at)}")
+  fallback = section(result, "Fallback if {mainstay} is clouded over at {@clock(branch.at)}")
   second = planner.best_plan(@conditions, branch) else {
     expect mainstay == "Ivalo" and fallback.size == 2 and fallback[1][0].starts_with("None: ")
     return
@@ -1712,22 +1693,22 @@ fn Night.check_late_way_home(self, start: Start, result: CommandResult) {
   longer = @conditions.until(promised + 12h)
   expect result.exit_code == 4
   soonest = planner.way_home(longer, start) else {
-    @check_closures(result.stdout, promised + 12h)
+    @check_closures(result, promised + 12h)
     expect plans(result).is_empty() and result.stderr == complaint(@clock(promised))
     return
   }
 
-  lines = section(result.stdout, "Late way home")
+  lines = section(result, "Late way home")
   steps = Reader { conditions: @conditions, offset: @offset }.steps(lines, start)
   back = steps[steps.size - 1].end
-  @check_closures(result.stdout, back)
+  @check_closures(result, back)
   expect plans(result).size == 1 and steps == soonest.steps and back > promised
   expect lines[0] == ["Late way home: {(back - promised).seconds() / 60} min late"]
   expect result.stderr == complaint("{@clock(promised)}: the earliest is {@clock(back)}")
 }
 
 // Expects the page to list just the closures from the evening's start until `end`.
-fn Night.check_closures(self, page: Str, end: Moment) {
+fn Night.check_closures(self, result: CommandResult, end: Moment) {
   Conditions { night, network, .. } = @conditions
   var closed = List<List<Text>>()
   for road in network {
@@ -1741,9 +1722,9 @@ fn Night.check_closures(self, page: Str, end: Moment) {
   }
 
   if closed.is_empty() {
-    expect page.contains("\nNo roads are closed.\n")
+    expect result.stdout.contains("\nNo roads are closed.\n")
   } else {
-    expect section(page, "Closed roads")[1..] == closed
+    expect section(result, "Closed roads")[1..] == closed
   }
 }
 
@@ -1771,8 +1752,8 @@ test "the page has each stop's own score and run for each hour, and every closur
   )
 
   with_servers(() => {
-    page = made_up.plan().stdout
-    var printed = copy section(page, "Chance")[1..]
+    result = made_up.plan()
+    var printed = copy section(result, "Chance")[1..]
     for i, stop in trip.stops {
       edit name = printed[i + 1][0]
       expect page_reader.facing(name) == (stop.bearing, stop.elevation) and name.ends_with("° up)")
@@ -1780,7 +1761,7 @@ test "the page has each stop's own score and run for each hour, and every closur
     }
 
     expect printed == scores
-    made_up.check_closures(page, night.back_by)
+    made_up.check_closures(result, night.back_by)
   })
 }
 

@@ -1,15 +1,41 @@
 // Reads a printed plan back, as the guide would. It shares nothing with the code that prints it.
 import time
 import zone
+import server/scenarios { CommandResult }
 import ./roads { Closure, Road }
 import ./route { Conditions, Start, Step, Visit }
 
-// Returns each line of the section whose title starts like this, as a list of its cells.
-pub fn section(page: Str, title: Str) -> List<List<Text>> {
-  part = page.split_text("\n\n").first_where(each => each.starts_with(title)) else return []
+// Cuts the page at its blank lines, into the heading, the sky, the closed roads and the plans.
+fn parts(result: CommandResult) -> List<Text> {
+  result.stdout.trim_end().split_text("\n\n").map(part => Text() + part)
+}
+
+// Returns each line of the part whose title starts like this, as a list of its cells.
+pub fn section(result: CommandResult, title: Str) -> List<List<Text>> {
+  all = parts(result)
+  part = all.first_where(each => each.starts_with(title)) else return []
   part.lines().map(line => {
     line.split_text("  ").map(cell => Text() + cell.trim()).filter(cell => cell != "")
   })
+}
+
+// Returns the sky table's row whose name starts like this, with a bar between its cells.
+pub fn row(result: CommandResult, name: Str) -> Text {
+  rows = section(result, "Chance")
+  cells = rows.first_where(line => line[0].starts_with(name))
+    else panic("there's no row for {name}: {result.stderr}")
+  cells[1..].join(" | ")
+}
+
+// Returns all that follows the heading and the sky, on a page that has both.
+pub fn ending(result: CommandResult) -> Text { parts(result)[2..].join("\n\n") }
+
+// Returns the parts that follow the closed roads.
+pub fn plans(result: CommandResult) -> List<Text> {
+  all = parts(result)
+  roads_at = all.find_where(part => part.starts_with("Closed") or part.starts_with("No roads"))
+    else panic("there's no page: {result.stderr}")
+  copy all[roads_at + 1..]
 }
 
 const compass: [Str; 8] = ["N", "NE", "E", "SE", "S", "SW", "W", "NW"]
@@ -107,10 +133,10 @@ pub fn Reader.steps(self, lines: [List<Text>], van: Start) -> List<Step> {
 }
 
 // Returns the roads with just the closures that the page lists.
-pub fn Reader.roads(self, page: Str) -> List<Road> {
+pub fn Reader.roads(self, result: CommandResult) -> List<Road> {
   @conditions.network.map(road => {
     name = "{road.name}, {road.from} to {road.to}"
-    lines = section(page, "Closed roads").filter(line => line.has(name))
+    lines = section(result, "Closed roads").filter(line => line.has(name))
     Road { ..road, closures: lines.map(line => @closure(line[0])) }
   })
 }
