@@ -85,7 +85,7 @@ fn asked_time(request: PeerRequest, name: Str) -> Moment {
 
 with Peers = Servers { runs: [run_at("00:00")] }
 
-fn with_servers(scene: fn()) {
+pub fn with_servers(story: fn()) {
   variables: [Str] = [
     "FORECAST_URL={peer_address("forecast")}",
     "ROADS_URL={peer_address("roads")}",
@@ -95,97 +95,13 @@ fn with_servers(scene: fn()) {
     autostart: false,
     settings: variables,
     files: [("tour.json", tour_file)],
-    scene,
+    story,
   )
 }
 
 fn plan_evening() -> CommandResult { run_command("tour.json --leave 20:00 --back-by 23:00") }
 
 // ## The forecast
-
-test "distant cloud on the sight line spoils a stop that's clear overhead" {
-  Peers.runs[0].patches = [north_of_inari(90)]
-  with_servers(() => {
-    result = plan_evening()
-    expect row(result, "Inari") == "10% H | 10% H | 10% H"
-    expect row(result, "Kiilopää") == "100% | 100% | 100%"
-  })
-}
-
-// The last two columns say where the ground is 50 km from Inari, in degrees from the stop.
-table Facing | label: Str | bearing: Int | north: F64 | east: F64 {
-  n          | "N"        | 0            | 0.45       | 0.0
-  ne         | "NE"       | 45           | 0.32       | 0.89
-  e          | "E"        | 90           | 0.0        | 1.26
-  se         | "SE"       | 135          | -0.32      | 0.89
-  s          | "S"        | 180          | -0.45      | 0.0
-  sw         | "SW"       | 225          | -0.32      | -0.89
-  w          | "W"        | 270          | 0.0        | -1.26
-  nw         | "NW"       | 315          | 0.32       | -0.89
-}
-
-test "a stop is scored in the direction that the guide is told to face, and in no other" {
-  (facing, cloud) = (each(Facing.all), each(Facing.all))
-  (latitude, longitude) = (69.05 + cloud.north, 27.05 + cloud.east)
-  Peers.runs[0].patches = [
-    Patch {
-      layer: :high,
-      south: latitude - 0.1,
-      north: latitude + 0.1,
-      west: longitude - 0.25,
-      east: longitude + 0.25,
-      cover: 40,
-    },
-  ]
-  with_servers(() => {
-    turned = `27.05, "bearing": ` + "{facing.bearing}"
-    write_file("tour.json", tour_file.replace(`27.05, "bearing": 0`, turned))
-
-    // With Kiilopää out of reach, the route goes to Inari whatever it scores.
-    body = road_list.replace("CLOSURES", "").replace("45", "90")
-    set_peer_behavior("roads", Behavior { body })
-    result = run_command("tour.json --leave 20:00 --back-by 23:00")
-    (score, chance) = if cloud == facing { ("60% H", 60) } else { ("100%", 100) }
-    expect row(result, "Inari ({facing.label}, 10° up)") == "{score} | {score} | {score}"
-    expect result.stdout.contains("Photograph ({facing.label}, 10° up) for 85 min, {chance}% clear")
-  })
-}
-
-test "two views from one place that are both roughly north can be told apart" {
-  Peers.runs[0].patches = [Patch { ..north_of_inari(100), west: 27.05 }]
-  with_servers(() => {
-    write_file(
-      "tour.json",
-      """
-        \{"base": "Ivalo", "set_up_minutes": 15, "pack_minutes": 10, "stops": [
-          \{"place": "Inari", "latitude": 69.05, "longitude": 27.05, "bearing": 340, "elevation": 10\},
-          \{"place": "Inari", "latitude": 69.05, "longitude": 27.05, "bearing": 20, "elevation": 10\}
-        ]\}
-        """,
-    )
-    result = plan_evening()
-    expect result.stdout.contains("Photograph (N 340°, 10° up) for 85 min, 100% clear")
-    expect row(result, "Inari (N 20°, 10° up)") == "0% H | 0% H | 0% H"
-  })
-}
-
-test "a cloud only blocks the view at the elevations that pass through it" {
-  Peers.runs[0].patches = [north_of_inari(90)]
-  (elevation, score) = each((0, "100%"), (2, "100%"), (8, "10% H"), (20, "100%"), (90, "100%"))
-  with_servers(() => {
-    write_file("tour.json", tour_file.replace(`"elevation": 10`, `"elevation": ` + "{elevation}"))
-    expect row(plan_evening(), "Inari (N, {elevation}° up)") == "{score} | {score} | {score}"
-  })
-}
-
-test "the grids that are asked for reach the end of a level sight line, 390 km away" {
-  with_servers(() => {
-    level = `"bearing": ` + "{each(Facing.all).bearing}" + `, "elevation": 0`
-    write_file("tour.json", tour_file.replace(`"bearing": 0, "elevation": 10`, level))
-    result = run_command("tour.json --leave 20:00 --back-by 21:00")
-    expect row(result, "Inari") == "100%" and row(result, "Kiilopää") == "100%"
-  })
-}
 
 test "an hour that the newest run has only partly published comes wholly from the run before" {
   // Any mix of the two runs' layers gives some other chance than these two.
