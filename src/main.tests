@@ -15,7 +15,6 @@ import ./fake_forecast { FakeRun, Fault, Patch }
 import ./helpers { at_base, utc }
 import ./page_reader { Reader, ending, plans, row, section }
 import ./random_night { Night }
-import ./random_runs
 import ./sight
 
 with scenarios
@@ -193,110 +192,9 @@ fn two_runs(inari: clouds.Percent?, older_by: Duration) -> List<FakeRun> {
 
 fn all_evening(cell: Str) -> Text { "{cell} | {cell} | {cell}" }
 
-test "last week's clear sky doesn't hide today's overcast one" {
-  Peers.runs = two_runs(100, older_by: each(24h * 7, 12h + 1s))
-  with_servers(() => {
-    since = checkpoint()
-    result = plan_two_stops()
-    expect row(result, "Inari") == all_evening("0% L") and row(result, "Nellim") == all_evening("?")
-    expect row(result, "Forecast run") == all_evening("Sun 14:00") and result.exit_code == 1
-    expect since.outgoing_calls("GET /clouds").all(call => call.contains("run=2028-01-09T12"))
-  })
-}
-
-test "a whole run that's just 12 hours older is still used" {
-  Peers.runs = two_runs(100, older_by: 12h)
-  with_servers(() => {
-    result = plan_two_stops()
-    expect ["Inari", "Nellim"].all(stop => row(result, stop) == all_evening("100%"))
-    expect row(result, "Forecast run") == all_evening("Sun 02:00")
-    expect result.stdout.contains("Set up at Inari\n  19:50-21:15  Photograph")
-  })
-}
-
-test "a new run that scores no stop doesn't rule out last week's" {
-  Peers.runs = two_runs(none, older_by: 24h * 7)
-  with_servers(() => {
-    result = plan_two_stops()
-    expect ["Inari", "Nellim"].all(stop => row(result, stop) == all_evening("100%"))
-    expect row(result, "Forecast run") == all_evening("2 Jan 2028 14:00")
-  })
-}
-
 fn on_every_grid(fault: Fault) -> Map<(Moment, sight.Layer), Fault> {
   hours = ["17:00", "18:00", "19:00"].map(time => utc("2028-01-09T{time}"))
   Map.of(hours.flat_map(hour => sight.Layer.all.map(layer => (hour, layer))), grid => (grid, fault))
-}
-
-test "an older run that fails doesn't cost the guide the plan" {
-  Peers.runs = two_runs(20, older_by: 6h)
-  Peers.runs[1].faults = on_every_grid(each(Fault.status(410), :status(500), :wrong_hour))
-  with_servers(() => {
-    result = plan_two_stops()
-    expect result.exit_code == 0
-    expect row(result, "Inari") == all_evening("80% L")
-      and row(result, "Nellim") == all_evening("?")
-    expect result.stdout.contains("Route: 85 min of photography, about 68 of them clear")
-    expect result.stdout.contains("Set up at Inari\n  19:50-21:15  Photograph")
-    expect result.stdout.contains("Fallback if Inari is clouded over at 19:35: go home\n")
-  })
-}
-
-test "however a grid fails after the leading run, it's as if it weren't published" {
-  grid = (utc("2028-01-09T18:00"), each(sight.Layer.all))
-  Peers.runs = two_runs(20, older_by: 6h)
-  Peers.runs[1].unpublished = [grid]
-  with_servers(() => {
-    expected = plan_two_stops().stdout
-    Peers.runs[1].unpublished = []
-    Peers.runs[1].faults[grid] = each(Fault.of_each_kind())
-    result = plan_two_stops()
-    expect result.exit_code == 0 and result.stdout == expected
-    expect row(result, "Forecast run") == "Sun 08:00 | Sun 14:00 | Sun 08:00"
-  })
-}
-
-test "a run that fails before a leading run is found ends the command" {
-  Peers.runs = two_runs(20, older_by: 6h)
-  Peers.runs[0].faults = on_every_grid(:status(410))
-  with_servers(() => {
-    result = plan_two_stops()
-    expect result.exit_code == 3 and result.stdout == ""
-  })
-}
-
-test "each hour comes from the best run that's within 12 hours of its leading run" (seed: u64) {
-  var rng = random.new(seed)
-  hours = List.filled_by(6, i => today("18:00") + 1h * i)
-  history = random_runs.new(edit rng, hours)
-  Peers.runs = history.runs
-  with_servers(() => {
-    write_file("tour.json", random_runs.tour_file())
-    result = run_command("tour.json --leave 20:00 --back-by 02:00")
-    if hours.any(hour => history.ends_the_command(hour)) {
-      expect result.exit_code == 3 and result.stdout == ""
-      return
-    }
-
-    expect result.exit_code is 0 | 1
-    for column, hour in hours {
-      best = history.best(hour)
-      printed = row(result, "Forecast run").split_text(" | ")[column]
-      shown = if printed == "none" { none } else { page_reader.past_time(printed, hour) - 2h }
-      expect shown == best.map(offer => offer.issued.round_down(1m))
-      for i, place in random_runs.places {
-        cover = if best?.covers is some(covers) { covers[i] } else { none }
-        score = cover.map(low => "{100 - low}% L") else "?"
-        expect row(result, place).split_text(" | ")[column] == score
-      }
-    }
-
-    for call in Peers.calls.filter(call => call.route == ["GET", "clouds"]) {
-      (some(run), some(hour)) =
-        (time.parse(call.query["run"]), time.parse(call.query["hour"])) else panic("not a time")
-      expect not history.is_too_old(run, hour)
-    }
-  })
 }
 
 // ## Busy servers

@@ -1,5 +1,4 @@
 // Makes up a forecast server's runs, and says which one each hour should come from.
-import json
 import random
 import ./clouds { Percent }
 import ./fake_forecast { FakeRun, Fault, Patch }
@@ -16,10 +15,10 @@ pub data History { runs: List<FakeRun>, offers: Map<Moment, List<Offer>> }
 pub const places: [Str; 3] = ["Inari", "Kiilopää", "Ivalo"]
 
 // The stops are a degree apart, so their sight lines share no cell.
-pub fn tour_file() -> Text {
+pub fn three_stops() -> Tour {
   trip = tour_of(places)
   stops = List.filled_by(3, i => Stop { ..trip.stops[i], latitude: 69.0 - F64(i) })
-  json.encode(Tour { ..trip, base: "Ivalo", stops })
+  Tour { ..trip, base: "Ivalo", stops }
 }
 
 // The gaps often add up to just 12 hours, or to a second more. The runs are in no order.
@@ -83,7 +82,7 @@ pub fn History.is_too_old(self, issued: Moment, hour: Moment) -> Bool {
 }
 
 // Says whether a broken run comes before the hour has a leading run.
-pub fn History.ends_the_command(self, hour: Moment) -> Bool {
+pub fn History.costs_the_forecast(self, hour: Moment) -> Bool {
   leading = @leading(hour)
   @offers[hour].any(offer => offer.is_broken and offer.issued >= (leading else offer.issued))
 }

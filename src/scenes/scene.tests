@@ -6,9 +6,10 @@ import time
 import server/scenarios { CommandResult, FakeResponse, PeerRequest, Peers, run_command, write_file }
 import ../busy_server { Hiccup, RateLimit }
 import ../clouds { Percent }
-import ../fake_forecast { FakeRun, Patch }
+import ../fake_forecast { FakeRun, Fault, Patch }
 import ../helpers { utc }
 import ../roads { Closure, Road }
+import ../sight { Layer }
 import ../tour { Stop, Tour }
 
 // The guide's tour, and what the two servers have. `hiccups` has the replies to the first calls for
@@ -98,6 +99,27 @@ pub fn january(take stops: List<Stop> = [inari, nellim, kaamanen]) -> Scene {
     roads: [e75, open_road("E75", "Inari", "Kaamanen", 25), old_road, road_969],
     runs: [FakeRun { issued, last_hour, cover: [10, 0, 0], patches }],
   }
+}
+
+// A tour of Inari and Nellim. The newer run lacks low cells on Nellim's line, and has this much low
+// cloud on Inari's. The older one is whole and clear.
+pub fn two_runs(low_cloud: Percent?, older_by: Duration) -> Scene {
+  scene = january([inari, nellim])
+  clear = FakeRun { ..scene.runs[0], cover: [0, 0, 0], patches: [] }
+  west = Patch { layer: :low, south: 68.8, north: 69.1, east: 27.7, cover: low_cloud }
+  east = Patch { layer: :low, south: 68.8, north: 69.1, west: 27.7, cover: none }
+  older = FakeRun { ..clear, issued: clear.issued - older_by }
+  Scene { ..scene, runs: [FakeRun { ..clear, patches: [west, east] }, older] }
+}
+
+pub const seven_to_ten: Str = "--date 2028-01-09 --leave 19:00 --back-by 22:00"
+
+// These two go by the three hours of `seven_to_ten`.
+pub fn all_evening(cell: Str) -> Text { "{cell} | {cell} | {cell}" }
+
+pub fn on_every_grid(fault: Fault) -> Map<(Moment, Layer), Fault> {
+  hours = ["17:00", "18:00", "19:00"].map(time_of_day => utc("2028-01-09T{time_of_day}"))
+  Map.of(hours.flat_map(hour => Layer.all.map(layer => (hour, layer))), grid => (grid, fault))
 }
 
 // ## The servers
