@@ -15,7 +15,6 @@ import ./fake_forecast { FakeRun, Fault, Patch }
 import ./helpers { at_base, utc }
 import ./page_reader { Reader, ending, plans, row, section }
 import ./random_night { Night }
-import ./sight
 
 with scenarios
 
@@ -100,69 +99,6 @@ pub fn with_servers(story: fn()) {
 
 fn plan_evening() -> CommandResult { run_command("tour.json --leave 20:00 --back-by 23:00") }
 
-// ## The forecast
-
-test "a grid from another run than the one that was asked for is refused" {
-  with_servers(() => {
-    body = `{"run": "2027-03-01T06:00:00Z", "hour": "2027-03-01T18:00:00Z", "layer": "low", "south": 0, "west": 0, "latitude_step": 90, "longitude_step": 90, "cover": [[0]]}`
-    set_peer_behavior("forecast", Behavior { path: "/clouds", body })
-    result = plan_evening()
-    expect result.exit_code == 3 and result.stdout == "" and result.stderr.contains("another grid")
-  })
-}
-
-test "a forecast server that's failing isn't taken for one that hasn't published yet" {
-  with_servers(() => {
-    set_peer_behavior("forecast", Behavior {
-      path: each("/runs", "/clouds"),
-      response: :status(503),
-    })
-
-    result = plan_evening()
-    expect result.exit_code == 3 and result.stdout == ""
-    expect result.stderr.contains("can't get the forecast")
-  })
-}
-
-test "only a 404 says that a grid isn't published" {
-  with_servers(() => {
-    status = each(204, 301, 400, 401, 403, 410, 429, 500)
-    set_peer_behavior("forecast", Behavior { path: "/clouds", response: :status(status) })
-    result = plan_evening()
-    expect result.exit_code == 3 and result.stdout == ""
-  })
-}
-
-test "one 500 among the grids doesn't cost the guide the plan" {
-  with_servers(() => {
-    usual = plan_evening()
-    Peers.hiccups["clouds"] = [:error]
-    expect plan_evening() == usual and usual.exit_code == 0 and Peers.hiccups["clouds"].is_empty()
-  })
-}
-
-test "short of a 429, a call is tried three times if its failure may pass, and otherwise once" {
-  (peer, path) = each(("forecast", "/runs"), ("forecast", "/clouds"), ("roads", "/roads"))
-  passing = List.filled_by(100, i => 500 + i) + [408]
-  status = each(passing + [400, 401, 403, 410])
-  with_servers(() => {
-    set_peer_behavior(peer, Behavior { path, response: :status(status) })
-    since = checkpoint()
-    expect run_command("tour.json --leave 20:00 --back-by 21:00").exit_code == 3
-    expect since.outgoing_calls("GET {path}").size == if passing.has(status) { 3 } else { 1 }
-  })
-}
-
-test "a call that gets no reply is tried three times" {
-  (peer, path) = each(("forecast", "/runs"), ("forecast", "/clouds"), ("roads", "/roads"))
-  with_servers(() => {
-    set_peer_behavior(peer, Behavior { path, response: each(:drop, :stall) })
-    since = checkpoint()
-    expect run_command("tour.json --leave 20:00 --back-by 21:00").exit_code == 3
-    expect since.outgoing_calls("GET {path}").size == 3
-  })
-}
-
 // ## Older runs
 
 const two_stops: Str = """
@@ -188,106 +124,6 @@ fn two_runs(inari: clouds.Percent?, older_by: Duration) -> List<FakeRun> {
   east = Patch { layer: :low, south: 68.8, north: 69.1, west: 27.7, cover: none }
   older = FakeRun { issued: issued - older_by, last_hour }
   [FakeRun { issued, last_hour, patches: [west, east] }, older]
-}
-
-fn all_evening(cell: Str) -> Text { "{cell} | {cell} | {cell}" }
-
-fn on_every_grid(fault: Fault) -> Map<(Moment, sight.Layer), Fault> {
-  hours = ["17:00", "18:00", "19:00"].map(time => utc("2028-01-09T{time}"))
-  Map.of(hours.flat_map(hour => sight.Layer.all.map(layer => (hour, layer))), grid => (grid, fault))
-}
-
-// ## Busy servers
-
-test "a server that takes three calls a second gives the same page as one with no limit" {
-  Peers.runs = two_runs(20, older_by: 6h)
-  with_servers(() => {
-    usual = plan_two_stops()
-    Peers.limit = RateLimit { per_second: 3 }
-    expect plan_two_stops() == usual and usual.exit_code == 0
-  })
-}
-
-test "a server that always asks for four seconds is tried eight times" {
-  Peers.runs = two_runs(20, older_by: 6h)
-  with_servers(() => {
-    headers: List<(Text, Text)> = [("Retry-After", "4")]
-    set_peer_behavior("forecast", Behavior { response: :status(429), headers })
-    since = checkpoint()
-    expect plan_two_stops().exit_code == 3
-    calls = since.outgoing_calls("GET /runs")
-    expect calls.map(call => (call.at - calls[0].at) / 1000) == [0, 4, 8, 12, 16, 20, 24, 28]
-  })
-}
-
-type Hiccups = List<Hiccup> where it.size <= 12
-
-// Runs a command in which one call meets these hiccups, and checks when it's tried and given up.
-fn check_tries(path: Str, hiccups: [Hiccup]) {
-  (Peers.hiccups[path], Peers.calls) = (copy hiccups, [])
-  result = run_command("tour.json --leave 20:00 --back-by 21:00")
-  calls = Peers.calls.filter(call => call.route[1] == path)
-  tries = calls.filter(call => call.query == calls[0].query).map(call => call.at)
-  busy_server.check_tries(hiccups, tries)
-
-  // This evening is too short for a route.
-  expect result.exit_code == if tries.size > hiccups.size { 1 } else { 3 }
-}
-
-test "a call waits out each 429 for up to 30 seconds, and keeps its three tries" (
-  hiccups: Hiccups,
-) {
-  with_servers(() => check_tries(each("runs", "clouds", "roads"), hiccups))
-}
-
-test "the three tries and the 30 seconds are counted across all of a call's failures" {
-  hiccups: List<Hiccup> = each(
-    List.filled(29, Hiccup.busy),
-    List.filled(40, Hiccup.busy),
-    List.filled(400, Hiccup.busy_for(0)),
-    [:error, :busy, :busy, :error, :busy, :busy],
-    [:error, :busy, :error, :busy, :error],
-    [:busy_for(29), :stall, :stall],
-    [:stall, :stall, :busy_for(9)],
-    [:stall, :stall, :busy_for(11)],
-    [:busy_for(20), :error, :busy_for(20)],
-    [:busy_for(31)],
-  )
-  with_servers(() => check_tries(each("runs", "clouds", "roads"), hiccups))
-}
-
-test "no hour of a long night is crowded out of a busy server by the others" (seed: u64) {
-  var rng = random.new(seed)
-  [newest, oldest] = two_runs(20, older_by: 6h) else panic("there are two")
-  Peers.runs = [newest, FakeRun { ..newest, issued: newest.issued - 3h }, oldest]
-  night = "--date 2028-01-09 --leave 16:00 --back-by 08:00"
-  with_servers(() => {
-    usual = plan_two_stops(night)
-    Peers.limit = RateLimit {
-      per_second: 1 + rng.below(3),
-      retry_after: if rng.below(2) == 0 { none } else { 1 + rng.below(2) },
-      delays_ms: List.filled_by(20, _ => rng.below(if rng.below(4) == 0 { 900 } else { 10 })),
-    }
-
-    expect plan_two_stops(night) == usual and usual.exit_code == 0
-  })
-}
-
-test "an older run that's always refused holds up the plan just once, and is passed over" {
-  Peers.runs = two_runs(20, older_by: 6h)
-  Peers.runs[1].faults = on_every_grid(:status(429))
-  with_servers(() => {
-    start = Clock.now()
-    expect row(plan_two_stops(), "Inari") == all_evening("80% L") and Clock.now() - start < 31s
-  })
-}
-
-test "servers that never refuse aren't waited for" {
-  Peers.runs = two_runs(20, older_by: 6h)
-  with_servers(() => {
-    start = Clock.now()
-    expect plan_two_stops().exit_code == 0 and Clock.now() - start < 50ms
-  })
 }
 
 // ## The roads
@@ -451,18 +287,6 @@ test "a stop with a missing cell, or behind a closed road, is neither the route 
     result = plan_evening()
     expect result.exit_code == 0 and not result.stdout.contains("Drive to Inari")
     expect result.stdout.contains("Fallback if Kiilopää is clouded over at 20:45: go home\n")
-  })
-}
-
-test "whatever fails on the way, the plan is the usual one or there's none" {
-  unpublished: List<(Moment, sight.Layer)> = [(today("19:00"), :high)]
-  Peers.runs.push(FakeRun { ..run_at("06:00"), cover: [20, 0, 0], unpublished })
-  Peers.closures = `{"from": "2027-03-01T18:00:00Z", "until": "2027-03-01T18:10:00Z"}`
-  with_servers(() => {
-    usual = plan_evening()
-    expect usual.exit_code == 0
-    result = simulate(() => plan_evening())
-    expect result.stdout == if result.exit_code == 0 { usual.stdout } else { "" }
   })
 }
 

@@ -22,6 +22,18 @@ pub data Scene {
   limit: RateLimit? = none,
 }
 
+// Returns the scene with one more closure on each of these roads.
+pub fn Scene.closing(self, roads: [Road], closure: Closure) -> Scene {
+  var scene = copy self
+  for road in roads {
+    at = @roads.find_where(each => Road { ..each, closures: [] } == road)
+      else panic("the scene has no such road")
+    scene.roads[at].closures.push(closure)
+  }
+
+  scene
+}
+
 // Writes tour.json, and gives the servers their answers.
 pub fn Scene.set(self) {
   write_file("tour.json", json.encode(@tour))
