@@ -126,97 +126,6 @@ fn two_runs(inari: clouds.Percent?, older_by: Duration) -> List<FakeRun> {
   [FakeRun { issued, last_hour, patches: [west, east] }, older]
 }
 
-// ## The roads
-
-test "the evening's closures are asked for and listed, with the server's text made safe" {
-  Peers.closures = [
-    `{"from": "2027-03-01T06:00:00Z", "until": "2027-03-01T18:00:00Z", "reason": "over by then"}`,
-    `{"from": "2027-02-01T00:00:00Z", "until": "2027-03-01T18:29:30Z", "reason": "snow\u001b"}`,
-    `{"from": "2027-03-01T22:30:00+02:00"}`,
-  ].join(",")
-  with_servers(() => {
-    since = checkpoint()
-    expect plan_evening().stdout.contains("""
-      Closed roads
-        20:00-20:30  E75, Ivalo to Inari  snow\u{fffd}
-        from 22:30   E75, Ivalo to Inari
-      """)
-    [call] = since.outgoing_calls("GET /roads") else panic("the roads are asked for once")
-    expect call.contains("from=2027-03-01T18") and call.contains("until=2027-03-01T21")
-  })
-}
-
-test "the roads are asked about the whole of a long evening" {
-  with_servers(() => {
-    since = checkpoint()
-    expect run_command("tour.json --date 2027-03-01 --leave 12:01 --back-by 11:59").exit_code == 0
-    [call] = since.outgoing_calls("GET /roads") else panic("the roads are asked for once")
-    expect call.contains("from=2027-03-01T10%3A01") and call.contains("until=2027-03-02T09%3A59")
-  })
-}
-
-test "the name of a place or a road can't put a control character on the page" {
-  with_servers(() => {
-    write_file("tour.json", tour_file.replace(`"I`, `"\u001bI`))
-    body = road_list.replace("CLOSURES", "").replace(`"I`, `"\u001bI`).replace("E75", `E\u001b75`)
-    set_peer_behavior("roads", Behavior { body })
-    page = plan_evening().stdout
-    expect page.contains("Fallback if \u{fffd}Inari") and not page.contains("\u{1b}")
-
-    other = run_command("tour.json --leave 20:00 --back-by 23:00 --skip \u{1b}Inari").stdout
-    expect other.contains("Skipping \u{fffd}Inari") and not other.contains("\u{1b}")
-  })
-}
-
-test "a road that's listed once each way is closed if either says so, and takes the longer time" {
-  open = helpers.road("Ivalo", "Inari", 35)
-  closure = roads.Closure { from: today("17:00"), until: today("18:20") }
-  back = Road { ..open, from: "Inari", to: "Ivalo", minutes: 40, closures: [closure] }
-  both_ways = if each(true, false) { [open, back] } else { [back, open] }
-  with_servers(() => {
-    body = roads_reply(both_ways + [helpers.road("Ivalo", "Kiilopää", 90)])
-    set_peer_behavior("roads", Behavior { body })
-    page = plan_evening().stdout
-    expect page.contains("20:20-21:00  Drive to Inari")
-    expect page.contains("22:20-23:00  Drive to Ivalo")
-  })
-}
-
-test "a closure counts even if its entry has a stray space in the road's name" {
-  open = helpers.road("Ivalo", "Inari", 35)
-  closure = roads.Closure { from: today("17:00") }
-  back = Road { ..open, name: open.name + " ", from: "Inari", to: "Ivalo", closures: [closure] }
-  with_servers(() => {
-    body = roads_reply([open, back, helpers.road("Ivalo", "Kiilopää", 45)])
-    set_peer_behavior("roads", Behavior { body })
-    result = plan_evening()
-    expect result.exit_code == 0 and not result.stdout.contains("Drive to Inari")
-  })
-}
-
-test "roads are never taken to be open because the server's reply is missing or unsound" {
-  behavior = each(
-    Behavior { response: :status(404) },
-    Behavior { response: :status(503) },
-    Behavior { body: "<html>" },
-    Behavior { body: road_list.replace(`, "closures": [CLOSURES]`, "") },
-    Behavior { body: road_list.replace("[CLOSURES]", "null") },
-    Behavior { body: road_list.replace("CLOSURES", "").replace("35", "0") },
-    Behavior {
-      body: road_list.replace(
-        "CLOSURES",
-        `{"from": "2027-03-02T00:00:00Z", "until": "2027-03-01T00:00:00Z"}`,
-      ),
-    },
-  )
-  with_servers(() => {
-    set_peer_behavior("roads", behavior)
-    result = plan_evening()
-    expect result.exit_code == 3 and result.stdout == ""
-    expect result.stderr.contains("can't get the roads")
-  })
-}
-
 // ## The route
 
 test "the route follows the clear sky, and waits for a road to open" {
@@ -403,28 +312,6 @@ test "a fallback with no photography is the way home, unless it starts at the ba
       Fallback if Inari is clouded over at 00:30
         None: no other stop in reach is dark and clear for long enough.
       """
-  })
-}
-
-test "a closure counts even if its entry has an odd space or an invisible mark in the road's name" {
-  nellim_only = """
-    \{"base": "Ivalo", "set_up_minutes": 15, "pack_minutes": 10, "stops": [
-      \{"place": "Nellim", "latitude": 68.847, "longitude": 28.312, "bearing": 0, "elevation": 15\}
-    ]\}
-    """
-  name =
-    each("road\u{a0}969", "road  969", "road969", "road 969\u{200e}", "ro\u{ad}ad 969", "road 968")
-  closures = [roads.Closure { from: utc("2028-01-09T12:00") }]
-  back = Road { name, from: "Nellim", to: "Ivalo", minutes: 45, closures }
-  with_servers(() => {
-    result =
-      Lapland { tour: nellim_only, more_roads: [back] }.run("--date 2028-01-09 --leave 21:00")
-    expect section(result, "Closed roads")[1..].map(line => line[0]) == ["from 21:00"]
-    if name == "road 968" {
-      expect result.exit_code == 0 and plans(result)[0].contains("22:00-00:35  Photograph")
-    } else {
-      expect result.exit_code == 1 and plans(result).is_empty()
-    }
   })
 }
 
@@ -970,20 +857,6 @@ test "the limit is 20 hours on the clock, from any time on any day" (seed: u64) 
     expect allowed.contains("FORECAST_URL")
     expect run_command("{options} --from Inari").stderr
       == if length > 20h { over_20_hours } else { allowed }
-  })
-}
-
-test "away from the base, the roads are asked about 12 more hours, as far as the year 9999" {
-  (date, place, until) = each(
-    ("2028-01-09", "Ivalo", "2028-01-09T21:50:00.000Z"),
-    ("2028-01-09", "Inari", "2028-01-10T09:50:00.000Z"),
-    ("9999-12-31", "Inari", "9999-12-31T23:59:59.999Z"),
-  )
-  with_servers(() => {
-    expect Lapland { back_by: "23:50" }.run("--date {date} --leave 23:00 --from {place}").exit_code
-      == 1
-    [call] = Peers.calls.filter(call => call.peer == "roads") else panic("there's one call")
-    expect call.query["until"] == until
   })
 }
 

@@ -113,6 +113,11 @@ pub fn january(take stops: List<Stop> = [inari, nellim, kaamanen]) -> Scene {
   }
 }
 
+// These two are on the clock in Finland.
+pub fn sunday(time_of_day: Str) -> Moment { utc("2028-01-09T{time_of_day}") - 2h }
+
+pub fn monday(time_of_day: Str) -> Moment { sunday(time_of_day) + 24h }
+
 // A tour of Inari and Nellim. The newer run lacks low cells on Nellim's line, and has this much low
 // cloud on Inari's. The older one is whole and clear.
 pub fn two_runs(low_cloud: Percent?, older_by: Duration) -> Scene {
