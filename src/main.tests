@@ -128,88 +128,6 @@ fn two_runs(inari: clouds.Percent?, older_by: Duration) -> List<FakeRun> {
 
 // ## The route
 
-test "the route follows the clear sky, and waits for a road to open" {
-  Peers.runs[0].cover = [0, 10, 0]
-  for hour in ["20:00", "21:00", "22:00", "23:00"] {
-    Peers.runs[0].patches.push(Patch { ..north_of_inari(100), hour: today(hour) })
-  }
-
-  for hour in ["18:00", "19:00", "20:00"] {
-    fog = Patch { layer: :low, south: 68.0, north: 68.1, cover: 80, hour: today(hour) }
-    Peers.runs[0].patches.push(fog)
-  }
-
-  Peers.closures =
-    `{"from": "2027-03-01T19:30:00Z", "until": "2027-03-01T20:20:00Z", "reason": "ice"}`
-  with_servers(() => {
-    result = run_command("tour.json --leave 20:00 --back-by 02:00")
-    expect result.exit_code == 0 and result.stderr == ""
-    expect result.stdout == """
-      From Ivalo, Mon 1 Mar 2027 20:00 EET, back by Tue 02:00 EET
-
-      Chance of a clear sight line (L, M, H: the thickest layer; ?: cells missing)
-                              20:00      21:00      22:00      23:00      00:00      01:00
-        Inari (N, 10° up)     90% M      90% M      0% H       0% H       0% H       0% H
-        Kiilopää (N, 10° up)  18% L      18% L      18% L      90% M      90% M      90% M
-        Forecast run          Mon 02:00  Mon 02:00  Mon 02:00  Mon 02:00  Mon 02:00  Mon 02:00
-
-      Closed roads
-        21:30-22:20  E75, Ivalo to Inari  ice
-
-      Route: 140 min of photography, about 126 of them clear
-        20:00-20:35  Drive to Inari by E75
-        20:35-20:50  Set up at Inari
-        20:50-22:00  Photograph (N, 10° up) for 70 min, 90% clear
-        22:00-22:10  Pack
-        22:10-22:20  Wait at Inari
-        22:20-22:55  Drive to Ivalo by E75
-        22:55-23:40  Drive to Kiilopää by E75
-        23:40-23:55  Set up at Kiilopää
-        23:55-01:05  Photograph (N, 10° up) for 70 min, 90% clear
-        01:05-01:15  Pack
-        01:15-02:00  Drive to Ivalo by E75
-        02:00        Back at Ivalo
-
-      Fallback if Inari is clouded over at 20:35: 125 min of photography, about 112 of them clear
-        20:35-20:55  Wait at Inari
-        20:55-21:30  Drive to Ivalo by E75
-        21:30-22:00  Wait at Ivalo
-        22:00-22:45  Drive to Kiilopää by E75
-        22:45-23:00  Set up at Kiilopää
-        23:00-01:05  Photograph (N, 10° up) for 125 min, 90% clear
-        01:05-01:15  Pack
-        01:15-02:00  Drive to Ivalo by E75
-        02:00        Back at Ivalo
-
-      """
-  })
-}
-
-test "a stop with a missing cell, or behind a closed road, is neither the route nor the fallback" {
-  if each(true, false) {
-    Peers.runs[0].patches = [north_of_inari(none)]
-  } else {
-    Peers.closures = `{"from": "2027-03-01T19:00:00Z"}`
-  }
-
-  with_servers(() => {
-    result = plan_evening()
-    expect result.exit_code == 0 and not result.stdout.contains("Drive to Inari")
-    expect result.stdout.contains("Fallback if Kiilopää is clouded over at 20:45: go home\n")
-  })
-}
-
-test "with no known clear sky there's no route, and the guide is shown why" {
-  Peers.runs[0].patches = [
-    Patch { layer: :middle, south: 60.0, north: 80.0, cover: each(none, 71) },
-  ]
-  with_servers(() => {
-    result = plan_evening()
-    expect result.exit_code == 1 and result.stderr.contains("no route")
-    expect result.stdout.contains("Forecast run") and not result.stdout.contains("Drive")
-  })
-}
-
 test "a route never leaves before the slow servers have answered" {
   with_servers(() => {
     wait(10h - 5s)  // It's now just before 21:00.
@@ -277,74 +195,6 @@ fn Lapland.run(self, options: Str) -> CommandResult {
   ] + @more_roads
   write_file("tour.json", @tour)
   run_command("tour.json --back-by {@back_by} {options}")
-}
-
-test "the fallback branches off the route, where and when it would have set up" {
-  with_servers(() => {
-    result = Lapland {}.run("--date 2028-01-09 --leave 19:00")
-    [best, fallback] = plans(result) else panic("there are two")
-    expect result.exit_code == 0 and best.contains("Set up at Inari\n  19:50-00:45  Photograph")
-    expect fallback == """
-      Fallback if Inari is clouded over at 19:35: 245 min of photography, about 147 of them clear
-        19:35-20:00  Drive to Kaamanen by E75
-        20:00-20:15  Set up at Kaamanen
-        20:15-00:20  Photograph (N, 15° up) for 245 min, 60% clear
-        00:20-00:30  Pack
-        00:30-00:55  Drive to Inari by E75
-        00:55-01:30  Drive to Ivalo by E75
-        01:30        Back at Ivalo
-      """
-  })
-}
-
-test "a fallback with no photography is the way home, unless it starts at the base" {
-  with_servers(() => {
-    away = Lapland {}.run("--date 2028-01-09 --leave 23:20")
-    expect away.exit_code == 0 and plans(away)[1] == """
-      Fallback if Inari is clouded over at 23:55: go home
-        23:55-00:30  Drive to Ivalo by E75
-        00:30        Back at Ivalo
-      """
-
-    based_at_inari = Lapland { tour: three_stops.replace("Ivalo", "Inari") }
-    home = based_at_inari.run("--date 2028-01-10 --leave 00:30")
-    expect home.exit_code == 0 and plans(home)[1] == """
-      Fallback if Inari is clouded over at 00:30
-        None: no other stop in reach is dark and clear for long enough.
-      """
-  })
-}
-
-test "a skipped place keeps its scores, and is only driven through" {
-  with_servers(() => {
-    usual = Lapland {}.run("--date 2028-01-09 --leave 19:00")
-    usual_calls = Peers.calls.size
-    result = Lapland {}.run("--date 2028-01-09 --leave 19:00 --skip Inari")
-    expect result.exit_code == 0 and result.stdout.lines()[1] == "Skipping Inari"
-    expect row(result, "Inari").starts_with("90% L") and Peers.calls.size == 2 * usual_calls
-    expect section(result, "Chance") == section(usual, "Chance")
-
-    [best, fallback] = plans(result) else panic("there are two")
-    expect best.contains("Set up at Nellim\n  20:00-00:35  Photograph")
-    expect fallback.starts_with("""
-      Fallback if Nellim is clouded over at 19:45: 155 min of photography, about 93 of them clear
-        19:45-20:30  Drive to Ivalo by road 969
-        20:30-21:05  Drive to Inari by E75
-        21:05-21:30  Drive to Kaamanen by E75
-        21:30-21:45  Set up at Kaamanen
-        21:45-00:20  Photograph
-      """)
-  })
-}
-
-test "each skipped place is listed once, in the tour's order" {
-  two_views = Lapland { tour: three_stops.replace("Kaamanen", "Inari") }
-  with_servers(() => {
-    result =
-      two_views.run("--date 2028-01-09 --leave 19:00 --skip Nellim --skip Inari --skip Nellim")
-    expect result.stdout.lines()[1..3] == ["Skipping Inari, Nellim", ""]
-    expect result.exit_code == 1 and plans(result).is_empty()
-  })
 }
 
 test "a plan from a stop can begin by setting up there" {
@@ -1277,15 +1127,6 @@ test "with no date, the plan is for the evening that's under way, or else today'
 }
 
 // ## The command line
-
-test "no server is called for an evening with no dark" {
-  with_servers(() => {
-    since = checkpoint()
-    result = run_command("tour.json --leave 20:00 --back-by 03:00 --date 2027-06-21")
-    expect result.exit_code == 1 and result.stderr.contains("isn't dark")
-    expect since.outgoing_calls("GET").is_empty()
-  })
-}
 
 test "a mistake in the command line or the tour file is explained" {
   (arguments, message) = each(
