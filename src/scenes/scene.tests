@@ -118,6 +118,12 @@ pub fn sunday(time_of_day: Str) -> Moment { utc("2028-01-09T{time_of_day}") - 2h
 
 pub fn monday(time_of_day: Str) -> Moment { sunday(time_of_day) + 24h }
 
+pub const out_at_inari: Str = "--from Inari --cameras-out"
+pub const no_stops: Str = "--skip Inari --skip Nellim --skip Kaamanen"
+
+// Returns the message for a guide who can't be back in time.
+pub fn no_way_back(times: Str) -> Text { "gap-in-the-clouds: no way back to Ivalo by {times}\n" }
+
 // A tour of Inari and Nellim. The newer run lacks low cells on Nellim's line, and has this much low
 // cloud on Inari's. The older one is whole and clear.
 pub fn two_runs(low_cloud: Percent?, older_by: Duration) -> Scene {
