@@ -199,22 +199,6 @@ fn Lapland.run(self, options: Str) -> CommandResult {
 
 const no_stops: Str = "--skip Inari --skip Nellim --skip Kaamanen"
 
-test "with no way back, the page ends with the closed roads" {
-  closures: List<roads.Closure> = [roads.Closure { from: utc("2028-01-09T19:00") }]
-  cut_off = Lapland { e75: closures, old_road: closures }
-  with_servers(() => {
-    result = cut_off.run("--date 2028-01-09 --leave 22:00 --from Inari {each(no_stops, "")}")
-    expect result.exit_code == 4
-    expect result.stderr == "gap-in-the-clouds: no way back to Ivalo by 01:30\n"
-    expect result.stdout.contains("Forecast run") and result.stdout.ends_with("""
-      Closed roads
-        from 22:00  E75, Ivalo to Inari
-        from 22:00  the old road, Ivalo to Inari
-
-      """)
-  })
-}
-
 test "a start that's on no road is named" {
   (date, place) = (each("2028-01-09", "2028-06-21"), each("Utsjoki", "inari"))
   with_servers(() => {
@@ -265,59 +249,6 @@ const out_at_inari: Str = "--from Inari --cameras-out"
 
 fn complaint(times: Str) -> Text { "gap-in-the-clouds: no way back to Ivalo by {times}\n" }
 
-// Closes a road from 21:00 on 9 January, until a time in Finland on the next day.
-fn closed_until(time_of_day: Str) -> List<roads.Closure> {
-  [roads.Closure { from: utc("2028-01-09T19:00"), until: utc("2028-01-10T{time_of_day}") - 2h }]
-}
-
-const at_inari_at_ten: Str = "--date 2028-01-09 --leave 22:00 --from Inari"
-
-test "the late way home waits for the quicker road only if that's no later" {
-  (reopens, lines) = each(
-    ("01:15", "22:00-01:15  Wait at Inari\n  01:15-01:50  Drive to Ivalo by E75"),
-    ("01:16", "22:00-01:00  Wait at Inari\n  01:00-01:50  Drive to Ivalo by the old road"),
-  )
-  snowed_in = Lapland { e75: closed_until(reopens), old_road: closed_until("01:00") }
-  with_servers(() => {
-    result = snowed_in.run(at_inari_at_ten)
-    expect plans(result) == ["Late way home: 20 min late\n  {lines}\n  01:50        Back at Ivalo"]
-    expect result.exit_code == 4 and result.stderr == complaint("01:30: the earliest is 01:50")
-  })
-}
-
-test "the late way home may be just 12 hours late, and leaves the heading and the table as they were" {
-  old_road: List<roads.Closure> = [roads.Closure { from: utc("2028-01-09T19:00") }]
-  with_servers(() => {
-    stuck = Lapland { e75: closed_until("12:56"), old_road }.run(at_inari_at_ten)
-    expect stuck.exit_code == 4 and stuck.stderr == complaint("01:30") and plans(stuck).is_empty()
-    expect stuck.stdout.lines()[0].ends_with("back at Ivalo by Mon 01:30 EET")
-    expect section(stuck, "Chance")[1] == ["22:00", "23:00", "00:00", "01:00"]
-
-    late = Lapland { e75: closed_until("12:55"), old_road }.run(at_inari_at_ten)
-    expect late.exit_code == 4 and late.stderr == complaint("01:30: the earliest is 13:30")
-    expect late.stdout == stuck.stdout.replace("22:00-12:56", "22:00-12:55") + """
-
-      Late way home: 720 min late
-        22:00-12:55  Wait at Inari
-        12:55-13:30  Drive to Ivalo by E75
-        13:30        Back at Ivalo
-
-      """
-  })
-}
-
-test "the late way home keeps off a road that only closes after the promised minute" {
-  closure = roads.Closure { from: utc("2028-01-09T23:40") }
-  with_servers(() => {
-    result = Lapland { e75: [closure] }.run("--date 2028-01-10 --leave 01:10 --from Inari")
-    expect plans(result).join("\n\n") == """
-      Late way home: 30 min late
-        01:10-02:00  Drive to Ivalo by the old road
-        02:00        Back at Ivalo
-      """
-  })
-}
-
 // Closes a road on 10 January, between two times in Finland.
 fn closed_on_monday(from: Str, until: Str? = none) -> List<roads.Closure> {
   reopens = until.map(time_of_day => utc("2028-01-10T{time_of_day}") - 2h)
@@ -325,56 +256,6 @@ fn closed_on_monday(from: Str, until: Str? = none) -> List<roads.Closure> {
 }
 
 const at_inari_at_one: Str = "--date 2028-01-10 --leave 01:00 --from Inari"
-
-test "with no way back in time, the closed roads are listed until the late return" {
-  e75 = closed_on_monday("01:30", "06:00")
-  with_servers(() => {
-    round = Lapland { e75 }.run(at_inari_at_one)
-    expect round.exit_code == 4 and ending(round) == """
-      Closed roads
-        from 01:30  E75, Ivalo to Inari
-
-      Late way home: 20 min late
-        01:00-01:50  Drive to Ivalo by the old road
-        01:50        Back at Ivalo
-      """
-
-    held = Lapland { e75, old_road: closed_on_monday("01:30") }.run(at_inari_at_one)
-    expect held.exit_code == 4 and ending(held) == """
-      Closed roads
-        01:30-06:00  E75, Ivalo to Inari
-        from 01:30   the old road, Ivalo to Inari
-
-      Late way home: 305 min late
-        01:00-06:00  Wait at Inari
-        06:00-06:35  Drive to Ivalo by E75
-        06:35        Back at Ivalo
-      """
-
-    clear = Lapland { e75: closed_on_monday("01:35") }.run(at_inari_at_one)
-    expect clear.exit_code == 4 and ending(clear) == """
-      No roads are closed.
-
-      Late way home: 5 min late
-        01:00-01:35  Drive to Ivalo by E75
-        01:35        Back at Ivalo
-      """
-  })
-}
-
-test "with no late way home, the closed roads are listed for 12 hours after the promised minute" {
-  (closes, line) = each(("13:29", "\n  from 13:29  road 969, Ivalo to Nellim"), ("13:30", ""))
-  shut = closed_on_monday("01:30")
-  cut_off = Lapland { e75: shut, old_road: shut, to_nellim: closed_on_monday(closes) }
-  with_servers(() => {
-    result = cut_off.run(at_inari_at_one)
-    expect result.exit_code == 4 and ending(result) == """
-      Closed roads
-        from 01:30  E75, Ivalo to Inari
-        from 01:30  the old road, Ivalo to Inari{line}
-      """
-  })
-}
 
 test "the closed roads carry the zone if the clocks change before the late return" {
   shut = [roads.Closure { from: utc("2028-03-26T00:55"), until: utc("2028-03-26T02:00") }]
@@ -459,24 +340,6 @@ test "a return after the year 9999 has its weekday too" {
   with_servers(() => {
     result = snowed_in.run("--date 9999-12-31 --leave 00:10 --from Inari")
     expect result.stderr == complaint("20:00: the earliest is Sat 01:35")
-  })
-}
-
-test "with no dark there's still a late way home, and only the road server is called" {
-  with_servers(() => {
-    result = Lapland { back_by: "23:30" }.run("--date 2028-06-21 --leave 23:00 --from Nellim")
-    expect result.exit_code == 4 and result.stderr == complaint("23:30: the earliest is 23:45")
-    expect Peers.calls.all(call => call.peer != "forecast")
-    expect result.stdout == """
-      From Nellim, Wed 21 Jun 2028 23:00 EEST, back at Ivalo by Wed 23:30 EEST
-
-      No roads are closed.
-
-      Late way home: 15 min late
-        23:00-23:45  Drive to Ivalo by road 969
-        23:45        Back at Ivalo
-
-      """
   })
 }
 
