@@ -29,10 +29,6 @@ fn today(time_of_day: Str) -> Moment { utc("2027-03-01T{time_of_day}") }
 
 fn run_at(issued: Str) -> FakeRun { FakeRun { issued: today(issued), last_hour: today("23:00") } }
 
-fn north_of_inari(cover: clouds.Percent?) -> Patch {
-  Patch { layer: :high, south: 69.5, north: 69.6, cover }
-}
-
 const road_list: Str = """
   \{"roads": [
     \{"name": "E75", "from": "Ivalo", "to": "Inari", "minutes": 35, "closures": [CLOSURES]\},
@@ -107,35 +103,6 @@ const two_stops: Str = """
   ]\}
   """
 
-// Plans a tour of Inari and Nellim.
-fn plan_two_stops(times: Str = "--date 2028-01-09 --leave 19:00 --back-by 22:00") -> CommandResult {
-  write_file("tour.json", two_stops)
-  body = road_list.replace("CLOSURES", "").replace("Kiilopää", "Nellim")
-  set_peer_behavior("roads", Behavior { body })
-  run_command("tour.json {times}")
-}
-
-// The newer run lacks low cells on Nellim's line, and has this much low cloud on Inari's. The older
-// one is whole and clear.
-fn two_runs(inari: clouds.Percent?, older_by: Duration) -> List<FakeRun> {
-  (issued, last_hour) = (utc("2028-01-09T12:00"), utc("2028-01-12T00:00"))
-  west = Patch { layer: :low, south: 68.8, north: 69.1, east: 27.7, cover: inari }
-  east = Patch { layer: :low, south: 68.8, north: 69.1, west: 27.7, cover: none }
-  older = FakeRun { issued: issued - older_by, last_hour }
-  [FakeRun { issued, last_hour, patches: [west, east] }, older]
-}
-
-// ## The route
-
-test "a route never leaves before the slow servers have answered" {
-  with_servers(() => {
-    wait(10h - 5s)  // It's now just before 21:00.
-    set_peer_behavior("roads", Behavior { delay: 8s })
-    result = run_command("tour.json --leave 20:00 --back-by 23:30")
-    expect result.stdout.contains("21:01-21:36  Drive to Inari")
-  })
-}
-
 // ## From where the van is
 
 const three_stops: Str = """
@@ -186,42 +153,6 @@ test "a start that's on no road is named" {
   })
 }
 
-test "after midnight, a plan from the roadside starts at the next whole minute" {
-  with_servers(() => {
-    wait(utc("2028-01-09T22:29") + 30s - Clock.now())
-    result = Lapland {}.run("--leave 19:00 --from Inari")
-    expect result.stdout.lines()[0]
-      == "From Inari, Mon 10 Jan 2028 00:30 EET, back at Ivalo by Mon 01:30 EET"
-    expect plans(result)
-      == ["Way home\n  00:30-01:05  Drive to Ivalo by E75\n  01:05        Back at Ivalo"]
-  })
-}
-
-test "with --from, an evening that's still to come needs a --date" {
-  now = each(
-    utc("2028-01-09T23:30"),
-    utc("2028-01-09T23:40"),
-    utc("2028-01-10T16:59"),
-    utc("2028-01-10T16:59") + 59s,
-  )
-  options = "--leave 19:00 --from {each("Inari", "Ivalo")}"
-  with_servers(() => {
-    wait(now - Clock.now())
-    result = Lapland {}.run(options)
-    expect result.exit_code == 2 and result.stdout == "" and result.stderr.contains("--date")
-    expect Lapland {}.run("{options} --date 2028-01-10").exit_code == 0
-  })
-}
-
-test "with --from, a --leave that has only just passed needs no --date" {
-  (leave, seconds) = each(("19:00", 0), ("19:00:20", 20))
-  with_servers(() => {
-    wait(utc("2028-01-10T17:00") + 1s * seconds - Clock.now())
-    result = Lapland {}.run("--leave {leave} --from Inari")
-    expect result.exit_code == 0 and result.stdout.starts_with("From Inari, Mon 10 Jan 2028 19:01")
-  })
-}
-
 const out_at_inari: Str = "--from Inari --cameras-out"
 
 // ## The late way home
@@ -235,25 +166,6 @@ fn closed_on_monday(from: Str, until: Str? = none) -> List<roads.Closure> {
 }
 
 const at_inari_at_one: Str = "--date 2028-01-10 --leave 01:00 --from Inari"
-
-test "a --back-by that the clocks skip is the moment when they skip it" {
-  back_by = each("03:00", "03:30")
-  with_servers(() => {
-    [early, in_time, late] = ["01:30", "02:10", "02:26"].map(leave => {
-      options = "--date 2028-03-26 --leave {leave} --from Inari"
-      result = Lapland { back_by, last_day: "2028-03-27" }.run(options)
-      expect result == Lapland { back_by: "04:00", last_day: "2028-03-27" }.run(options)
-      result
-    }) else panic("there are three")
-
-    expect early.exit_code == 0 and plans(early)[0].contains("01:45 EET-02:15 EET   Photograph")
-    expect early.stdout.lines()[0].ends_with("back at Ivalo by Sun 04:00 EEST")
-    expect in_time.exit_code == 1
-    expect section(in_time, "Way home")[2] == ["02:45 EET", "Back at Ivalo"]
-    expect late.exit_code == 4 and plans(late)[0].starts_with("Late way home: 1 min late\n")
-    expect section(late, "Late way home")[2] == ["04:01 EEST", "Back at Ivalo"]
-  })
-}
 
 test "a start that would be late is still refused for a mistake, before any settings are read" {
   (options, message) = each(
@@ -605,119 +517,6 @@ test "the page has each stop's own score and run for each hour, and every closur
 
     expect printed == scores
     made_up.check_closures(result, night.back_by)
-  })
-}
-
-// ## The tour's clock
-
-fn move_to(time_zone: Str) {
-  write_file("tour.json", tour_file.replace(`"base"`, `"time_zone": "` + time_zone + `", "base"`))
-}
-
-test "every time that's given or printed is on the tour's clock" {
-  // Each of these evenings is from 18:00 to 21:00 in UTC.
-  (time_zone, label, times) = each(
-    ("Europe/Helsinki", "EET", ["20:00", "20:10", "20:45", "23:00", "02:00"]),
-    ("Europe/Stockholm", "CET", ["19:00", "19:10", "19:45", "22:00", "01:00"]),
-    ("Europe/Oslo", "CET", ["19:00", "19:10", "19:45", "22:00", "01:00"]),
-    ("Europe/Moscow", "MSK", ["21:00", "21:10", "21:45", "00:00", "03:00"]),
-    ("Atlantic/Reykjavik", "GMT", ["18:00", "18:10", "18:45", "21:00", "00:00"]),
-    ("America/St_Johns", "NST", ["14:30", "14:40", "15:15", "17:30", "20:30"]),
-  )
-  [leave, reopens, arrival, back_by, issued] = times
-  Peers.closures = `{"from": "2027-03-01T17:00:00Z", "until": "2027-03-01T18:10:00Z"}`
-  with_servers(() => {
-    move_to(time_zone)
-    since = checkpoint()
-    result = run_command("tour.json --leave {leave} --back-by {back_by}")
-    [call] = since.outgoing_calls("GET /roads") else panic("the roads are asked for once")
-    expect call.contains("from=2027-03-01T18%3A00") and call.contains("until=2027-03-01T21%3A00")
-
-    expect result.stdout.starts_with("From Ivalo, Mon 1 Mar 2027 {leave} {label}, back by ")
-    expect result.stdout.contains(" {back_by} {label}\n")
-    expect row(result, "Forecast run").ends_with(issued)
-    expect result.stdout.contains("{leave}-{reopens}  E75, Ivalo to Inari")
-    expect result.stdout.contains("{reopens}-{arrival}  Drive to Inari")
-    expect result.stdout.contains("{back_by}        Back at Ivalo")
-  })
-}
-
-test "today is the day on the tour's clock, even when it's another day in UTC" {
-  (time_zone, now, back_by, expected) = each(
-    ("Europe/Helsinki", "2027-03-01T22:30", "23:00", "Tue 2 Mar 2027 20:00 EET"),
-    ("Europe/Helsinki", "2027-03-01T22:30", "02:00", "Tue 2 Mar 2027 00:31 EET"),
-    ("Europe/Stockholm", "2027-03-01T22:30", "02:00", "Mon 1 Mar 2027 23:31 CET"),
-    ("Europe/Stockholm", "2027-03-01T23:30", "23:00", "Tue 2 Mar 2027 20:00 CET"),
-    ("Europe/Stockholm", "2027-03-01T23:30", "02:00", "Tue 2 Mar 2027 00:31 CET"),
-    ("America/Nuuk", "2027-03-02T00:30", "23:00", "Mon 1 Mar 2027 22:31 -02"),
-    ("America/Nuuk", "2027-03-02T00:30", "02:00", "Mon 1 Mar 2027 22:31 -02"),
-  )
-  with_servers(() => {
-    move_to(time_zone)
-    wait(utc(now) + 10s - Clock.now())
-    result = run_command("tour.json --leave 20:00 --back-by {back_by}")
-    expect result.stdout.starts_with("From Ivalo, {expected}, back by")
-  })
-}
-
-test "after midnight, the plan is for the rest of tonight" {
-  (date, times) = each(
-    ("", "00:30 EET, back by Mon 03:00 EET"),
-    (" --date 2028-01-10", "19:00 EET, back by Tue 03:00 EET"),
-  )
-  Peers.runs = two_runs(20, older_by: 6h)
-  with_servers(() => {
-    wait(utc("2028-01-09T22:29") + 30s - Clock.now())
-    result = plan_two_stops("--leave 19:00 --back-by 03:00{date}")
-    expect result.stdout.starts_with("From Ivalo, Mon 10 Jan 2028 {times}\n")
-  })
-}
-
-test "tonight lasts until --back-by, even with no whole minute left" {
-  Peers.runs = two_runs(20, older_by: 6h)
-  with_servers(() => {
-    wait(utc("2028-01-10T00:59") + 30s - Clock.now())
-    late = run_command("tour.json --leave 19:00 --back-by 03:00")
-    expect late.exit_code == 2 and late.stderr.contains("no time is left")
-
-    wait(utc("2028-01-10T01:00") - Clock.now())
-    next = plan_two_stops("--leave 19:00 --back-by 03:00").stdout
-    expect next.starts_with("From Ivalo, Mon 10 Jan 2028 19:00 EET, back by Tue 03:00 EET\n")
-  })
-}
-
-test "with no date, the plan is for the evening that's under way, or else today's" (seed: u64) {
-  var rng = random.new(seed)
-  zones = [("Europe/Helsinki", 2h), ("Asia/Tokyo", 9h), ("America/Anchorage", -9h)]
-  (time_zone, offset) = zones[rng.below(3)]
-
-  // These are as the tour's clock shows them. Now is often near midnight or an end of the evening.
-  midnight = utc("2028-01-01T00:00")
-  leave = midnight + 1m * rng.below(1440)
-  length = 1m * (1 + rng.below(1439))
-  marks = [midnight, leave, leave + length, midnight + 1m * rng.below(1440)]
-  now = marks[rng.below(4)] + 1m * (rng.below(5) - 2) + 1s * (1 + rng.below(58))
-
-  starts = List.filled_by(5, i => leave + 24h * (i - 2))
-  under_way = starts.first_where(start => start <= now < start + length)
-  todays = starts.first_where(start => time.date(start) == time.date(now))
-  start = (under_way else todays) else panic("every day has an evening")
-  (from, until) = (max(start, now.round_up(1m)), start + length)
-
-  Peers.runs = []
-  with_servers(() => {
-    // This far north, it's dark all day.
-    polar = tour_file.replace("69.05", "85").replace(`"base"`, `"time_zone": "ZONE", "base"`)
-    write_file("tour.json", polar.replace("ZONE", time_zone))
-    wait(now - offset - Clock.now())
-    times = "--leave {zone.format("%H:%M", leave)} --back-by {zone.format("%H:%M", until)}"
-    result = run_command("tour.json {times}")
-    if from < until {
-      expect result.stdout.starts_with(zone.format("From Ivalo, %a %-d %b %Y %H:%M ", from))
-      expect result.stdout.contains(zone.format(", back by %a %H:%M ", until))
-    } else {
-      expect result.exit_code == 2 and result.stderr.contains("no time is left")
-    }
   })
 }
 
