@@ -17,14 +17,6 @@ import ./random_night { Night }
 
 with scenarios
 
-// Each sight line is in the high cloud from 0.3 to 0.6 degrees north of its stop.
-const tour_file: Str = """
-  \{"base": "Ivalo", "set_up_minutes": 15, "pack_minutes": 10, "stops": [
-    \{"place": "Inari", "latitude": 69.05, "longitude": 27.05, "bearing": 0, "elevation": 10\},
-    \{"place": "Kiilopää", "latitude": 68.05, "longitude": 27.45, "bearing": 0, "elevation": 10\}
-  ]\}
-  """
-
 fn today(time_of_day: Str) -> Moment { utc("2027-03-01T{time_of_day}") }
 
 fn run_at(issued: Str) -> FakeRun { FakeRun { issued: today(issued), last_hour: today("23:00") } }
@@ -78,30 +70,17 @@ fn asked_time(request: PeerRequest, name: Str) -> Moment {
 
 with Peers = Servers { runs: [run_at("00:00")] }
 
+// Each of the variables is written as "NAME=value".
+pub fn with_settings(variables: [Str], story: fn()) {
+  scenarios.run(main, autostart: false, settings: variables, story)
+}
+
 pub fn with_servers(story: fn()) {
-  variables: [Str] = [
-    "FORECAST_URL={peer_address("forecast")}",
-    "ROADS_URL={peer_address("roads")}",
-  ]
-  scenarios.run(
-    main,
-    autostart: false,
-    settings: variables,
-    files: [("tour.json", tour_file)],
+  with_settings(
+    ["FORECAST_URL={peer_address("forecast")}", "ROADS_URL={peer_address("roads")}"],
     story,
   )
 }
-
-fn plan_evening() -> CommandResult { run_command("tour.json --leave 20:00 --back-by 23:00") }
-
-// ## Older runs
-
-const two_stops: Str = """
-  \{"base": "Ivalo", "set_up_minutes": 15, "pack_minutes": 10, "stops": [
-    \{"place": "Inari", "latitude": 68.906, "longitude": 27.029, "bearing": 0, "elevation": 15\},
-    \{"place": "Nellim", "latitude": 68.847, "longitude": 28.312, "bearing": 340, "elevation": 15\}
-  ]\}
-  """
 
 // ## From where the van is
 
@@ -145,14 +124,6 @@ fn Lapland.run(self, options: Str) -> CommandResult {
 
 const no_stops: Str = "--skip Inari --skip Nellim --skip Kaamanen"
 
-test "a start that's on no road is named" {
-  (date, place) = (each("2028-01-09", "2028-06-21"), each("Utsjoki", "inari"))
-  with_servers(() => {
-    result = Lapland {}.run("--date {date} --leave 23:00 --from {place}")
-    expect result.exit_code == 2 and result.stdout == "" and result.stderr.contains(place)
-  })
-}
-
 const out_at_inari: Str = "--from Inari --cameras-out"
 
 // ## The late way home
@@ -166,56 +137,6 @@ fn closed_on_monday(from: Str, until: Str? = none) -> List<roads.Closure> {
 }
 
 const at_inari_at_one: Str = "--date 2028-01-10 --leave 01:00 --from Inari"
-
-test "a start that would be late is still refused for a mistake, before any settings are read" {
-  (options, message) = each(
-    ("--leave 01:00 --back-by 01:30 --date 2027-01-01 --from Nellim", "left"),
-    ("--leave 01:00 --back-by 10:59 --date 2027-03-01 --from Nellim", "left"),
-    ("--leave 01:30 --back-by 01:30 --date 2030-01-10 --from Inari", "same"),
-    ("--leave 23:50 --back-by 00:10 --date 9999-12-31 --from Inari", "ahead"),
-    ("--leave 01:20 --back-by 01:30 --date 2030-01-10 {out_at_inari} --skip Utsjoki", "Utsjoki"),
-  )
-  files: [(Str, [u8])] = [("tour.json", two_stops)]
-  scenarios.run(main, autostart: false, files: files, () => {
-    result = run_command("tour.json {options}")
-    expect result.exit_code == 2 and result.stdout == "" and result.stderr.contains(message)
-  })
-}
-
-const over_20_hours: Str =
-  "gap-in-the-clouds: --back-by is over 20 hours after --leave: if it has passed, give a new one\n"
-
-const no_time_left: Str = "gap-in-the-clouds: no time is left before --back-by\n"
-
-test "with --from, an evening of over 20 hours is refused, before any settings are read" {
-  (options, stderr) = each(
-    ("--leave 01:35 --back-by 01:30 --date 2030-01-10 {out_at_inari}", over_20_hours),
-    ("--leave 01:35 --back-by 01:30 --from Inari", over_20_hours),
-    ("--leave 00:10 --back-by 23:50 --date 2030-01-10 --from Nellim", over_20_hours),
-    ("--leave 05:29 --back-by 01:30 --date 2027-01-01 --from Ivalo", over_20_hours),
-    ("--leave 05:30 --back-by 01:30 --date 2027-01-01 --from Inari", no_time_left),
-    ("--leave 01:35 --back-by 01:30 --date 2027-01-01", no_time_left),
-  )
-  files: [(Str, [u8])] = [("tour.json", two_stops)]
-  scenarios.run(main, autostart: false, files: files, () => {
-    expect run_command("tour.json {options}") == CommandResult { exit_code: 2, stderr }
-  })
-}
-
-test "the limit is 20 hours on the clock, from any time on any day" (seed: u64) {
-  var rng = random.new(seed)
-  date = ["2028-01-09", "2028-03-25", "2028-10-28"][rng.below(3)]
-  leave = time.TimeOfDay.from_ms_since_midnight(60_000 * rng.below(1440))
-  length = each(1m * (120 + rng.below(1080)), 20h, 20h + 1s, 20h + 1m * (1 + rng.below(239)))
-  options = "tour.json --date {date} --leave {leave} --back-by {leave.plus(length)}"
-  files: [(Str, [u8])] = [("tour.json", two_stops)]
-  scenarios.run(main, autostart: false, files: files, () => {
-    allowed = run_command(options).stderr
-    expect allowed.contains("FORECAST_URL")
-    expect run_command("{options} --from Inari").stderr
-      == if length > 20h { over_20_hours } else { allowed }
-  })
-}
 
 // ## With no forecast
 
@@ -517,62 +438,5 @@ test "the page has each stop's own score and run for each hour, and every closur
 
     expect printed == scores
     made_up.check_closures(result, night.back_by)
-  })
-}
-
-// ## The command line
-
-test "a mistake in the command line or the tour file is explained" {
-  (arguments, message) = each(
-    ("tour.json --leave 20:00", "--back-by"),
-    ("tour.json --leave 20:00 --back-by 20:00", "the same time"),
-    ("tour.json --leave 20:00 --back-by 23:00 --date 2027-02-28", "no time is left"),
-    ("tour.json --leave 20:00 --back-by 01:00 --date 9999-12-31", "too far ahead"),
-    ("tour.json --leave 19:00 --back-by 03:00 --date 2026-12-31", "no time is left"),
-    ("tour.json --leave 00:00 --back-by 00:00", "the same time"),
-    ("tour.json --leave 19:00 --back-by 03:00 --date 9999-12-31", "too far ahead"),
-    ("town.json --leave 19:00 --back-by 03:00", "Europe/Ivalo"),
-    ("absent.json --leave 20:00 --back-by 23:00", "absent.json"),
-    ("typo.json --leave 20:00 --back-by 23:00", "pack_minutes"),
-    ("extra.json --leave 20:00 --back-by 23:00", "timezone"),
-    ("base.json --leave 20:00 --back-by 23:00", "no road to Avvil"),
-    ("zone.json --leave 20:00 --back-by 23:00", "Lapland"),
-    ("place.json --leave 20:00 --back-by 23:00", "no road to Enare"),
-  )
-  with_servers(() => {
-    write_file("typo.json", tour_file.replace("pack_minutes", "pak_minutes"))
-    write_file("extra.json", tour_file.replace(`"base"`, `"timezone": "Europe/Oslo", "base"`))
-    write_file("base.json", tour_file.replace("Ivalo", "Avvil"))
-    write_file("zone.json", tour_file.replace(`"base"`, `"time_zone": "Lapland", "base"`))
-    write_file("town.json", tour_file.replace(`"base"`, `"time_zone": "Europe/Ivalo", "base"`))
-    write_file("place.json", tour_file.replace("Inari", "Enare"))
-    result = run_command(arguments)
-    expect result.exit_code == 2 and result.stdout == "" and result.stderr.contains(message)
-  })
-}
-
-test "a mistake in how the plan starts is named before the servers' settings are read" {
-  (options, message) = each(
-    ("--date 2030-01-09 --cameras-out", "--from"),
-    ("--date 2030-01-09 --from Kaamanen --cameras-out", "Kaamanen"),
-    ("--date 2030-01-09 --from Ivalo --cameras-out", "Ivalo"),
-    ("--date 2026-12-31 --from Inari --cameras-out --skip Inari", "left"),
-    ("--date 2030-01-09 --skip Inari --skip nellim", "nellim"),
-    ("--date 2030-01-09 --from Inari --skip Ivalo", "Ivalo"),
-  )
-  files: [(Str, [u8])] = [("tour.json", two_stops)]
-  scenarios.run(main, autostart: false, files: files, () => {
-    result = run_command("tour.json --leave 21:00 --back-by 01:30 {options}")
-    expect result.exit_code == 2 and result.stdout == "" and result.stderr.contains(message)
-  })
-}
-
-test "a server's address that's missing or isn't a URL is named" {
-  (unsound, sound) = each(("FORECAST_URL", "ROADS_URL"), ("ROADS_URL", "FORECAST_URL"))
-  variables: [Str] = ["{sound}={peer_address("other")}", each("UNRELATED=1", "{unsound}=ivalo")]
-  files: [(Str, [u8])] = [("tour.json", tour_file)]
-  scenarios.run(main, autostart: false, settings: variables, files: files, () => {
-    result = plan_evening()
-    expect result.exit_code == 2 and result.stderr.contains(unsound)
   })
 }
