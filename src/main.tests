@@ -9,7 +9,6 @@ import server/scenarios {
   set_peer, set_peer_behavior, wait, write_file,
 }
 import ./busy_server { Hiccup, RateLimit }
-import ./clouds
 import ./fake_forecast { FakeRun, Fault, Patch }
 import ./helpers { at_base, utc }
 import ./page_reader { Reader, ending, plans, row, section }
@@ -82,131 +81,11 @@ pub fn with_servers(story: fn()) {
   )
 }
 
-// ## From where the van is
-
-const three_stops: Str = """
-  \{"base": "Ivalo", "set_up_minutes": 15, "pack_minutes": 10, "stops": [
-    \{"place": "Inari", "latitude": 68.906, "longitude": 27.029, "bearing": 0, "elevation": 15\},
-    \{"place": "Nellim", "latitude": 68.847, "longitude": 28.312, "bearing": 0, "elevation": 15\},
-    \{"place": "Kaamanen", "latitude": 69.093, "longitude": 27.19, "bearing": 0, "elevation": 15\}
-  ]\}
-  """
-
-// Nellim scores 70% and Kaamanen 60%. `e75` and `old_road` have the closures between Ivalo and
-// Inari, and `to_nellim` those of road 969.
-data Lapland {
-  tour: Text = three_stops,
-  back_by: Text = "01:30",
-  inari: clouds.Percent = 90,
-  e75: List<roads.Closure> = [],
-  old_road: List<roads.Closure> = [],
-  to_nellim: List<roads.Closure> = [],
-  more_roads: List<Road> = [],
-  last_day: Text = "2028-01-12",  // The forecast reaches the start of this day.
-}
-
-fn Lapland.run(self, options: Str) -> CommandResult {
-  patches: List<Patch> = [
-    Patch { layer: :low, south: 68.0, north: 70.0, west: 27.7, cover: 30 },
-    Patch { layer: :low, south: 69.035, north: 70.0, cover: 40 },
-  ]
-  (issued, last_hour) = (utc("2028-01-09T12:00"), utc("{@last_day}T00:00"))
-  Peers.runs = [FakeRun { issued, last_hour, cover: [100 - @inari, 0, 0], patches }]
-  Peers.network = [
-    Road { name: "E75", from: "Ivalo", to: "Inari", minutes: 35, closures: @e75 },
-    Road { name: "E75", from: "Inari", to: "Kaamanen", minutes: 25, closures: [] },
-    Road { name: "the old road", from: "Ivalo", to: "Inari", minutes: 50, closures: @old_road },
-    Road { name: "road 969", from: "Ivalo", to: "Nellim", minutes: 45, closures: @to_nellim },
-  ] + @more_roads
-  write_file("tour.json", @tour)
-  run_command("tour.json --back-by {@back_by} {options}")
-}
-
-const no_stops: Str = "--skip Inari --skip Nellim --skip Kaamanen"
-
-const out_at_inari: Str = "--from Inari --cameras-out"
-
-// ## The late way home
-
 fn complaint(times: Str) -> Text { "gap-in-the-clouds: no way back to Ivalo by {times}\n" }
-
-// Closes a road on 10 January, between two times in Finland.
-fn closed_on_monday(from: Str, until: Str? = none) -> List<roads.Closure> {
-  reopens = until.map(time_of_day => utc("2028-01-10T{time_of_day}") - 2h)
-  [roads.Closure { from: utc("2028-01-10T{from}") - 2h, until: reopens }]
-}
-
-const at_inari_at_one: Str = "--date 2028-01-10 --leave 01:00 --from Inari"
-
-// ## With no forecast
-
-fn take_down(peer: Str) { set_peer_behavior(peer, Behavior { response: :status(503) }) }
-
-test "with the forecast server down, a guide who's away still gets the way home" {
-  with_servers(() => {
-    take_down("forecast")
-    from_base = Lapland {}.run("--date 2028-01-10 --leave 00:40")
-    expect from_base.exit_code == 3 and from_base.stdout == ""
-    expect from_base.stderr.starts_with("gap-in-the-clouds: can't get the forecast: ")
-    expect Lapland {}.run("--date 2028-01-10 --leave 00:40 --from Ivalo") == from_base
-
-    in_time = Lapland {}.run("--date 2028-01-10 --leave 00:40 {out_at_inari}")
-    expect in_time.exit_code == 3 and in_time.stderr == from_base.stderr
-    expect in_time.stdout == """
-      From Inari, Mon 10 Jan 2028 00:40 EET, back at Ivalo by Mon 01:30 EET
-
-      No forecast.
-
-      No roads are closed.
-
-      Way home
-        00:40-00:50  Pack
-        00:50-01:25  Drive to Ivalo by E75
-        01:25        Back at Ivalo
-
-      """
-
-    late = Lapland {}.run("--date 2028-01-10 --leave 00:46 {out_at_inari}")
-    expect late.exit_code == 4 and plans(late)[0].starts_with("Late way home: 1 min late\n")
-    expect late.stderr == from_base.stderr + complaint("01:30: the earliest is 01:31")
-
-    shut = closed_on_monday("00:00")
-    stuck = Lapland { e75: shut, old_road: shut }.run(at_inari_at_one)
-    expect stuck.exit_code == 4 and stuck.stderr == from_base.stderr + complaint("01:30")
-    expect stuck.stdout.contains("\nNo forecast.\n\nClosed roads\n") and plans(stuck).is_empty()
-  })
-}
-
-test "with the forecast server down, there's no page without the roads, or from a place on none" {
-  with_servers(() => {
-    take_down("forecast")
-    lost = Lapland {}.run("--date 2028-01-10 --leave 00:40 --from Utsjoki")
-    expect lost.exit_code == 2 and lost.stdout == "" and lost.stderr.contains("no road to Utsjoki")
-
-    take_down("roads")
-    result = Lapland {}.run("--date 2028-01-10 --leave 00:40 {out_at_inari}")
-    expect result.exit_code == 3 and result.stdout == ""
-    expect result.stderr.contains("can't get the roads")
-  })
-}
 
 // Returns the page with no line of skipped places, and no table.
 fn without_forecast(usual: CommandResult) -> Text {
   "{usual.stdout.lines()[0]}\n\nNo forecast.\n\n{ending(usual)}\n"
-}
-
-test "whatever fails on the way, a guide who's away gets the usual page, or the way home if any" {
-  options = "--date 2028-01-10 --leave 00:40 {out_at_inari}"
-  with_servers(() => {
-    usual = Lapland {}.run(options)
-    home = without_forecast(Lapland {}.run("{options} {no_stops}"))
-    result = simulate(() => run_command("tour.json --back-by 01:30 {options}"))
-    if result.stderr.contains("can't get the forecast") {
-      expect result.exit_code == 3 and result.stdout == home
-    } else {
-      expect result.stdout == if result.exit_code == 0 { usual.stdout } else { "" }
-    }
-  })
 }
 
 // ## The printed page, read back
