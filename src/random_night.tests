@@ -1,5 +1,7 @@
 // Makes up a tour, its roads and its weather, and says what the program should make of them.
 import random
+import zone
+import server/scenarios { CommandResult }
 import ./clouds { Percent, View }
 import ./evening { Evening }
 import ./fake_forecast { FakeRun, Patch }
@@ -7,6 +9,7 @@ import ./helpers { utc }
 import ./outlook { Hour, Outlook }
 import ./roads { Closure, Road }
 import ./route { Conditions, Start }
+import ./scenes/scene { Scene }
 import ./sun
 import ./tour { Stop, Tour }
 
@@ -86,6 +89,21 @@ pub fn Night.any_start(self, edit rng: random.Rng) -> Start {
   skipped = List.filled_by(rng.below(3), _ => trip.stops[rng.below(trip.stops.size)].place)
   Start { at: night.leave, place, cameras_out, skipped }
 }
+
+// Runs the command for the evening, from the base unless there's a start.
+pub fn Night.plan(self, from: Start? = none) -> CommandResult {
+  Conditions { trip, night, network, .. } = @conditions
+  var options = "--leave {@clock(night.leave)} --back-by {@clock(night.back_by)}"
+  if from is some(start) {
+    options.add(" --date 2027-03-01 --from {start.place}")
+    if start.cameras_out { options.add(" --cameras-out") }
+    for place in start.skipped { options.add(" --skip {place}") }
+  }
+
+  Scene { tour: trip, roads: network, runs: @runs }.run(options)
+}
+
+pub fn Night.clock(self, at: Moment) -> Text { zone.format("%H:%M", at + @offset) }
 
 // Half of the time, it's the angle itself.
 fn near(edit rng: random.Rng, angle: F64, spread: F64) -> F64 {

@@ -1,8 +1,12 @@
 // The way home needs no clouds, so only the road server can keep the page from a guide who's away.
+import random
 import server/scenarios { Behavior, CommandResult, Peers, run_command, set_peer_behavior }
+import ../fake_forecast { Fault }
 import ../main { with_servers }
 import ../page_reader { ending, plans }
+import ../random_night
 import ../roads { Closure }
+import ../route { Conditions, Start }
 import ./scene { Servers, e75, january, monday, no_stops, no_way_back, old_road, out_at_inari }
 
 with scenarios
@@ -85,5 +89,30 @@ test "whatever fails on the way, a guide who's away gets the usual page, or the 
     } else {
       expect result.stdout == if result.exit_code == 0 { usual.stdout } else { "" }
     }
+  })
+}
+
+test "however the forecast fails, the page ends as it does when no photography fits" (seed: u64) {
+  var rng = random.new(seed)
+  var made_up = random_night.new(edit rng, is_brief: rng.below(2) == 0)
+  Conditions { trip, skies, .. } = made_up.conditions
+  (hours, faults) = (skies.hours.keys(), Fault.of_each_kind())
+  hour = rng.choice(hours) else return
+  start = Start { ..made_up.any_start(edit rng), skipped: [] }
+  no_photography = Start { ..start, skipped: trip.stops.map(stop => stop.place) }
+  with_servers(() => {
+    usual = made_up.plan(no_photography)
+    fault = faults[rng.below(faults.size)]
+    made_up.runs[1].faults[(hour, :low)] = fault
+    result = made_up.plan(start)
+
+    // The HTTP client logs a line of its own when a call gets no reply.
+    has_no_reply = fault is :too_slow | :status(0)
+    messages =
+      result.stderr.lines().filter(line => not (has_no_reply and line.starts_with("client: ")))
+    expect messages[0].starts_with("gap-in-the-clouds: can't get the forecast: ")
+    expect messages[1..] == if usual.exit_code == 4 { usual.stderr.lines() } else { [] }
+    expect result.exit_code == if usual.exit_code == 4 { 4 } else { 3 }
+    expect result.stdout == if start.place == "Ivalo" { "" } else { without_forecast(usual) }
   })
 }
