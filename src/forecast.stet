@@ -28,9 +28,9 @@ data Run { issued: Moment, last_hour: Moment }
 data RunList { runs: List<Run> }
 RunList is Json
 
-// Returns what each stop will see in each of the hours.
+// Returns what each stop will see in each of the dark hours.
 pub fn Server.outlook(self, stops: [Stop], hours: [Moment]) -> Outlook {
-  if hours.is_empty() { return Outlook { hours: Map() } }
+  if hours.is_empty() { return :never_dark }
   lines = stops.map(stop => stop.sight_line())
   area = sight.area_around(lines)
   newest_first = @api.get_json<RunList>("/runs").runs.sorted_by(run => run.issued).reversed()
@@ -38,7 +38,7 @@ pub fn Server.outlook(self, stops: [Stop], hours: [Moment]) -> Outlook {
     (hour, @best_forecast(newest_first, hour, area, lines))
   })
 
-  Outlook { hours: Map.of_pairs(found) }
+  :hourly(Map.of_pairs(found))
 }
 
 // The hour's leading run is the newest that scores a stop. Of that and the runs shortly before it,

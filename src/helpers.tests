@@ -36,7 +36,15 @@ pub fn outlook_of(first: Str, chances: [List<Percent?>]) -> Outlook {
     hours[tonight(first) + 1h * i] = Hour { run: tonight("06:00"), views }
   }
 
-  Outlook { hours }
+  outlook_with(hours)
+}
+
+pub fn outlook_with(take hours: Map<Moment, Hour?>) -> Outlook {
+  if hours.is_empty() { :never_dark } else { :hourly(hours) }
+}
+
+pub fn hours_of(skies: Outlook) -> Map<Moment, Hour?> {
+  if skies is :hourly(hours) { hours } else { Map() }
 }
 
 pub fn road(from: Str, to: Str, minutes: Int, closures: [Closure] = []) -> Road {

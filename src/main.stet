@@ -52,16 +52,18 @@ data Failure { problem: Problem, message: LogLine, earlier: LogLine? = none }
 
 fn failure(problem: Problem, take message: LogLine) -> Failure { Failure { problem, message } }
 
-fn no_route(is_ever_dark: Bool) -> Failure {
-  if not is_ever_dark {
-    return failure(:no_route, "no route: it isn't dark at any stop that evening")
+// Says why there's no route under this sky.
+fn no_route(skies: Outlook) -> Failure {
+  match skies {
+    :hourly(_) => failure(:no_route, "no route: no stop in reach is dark and clear for long enough")
+    :never_dark => failure(:no_route, "no route: it isn't dark at any stop that evening")
+    :no_forecast(reason) => failure(:no_answer, reason)
   }
-
-  failure(:no_route, "no route: no stop in reach is dark and clear for long enough")
 }
 
 fn no_way_back(message: Str, skies: Outlook) -> Failure {
-  Failure { problem: :no_way_back, message: system.unquoted_line(message), earlier: skies.failure }
+  earlier: LogLine? = if skies is :no_forecast(reason) { reason } else { none }
+  Failure { problem: :no_way_back, message: system.unquoted_line(message), earlier }
 }
 
 fn requested_evening(options: Options, local: Zone) -> Evening {
@@ -165,13 +167,13 @@ fn run(options: Options) {
     })
       and ((any forecast.Server.outlook(_, stops, _) returned skies {
         identical(conditions.skies, skies) and identical(stops, conditions.trip.stops[..])
-      }) or (forecast.Server.outlook failed _ and conditions.skies.failure is not none))
+      }) or (forecast.Server.outlook failed _ and conditions.skies is :no_forecast(_)))
   }
 
   // Only a guide who's away gets a page with no forecast.
   claim before print_plan(conditions, start, _) {
     if forecast.Server.outlook failed _ {
-      conditions.skies.failure is not none and start.place != conditions.trip.base
+      conditions.skies is :no_forecast(_) and start.place != conditions.trip.base
     }
   }
 
@@ -193,7 +195,7 @@ fn run(options: Options) {
 
   hours = outlook.dark_hours(trip.stops, night)
   place = options.from else trip.base
-  if hours.is_empty() and place == trip.base { fail no_route(is_ever_dark: false) }
+  if hours.is_empty() and place == trip.base { fail no_route(:never_dark) }
 
   // The road server may leave out any closure that begins after the time it's asked about.
   on_the_road = if place == trip.base { night } else { night.with_overtime() }
@@ -201,7 +203,7 @@ fn run(options: Options) {
     () => weather.outlook(trip.stops, hours) catch e {
       message: LogLine = "can't get the forecast: {e}"
       if place == trip.base { fail failure(:no_answer, message) }
-      Outlook { hours: Map(), failure: message }
+      Outlook.no_forecast(message)
     },
     () => traffic.roads(on_the_road) catch e {
       fail failure(:no_answer, "can't get the roads: {e}")
@@ -218,10 +220,10 @@ fn run(options: Options) {
 fn print_plan(conditions: Conditions, start: Start, local: Zone) {
   spec words = report.Report { conditions, local }
   spec top = words.overview(start)
-  spec shortfall = if conditions.skies.failure is none {
-    Problem.no_route
-  } else {
+  spec shortfall = if conditions.skies is :no_forecast(_) {
     Problem.no_answer
+  } else {
+    Problem.no_route
   }
 
   // The route is the planner's, and the fallback is its own route and not the first one again.
@@ -267,8 +269,7 @@ fn print_plan(conditions: Conditions, start: Start, local: Zone) {
       fail no_way_back(page.no_way_back(), conditions.skies)
     }
 
-    if conditions.skies.failure is some(message) { fail failure(:no_answer, message) }
-    fail no_route(is_ever_dark: not conditions.skies.hours.is_empty())
+    fail no_route(conditions.skies)
   }
 
   Console.print(page.overview(start))

@@ -19,13 +19,17 @@ pub fn Hour.unknown_views(self) -> Size { @views.count(view => view is none) }
 
 pub fn Hour.has_a_score(self) -> Bool { @views.any(view => view is not none) }
 
-// Each dark hour is listed by its start, in order. It's none if no run has all three layers. If
-// there's no forecast, `failure` says why.
-pub data Outlook { hours: Map<Moment, Hour?>, failure: LogLine? = none }
-  where failure is none or hours.is_empty()
+// Each dark hour is listed by its start, in order. It's none if no run has all three layers.
+pub type Hours = Map<Moment, Hour?> where not it.is_empty()
+
+pub type Outlook =
+  | hourly(Hours)
+  | never_dark  // The forecast wasn't needed.
+  | no_forecast(reason: LogLine)
 
 pub fn Outlook.view(self, stop: Size, at: Moment) -> View? {
-  hour = try try @hours.get(at.round_down(1h))
+  :hourly(hours) = self else return none
+  hour = try try hours.get(at.round_down(1h))
   hour.views[stop]
 }
 

@@ -162,10 +162,11 @@ fn Reader.visit(self, place: Str, line: [Text]) -> (Visit, Int) {
 }
 
 pub fn Reader.gain(self, visit: Visit) -> Int {
+  :hourly(hours) = @conditions.skies else panic("there's no forecast")
   var total = 0
   for minute in 0..visit.photo_minutes {
     start = (visit.photo_start + 1m * minute).round_down(1h)
-    hour = @conditions.skies.hours[start] else panic("no run has this hour")
+    hour = hours[start] else panic("no run has this hour")
     total += (hour.views[visit.stop] else panic("a cell is missing")).clear()
   }
 

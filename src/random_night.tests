@@ -5,8 +5,8 @@ import server/scenarios { CommandResult }
 import ./clouds { Percent, View }
 import ./evening { Evening }
 import ./fake_forecast { FakeRun, Patch }
-import ./helpers { utc }
-import ./outlook { Hour, Outlook }
+import ./helpers { outlook_with, utc }
+import ./outlook { Hour }
 import ./roads { Closure, Road }
 import ./route { Conditions, Start }
 import ./scenes/scene { Scene }
@@ -78,7 +78,11 @@ pub fn new(edit rng: random.Rng, is_brief: Bool = false) -> Night {
     }
   }
 
-  Night { conditions: Conditions { trip, night, network, skies: Outlook { hours } }, runs, offset }
+  Night {
+    conditions: Conditions { trip, night, network, skies: outlook_with(hours) },
+    runs,
+    offset,
+  }
 }
 
 // Puts the van anywhere at the evening's start, and skips some of the stops.

@@ -3,6 +3,7 @@ import printf
 import unicode
 import zone { Zone }
 import ./clouds { View }
+import ./outlook { Hours }
 import ./route { Conditions, Route, Start }
 import ./timetable { Entry }
 import ./tour { Stop }
@@ -22,10 +23,13 @@ pub fn Report.late_overview(self, start: Start, late: Route?) -> Text {
 }
 
 fn Report.heading_and_sky(self, start: Start) -> Text {
-  var text = @heading(start) + @skipping(start) + "\n\n"
-  if @conditions.skies.failure is not none { text.add("No forecast.\n\n") }
-  if not @conditions.skies.hours.is_empty() { text.add(@sky_table() + "\n\n") }
-  text
+  sky = match @conditions.skies {
+    :hourly(hours) => @sky_table(hours) + "\n\n"
+    :never_dark => ""
+    :no_forecast(_) => "No forecast.\n\n"
+  }
+
+  @heading(start) + @skipping(start) + "\n\n" + sky
 }
 
 fn Report.heading(self, start: Start) -> Text {
@@ -47,15 +51,15 @@ fn Report.skipping(self, start: Start) -> Text {
 }
 
 // Has a row for each stop and a column for each dark hour.
-fn Report.sky_table(self) -> Text {
+fn Report.sky_table(self, forecast: Hours) -> Text {
   Conditions { trip, skies, .. } = @conditions
-  hours = skies.hours.keys()
+  hours = forecast.keys()
   var rows: List<List<Text>> = [[Text()] + hours.map(hour => @time(hour))]
   for i, stop in trip.stops {
     rows.push(["{stop.place} ({direction(stop)})"] + hours.map(hour => score(skies.view(i, hour))))
   }
 
-  runs = skies.hours.values().map(hour => hour.map(known => @issued(known.run)) else "none")
+  runs = forecast.values().map(hour => hour.map(known => @issued(known.run)) else "none")
   rows.push(["Forecast run"] + runs)
   section("Chance of a clear sight line (L, M, H: the thickest layer; ?: cells missing)", rows)
 }

@@ -192,7 +192,7 @@ pub fn checked(start: Start, steps: [Step], conditions: Conditions) -> Route? {
   }
 
   // **No photography without a forecast.**
-  claim if result is not none and conditions.skies.failure is not none {
+  claim if result is not none and conditions.skies is not :hourly(_) {
     every step in steps { step.activity is :drive(_) | :pack }
   }
 

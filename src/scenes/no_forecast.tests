@@ -2,6 +2,7 @@
 import random
 import server/scenarios { Behavior, CommandResult, Peers, run_command, set_peer_behavior }
 import ../fake_forecast { Fault }
+import ../helpers { hours_of }
 import ../main { with_servers }
 import ../page_reader { ending, plans }
 import ../random_night
@@ -96,7 +97,7 @@ test "however the forecast fails, the page ends as it does when no photography f
   var rng = random.new(seed)
   var made_up = random_night.new(edit rng, is_brief: rng.below(2) == 0)
   Conditions { trip, skies, .. } = made_up.conditions
-  (hours, faults) = (skies.hours.keys(), Fault.of_each_kind())
+  (hours, faults) = (hours_of(skies).keys(), Fault.of_each_kind())
   hour = rng.choice(hours) else return
   start = Start { ..made_up.any_start(edit rng), skipped: [] }
   no_photography = Start { ..start, skipped: trip.stops.map(stop => stop.place) }

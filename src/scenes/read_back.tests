@@ -1,7 +1,7 @@
 // On made-up nights, the printed page is read back, and has to give exactly the checked plans.
 import random
 import server/scenarios { CommandResult, Peers }
-import ../helpers { at_base }
+import ../helpers { at_base, hours_of }
 import ../main { with_servers }
 import ../page_reader { Reader, plans, section }
 import ../planner
@@ -61,8 +61,8 @@ test "the page has each stop's own score and run for each hour, and every closur
   var rng = random.new(seed)
   made_up = random_night.new(edit rng)
   Conditions { trip, night, skies, .. } = made_up.conditions
-  hours = skies.hours.values()
-  var scores: List<List<Text>> = [skies.hours.keys().map(hour => made_up.clock(hour))]
+  hours = hours_of(skies).values()
+  var scores: List<List<Text>> = [hours_of(skies).keys().map(hour => made_up.clock(hour))]
   for i, stop in trip.stops {
     scores.push(
       [stop.place] + hours.map(hour => match hour {
@@ -102,7 +102,7 @@ fn Night.check_plans(self, start: Start, result: CommandResult) {
   reader = Reader { conditions: @conditions, offset: @offset }
   best = planner.best_plan(@conditions, start) else {
     if start.place != "Ivalo" { return @check_late_way_home(start, result) }
-    is_dark = not @conditions.skies.hours.is_empty()
+    is_dark = @conditions.skies is not :never_dark
     expect result.exit_code == 1
     expect if is_dark { plans(result).is_empty() } else { result.stdout == "" }
     return
