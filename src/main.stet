@@ -67,30 +67,9 @@ fn no_way_back(message: Str, skies: Outlook) -> Failure {
 }
 
 fn requested_evening(options: Options, local: Zone) -> Evening {
-  if options.leave == options.back_by {
-    fail failure(:bad_input, "--leave and --back-by are the same time")
-  }
-
-  // A --back-by that has just passed would otherwise be taken for tomorrow's.
-  if options.from is not none
-      and evening.length_on_the_clock(options.leave, options.back_by) > 20h {
-    fail failure(
-      :bad_input,
-      "--back-by is over 20 hours after --leave: if it has passed, give a new one",
-    )
-  }
-
-  now = Clock.now()
-  date = options.date else evening.day_of_leaving(now, options.leave, options.back_by, local)
-
-  // A guide who's out after --back-by mustn't be given the next evening's plan.
-  is_out_now = options.from is not none and options.date is none
-  if is_out_now and now < evening.start(date, options.leave, local) {
-    fail failure(:bad_input, "--leave is still to come: give --date to plan ahead with --from")
-  }
-
-  evening.on(date, options.leave, options.back_by, local)
-    else fail failure(:bad_input, "--date is too far ahead")
+  Options { leave, back_by, date, from, .. } = options
+  request = evening.Request { leave, back_by, date, is_out: from is not none }
+  request.resolve(Clock.now(), local) catch e { fail failure(:bad_input, e.message) }
 }
 
 fn still_to_come(night: Evening) -> Evening {
