@@ -66,6 +66,13 @@ fn no_way_back(message: Str, skies: Outlook) -> Failure {
   Failure { problem: :no_way_back, message: system.unquoted_line(message), earlier }
 }
 
+fn read_tour(file: cli.File) -> (Tour, Zone) {
+  trip = settings.json_file<Tour>(file.path()) catch e { fail failure(:bad_input, "{e}") }
+  local = tzdata.load(trip.time_zone)
+    else fail failure(:bad_input, "no time zone is named {trip.time_zone}")
+  (trip, local)
+}
+
 fn requested_evening(options: Options, local: Zone) -> Evening {
   Options { leave, back_by, date, from, .. } = options
   request = evening.Request { leave, back_by, date, is_out: from is not none }
@@ -98,6 +105,41 @@ fn check_places(from: Text, trip: Tour, network: [Road]) {
       fail failure(:bad_input, "the road server has no road to {place}")
     }
   }
+}
+
+data Servers { weather: forecast.Server, traffic: roads.Server }
+
+fn Servers.from_settings() -> Servers {
+  weather = forecast.from_settings() catch e { fail failure(:bad_input, "{e}") }
+  traffic = roads.from_settings() catch e { fail failure(:bad_input, "{e}") }
+  Servers { weather, traffic }
+}
+
+// At the base, there's nothing to plan without both the dark and a forecast.
+fn Servers.ask_at_base(self, trip: Tour, night: Evening) -> (Outlook, List<Road>) {
+  hours = outlook.dark_hours(trip.stops, night)
+  if hours.is_empty() { fail no_route(:never_dark) }
+  tasks.all(() => @skies(trip, hours), () => @network(night))
+}
+
+// The way home needs no forecast. It may be late, and the road server may leave out any closure
+// that begins after the time it's asked about.
+fn Servers.ask_when_away(self, trip: Tour, night: Evening) -> (Outlook, List<Road>) {
+  hours = outlook.dark_hours(trip.stops, night)
+  tasks.all(
+    () => @skies(trip, hours) catch e { Outlook.no_forecast(e.message) },
+    () => @network(night.with_overtime()),
+  )
+}
+
+fn Servers.skies(self, trip: Tour, hours: [Moment]) -> Outlook {
+  @weather.outlook(trip.stops, hours) catch e {
+    fail failure(:no_answer, "can't get the forecast: {e}")
+  }
+}
+
+fn Servers.network(self, period: Evening) -> List<Road> {
+  @traffic.roads(period) catch e { fail failure(:no_answer, "can't get the roads: {e}") }
 }
 
 spec fn Options.has_just_passed_back_by(self) -> Bool {
@@ -164,36 +206,28 @@ fn run(options: Options) {
     }
   }
 
-  trip = settings.json_file<Tour>(options.file.path()) catch e { fail failure(:bad_input, "{e}") }
-  local = tzdata.load(trip.time_zone)
-    else fail failure(:bad_input, "no time zone is named {trip.time_zone}")
+  (trip, local) = read_tour(options.file)
   check_options(options, trip)
   night = still_to_come(requested_evening(options, local))
-  weather = forecast.from_settings() catch e { fail failure(:bad_input, "{e}") }
-  traffic = roads.from_settings() catch e { fail failure(:bad_input, "{e}") }
+  servers = Servers.from_settings()
 
-  hours = outlook.dark_hours(trip.stops, night)
   place = options.from else trip.base
-  if hours.is_empty() and place == trip.base { fail no_route(:never_dark) }
+  start = Start { at: night.leave, place, cameras_out: options.cameras_out, skipped: options.skip }
+  (skies, network) = if start.is_away(trip) {
+    servers.ask_when_away(trip, night)
+  } else {
+    servers.ask_at_base(trip, night)
+  }
 
-  // The road server may leave out any closure that begins after the time it's asked about.
-  on_the_road = if place == trip.base { night } else { night.with_overtime() }
-  (skies, network) = tasks.all(
-    () => weather.outlook(trip.stops, hours) catch e {
-      message: LogLine = "can't get the forecast: {e}"
-      if place == trip.base { fail failure(:no_answer, message) }
-      Outlook.no_forecast(message)
-    },
-    () => traffic.roads(on_the_road) catch e {
-      fail failure(:no_answer, "can't get the roads: {e}")
-    },
-  )
-  check_places(place, trip, network)
+  check_places(start.place, trip, network)
 
   // The servers may have been slow, and a route that should have left already can't be followed.
   rest = still_to_come(night)
-  start = Start { at: rest.leave, place, cameras_out: options.cameras_out, skipped: options.skip }
-  print_plan(Conditions { trip, night: rest, network, skies }, start, local)
+  print_plan(
+    Conditions { trip, night: rest, network, skies },
+    Start { ..start, at: rest.leave },
+    local,
+  )
 }
 
 fn print_plan(conditions: Conditions, start: Start, local: Zone) {
