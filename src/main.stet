@@ -259,7 +259,7 @@ fn print_plan(conditions: Conditions, start: Start, local: Zone) {
     } else if planner.late_way_home(conditions, start) is some(late) {
       io.printed() == "{words.late_overview(start, late)}\n\n{words.late_way_home(late)}\n"
         and fails Failure { problem: :no_way_back, message, .. }
-        and message == system.unquoted_line(words.earliest_return(late))
+        and message == system.unquoted_line(words.no_way_back(late))
     } else {
       io.printed() == "{words.late_overview(start, none)}\n"
         and fails Failure { problem: :no_way_back, .. }
@@ -276,10 +276,10 @@ fn print_plan(conditions: Conditions, start: Start, local: Zone) {
     } else if planner.late_way_home(conditions, start) is some(late) {
       Console.print(page.late_overview(start, late))
       Console.print("\n" + page.late_way_home(late))
-      fail no_way_back(page.earliest_return(late), conditions.skies)
+      fail no_way_back(page.no_way_back(late), conditions.skies)
     } else {
       Console.print(page.late_overview(start, none))
-      fail no_way_back(page.no_way_back(), conditions.skies)
+      fail no_way_back(page.no_way_back(none), conditions.skies)
     }
 
     fail no_route(conditions.skies)

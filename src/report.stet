@@ -4,22 +4,31 @@ import unicode
 import zone { Zone }
 import ./clouds { View }
 import ./outlook { Hours }
+import ./period { Period }
 import ./route { Conditions, Route, Start }
 import ./timetable { Entry }
 import ./tour { Stop }
 
-// A part of the page covers the evening, or goes on past the promised minute to `late_until`.
-pub data Report { conditions: read Conditions, local: read Zone, late_until: Moment? = none }
+pub data Report { conditions: read Conditions, local: read Zone }
 
-fn Report.end(self) -> Moment { @late_until else @conditions.night.back_by }
+fn Report.evening(self) -> Period {
+  Period { local: @local, start: @conditions.night.leave, end: @conditions.night.back_by }
+}
+
+// With no way back in time, this goes on for as long as a closure could have delayed the van. That
+// may be over a day, so its times can need a weekday.
+fn Report.overtime(self, late: Route?) -> Period {
+  end = late?.end() else @conditions.night.with_overtime().back_by
+  Period { ..@evening(), end, shows_weekdays: true }
+}
 
 // Says what the plan is based on.
-pub fn Report.overview(self, start: Start) -> Text { @heading_and_sky(start) + @closures() }
+pub fn Report.overview(self, start: Start) -> Text {
+  @heading_and_sky(start) + @closures(@evening())
+}
 
-// With no way back in time, the closed roads go on for as long as one could have delayed the van.
 pub fn Report.late_overview(self, start: Start, late: Route?) -> Text {
-  late_until = late?.end() else @conditions.night.with_overtime().back_by
-  @heading_and_sky(start) + Report { ..self, late_until }.closures()
+  @heading_and_sky(start) + @closures(@overtime(late))
 }
 
 fn Report.heading_and_sky(self, start: Start) -> Text {
@@ -54,7 +63,7 @@ fn Report.skipping(self, start: Start) -> Text {
 fn Report.sky_table(self, forecast: Hours) -> Text {
   Conditions { trip, skies, .. } = @conditions
   hours = forecast.keys()
-  var rows: List<List<Text>> = [[Text()] + hours.map(hour => @time(hour))]
+  var rows: List<List<Text>> = [[Text()] + hours.map(hour => @evening().time(hour))]
   for i, stop in trip.stops {
     rows.push(["{stop.place} ({direction(stop)})"] + hours.map(hour => score(skies.view(i, hour))))
   }
@@ -89,16 +98,15 @@ fn direction(stop: Stop) -> Text {
   "{compass[eighths % 8]}{degrees}, {stop.elevation}° up"
 }
 
-fn Report.closures(self) -> Text {
-  leave = @conditions.night.leave
+fn Report.closures(self, period: Period) -> Text {
   var rows = List<List<Text>>()
   for road in @conditions.network {
     for closure in road.closures {
-      if not closure.overlaps(leave, @end()) { continue }
-      from = max(closure.from, leave)
+      if not closure.overlaps(period.start, period.end) { continue }
+      from = max(closure.from, period.start)
       when = match closure.until {
-        some(until) if until < @end() => @span(from, until.round_up(1m))
-        else => "from {@time(from)}"
+        some(until) if until < period.end => period.span(from, until.round_up(1m))
+        else => "from {period.time(from)}"
       }
 
       rows.push([when, "{road.name}, {road.from} to {road.to}", closure.reason else ""])
@@ -126,7 +134,7 @@ pub fn Report.fallback(self, branch: Start, plan: Route?) -> Text {
   // The rest of the route's own drives would be a way home.
   require plan is not none or not branch.is_away(@conditions.trip)
 
-  title = "Fallback if {branch.place} is clouded over at {@time(branch.at)}"
+  title = "Fallback if {branch.place} is clouded over at {@evening().time(branch.at)}"
   match plan {
     none => section(title, [["None: no other stop in reach is dark and clear for long enough."]])
     some(home) if home.visits().is_empty() => @timed_lines("{title}: go home", home)
@@ -134,41 +142,38 @@ pub fn Report.fallback(self, branch: Start, plan: Route?) -> Text {
   }
 }
 
-pub fn Report.no_way_back(self) -> Text {
-  "no way back to {@conditions.trip.base} by {@time(@conditions.night.back_by)}"
-}
+pub fn Report.no_way_back(self, late: Route?) -> Text {
+  Conditions { trip, night, .. } = @conditions
 
-pub fn Report.earliest_return(self, late: Route) -> Text {
-  // The times carry the zone if the clocks change before the van is back.
-  longer = Report { ..self, late_until: late.end() }
-  (promised, earliest) = (longer.time(@conditions.night.back_by), longer.time(late.end()))
-  "no way back to {@conditions.trip.base} by {promised}: the earliest is {earliest}"
+  // With no return to give, the message's one time is in the evening.
+  period = if late is none { @evening() } else { @overtime(late) }
+  earliest = late.map(home => ": the earliest is {period.time(home.end())}") else ""
+  "no way back to {trip.base} by {period.time(night.back_by)}{earliest}"
 }
 
 pub fn Report.late_way_home(self, late: Route) -> Text {
   proved require late.is_checked_as_late(@conditions)
 
-  longer = Report {
-    conditions: @conditions.until(late.end()),
-    local: @local,
-    late_until: late.end(),
-  }
-
-  longer.timed_lines("Late way home: {late.minutes_late(@conditions)} min late", late)
+  title = "Late way home: {late.minutes_late(@conditions)} min late"
+  @lines(title, timetable.of_late(late, @conditions), @overtime(late))
 }
 
 pub fn Report.timed_lines(self, title: Str, plan: Route) -> Text {
   proved require plan.is_checked(@conditions)
 
-  entries = timetable.of(plan, @conditions)
+  @lines(title, timetable.of(plan, @conditions), @evening())
+}
+
+fn Report.lines(self, title: Str, entries: [Entry], period: Period) -> Text {
   last = entries[entries.size - 1]
-  var rows: List<List<Text>> = entries.map(entry => @row(entry))
-  rows.push([@time(last.end), "Back at {last.to}"])
+  var rows: List<List<Text>> =
+    entries.map(entry => [period.span(entry.start, entry.end), @task(entry)])
+  rows.push([period.time(last.end), "Back at {last.to}"])
   section(title, rows)
 }
 
-fn Report.row(self, entry: Entry) -> List<Text> {
-  words = match entry.task {
+fn Report.task(self, entry: Entry) -> Text {
+  match entry.task {
     :wait => "Wait at {entry.from}"
     :drive(road) => "Drive to {entry.to} by {@conditions.network[road].name}"
     :set_up => "Set up at {entry.from}"
@@ -179,22 +184,6 @@ fn Report.row(self, entry: Entry) -> List<Text> {
     }
     :pack => "Pack"
   }
-
-  [@span(entry.start, entry.end), words]
-}
-
-fn Report.span(self, start: Moment, end: Moment) -> Text { "{@time(start)}-{@time(end)}" }
-
-fn Report.time(self, at: Moment) -> Text {
-  leave = @conditions.night.leave
-  (first, offset) = (@local.offset_at(leave), @local.offset_at(at))
-  on_the_clock = at - leave + 1s * (offset.seconds - first.seconds)
-  weekday = if @late_until is not none and on_the_clock >= 24h { "%a " } else { "" }
-  label = if first != @local.offset_at(@end()) { " %Z" } else { "" }
-
-  // The date is dropped, since a late return may be after the last one that `format` can show.
-  time_of_week = Moment.epoch() + (at - at.round_down(24h * 7))
-  offset.format("{weekday}%H:%M{label}", time_of_week)
 }
 
 // format_table makes the servers' text safe to print.

@@ -64,6 +64,14 @@ pub fn of(plan: Route, conditions: Conditions) -> List<Entry> {
   entries
 }
 
+// A late way home was checked as if its own return were the promised minute, so the claims above
+// hold of it on those terms.
+pub fn of_late(late: Route, conditions: Conditions) -> List<Entry> {
+  proved require late.is_checked_as_late(conditions)
+
+  of(late, conditions.until(late.end()))
+}
+
 fn entries_for(step: Step) -> List<Entry> {
   Step { start, end, from, to, activity } = step
   match activity {
