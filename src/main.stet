@@ -11,11 +11,12 @@ import tasks
 import time
 import tzdata
 import zone { Zone }
+import ./ending { Ending }
 import ./evening { Evening }
 import ./forecast
 import ./outlook { Outlook }
 import ./planner
-import ./report
+import ./report { Report }
 import ./roads { Road }
 import ./route { Conditions, Start }
 import ./tour { Tour }
@@ -47,8 +48,7 @@ table Problem | exit_code: u8 {
   no_way_back | 4
 }
 
-// `earlier` is about another failure, which is reported first.
-data Failure { problem: Problem, message: LogLine, earlier: LogLine? = none }
+data Failure { problem: Problem, message: LogLine }
 
 fn failure(problem: Problem, take message: LogLine) -> Failure { Failure { problem, message } }
 
@@ -61,9 +61,17 @@ fn no_route(skies: Outlook) -> Failure {
   }
 }
 
-fn no_way_back(message: Str, skies: Outlook) -> Failure {
-  earlier: LogLine? = if skies is :no_forecast(reason) { reason } else { none }
-  Failure { problem: :no_way_back, message: system.unquoted_line(message), earlier }
+// Returns what the guide has to be told after the page.
+fn failures_of(chosen: Ending, words: Report) -> List<Failure> {
+  skies = words.conditions.skies
+  match chosen {
+    :route(_, _, _) => []
+    :stay_at_base | :way_home(_) => [no_route(skies)]
+    :no_way_back(late) => {
+      cut_off = failure(:no_way_back, system.unquoted_line(words.no_way_back(late)))
+      if skies is :no_forecast(_) { [no_route(skies), cut_off] } else { [cut_off] }
+    }
+  }
 }
 
 fn read_tour(file: cli.File) -> (Tour, Zone) {
@@ -147,7 +155,8 @@ spec fn Options.has_just_passed_back_by(self) -> Bool {
   0 <= late_ms < 4h.ms() or 0 <= late_ms + 24h.ms() < 4h.ms()
 }
 
-fn run(options: Options) {
+// Fails if there's no page. Otherwise it returns the failures that follow the page.
+fn run(options: Options) -> List<Failure> {
   claim never uses Console except [print_plan]
 
   // The plan is for the guide's own tour, on its clock, and inside the evening that was asked for.
@@ -230,8 +239,8 @@ fn run(options: Options) {
   )
 }
 
-fn print_plan(conditions: Conditions, start: Start, local: Zone) {
-  spec words = report.Report { conditions, local }
+fn print_plan(conditions: Conditions, start: Start, local: Zone) -> List<Failure> {
+  spec words = Report { conditions, local }
   spec top = words.overview(start)
   spec shortfall = if conditions.skies is :no_forecast(_) {
     Problem.no_answer
@@ -240,7 +249,7 @@ fn print_plan(conditions: Conditions, start: Start, local: Zone) {
   }
 
   // The route is the planner's, and the fallback is its own route and not the first one again.
-  claim succeeds == (planner.best_route(conditions, start) is not none)
+  claim result.is_empty() == (planner.best_route(conditions, start) is not none)
   claim if planner.best_route(conditions, start) is some(best) {
     rest = best.branch_at(planner.mainstay(best, conditions))
     fallback = words.fallback(rest, planner.best_plan(conditions, rest))
@@ -251,53 +260,35 @@ fn print_plan(conditions: Conditions, start: Start, local: Zone) {
   // the command says so, and only then gives a late one.
   claim if planner.best_route(conditions, start) is none {
     if start.place == conditions.trip.base {
-      io.printed() == "{top}\n" and fails Failure { problem, .. } and problem == shortfall
+      io.printed() == "{top}\n" and result is [only] and only.problem == shortfall
     } else if planner.way_home(conditions, start) is some(home) {
       io.printed() == "{top}\n\n{words.timed_lines("Way home", home)}\n"
-        and fails Failure { problem, .. }
-        and problem == shortfall
+        and result is [only]
+        and only.problem == shortfall
     } else if planner.late_way_home(conditions, start) is some(late) {
       io.printed() == "{words.late_overview(start, late)}\n\n{words.late_way_home(late)}\n"
-        and fails Failure { problem: :no_way_back, message, .. }
+        and result.last() is some(Failure { problem: :no_way_back, message })
         and message == system.unquoted_line(words.no_way_back(late))
     } else {
       io.printed() == "{words.late_overview(start, none)}\n"
-        and fails Failure { problem: :no_way_back, .. }
+        and result.last() is some(Failure { problem: :no_way_back, .. })
     }
   }
 
-  page = report.Report { conditions, local }
-  best = planner.best_route(conditions, start) else {
-    if not start.is_away(conditions.trip) {
-      Console.print(page.overview(start))
-    } else if planner.way_home(conditions, start) is some(home) {
-      Console.print(page.overview(start))
-      Console.print("\n" + page.timed_lines("Way home", home))
-    } else if planner.late_way_home(conditions, start) is some(late) {
-      Console.print(page.late_overview(start, late))
-      Console.print("\n" + page.late_way_home(late))
-      fail no_way_back(page.no_way_back(late), conditions.skies)
-    } else {
-      Console.print(page.late_overview(start, none))
-      fail no_way_back(page.no_way_back(none), conditions.skies)
-    }
-
-    fail no_route(conditions.skies)
-  }
-
-  Console.print(page.overview(start))
-  Console.print("\n" + page.itinerary("Route", best))
-
-  branch = best.branch_at(planner.mainstay(best, conditions))
-  Console.print("\n" + page.fallback(branch, planner.best_plan(conditions, branch)))
+  chosen = ending.choose(conditions, start)
+  writer = Report { conditions, local }
+  Console.print(writer.page(start, chosen))
+  failures_of(chosen, writer)
 }
 
+// The failures are reported in order, and the last one gives the exit code.
 fn main() -> u8 {
   options = cli.read<Options>("gap-in-the-clouds") catch e { return cli.report(e) }
-  run(options) catch e {
-    if e.earlier is some(message) { Log.line("gap-in-the-clouds: {message}") }
-    return io.report(e.problem.exit_code, "gap-in-the-clouds: {e.message}")
+  failures = run(options) catch e { [e] }
+  var exit_code: u8 = 0
+  for reported in failures {
+    exit_code = io.report(reported.problem.exit_code, "gap-in-the-clouds: {reported.message}")
   }
 
-  0
+  exit_code
 }

@@ -3,6 +3,7 @@ import printf
 import unicode
 import zone { Zone }
 import ./clouds { View }
+import ./ending { Ending }
 import ./outlook { Hours }
 import ./period { Period }
 import ./route { Conditions, Route, Start }
@@ -10,6 +11,20 @@ import ./timetable { Entry }
 import ./tour { Stop }
 
 pub data Report { conditions: read Conditions, local: read Zone }
+
+pub fn Report.page(self, start: Start, chosen: Ending) -> Text {
+  proved require chosen.is_checked(@conditions)
+
+  match chosen {
+    :route(best, branch, fallback) => {
+      "{@overview(start)}\n\n{@itinerary("Route", best)}\n\n{@fallback(branch, fallback)}"
+    }
+    :stay_at_base => @overview(start)
+    :way_home(home) => "{@overview(start)}\n\n{@timed_lines("Way home", home)}"
+    :no_way_back(some(late)) => "{@late_overview(start, late)}\n\n{@late_way_home(late)}"
+    :no_way_back(none) => @late_overview(start, none)
+  }
+}
 
 fn Report.evening(self) -> Period {
   Period { local: @local, start: @conditions.night.leave, end: @conditions.night.back_by }
