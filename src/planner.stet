@@ -19,7 +19,7 @@ pub fn best_route(conditions: Conditions, start: Start) -> Route? {
 
   search = Search.run(conditions, start, :clear_sky)
   if (try search.worth()).clear == 0 { return none }
-  checked(start, search.best_steps(), conditions)
+  route_or_panic(start, search.best_steps(), conditions)
 }
 
 // Returns the way back with the earliest return, or none if there's none in time.
@@ -29,7 +29,7 @@ pub fn way_home(conditions: Conditions, start: Start) -> Route? {
 
   search = Search.run(conditions, start, :early_return)
   if search.worth() is none { return none }
-  checked(start, search.best_steps(), conditions)
+  route_or_panic(start, search.best_steps(), conditions)
 }
 
 // Returns the way back with the earliest return, or none if even that would be too late.
@@ -47,7 +47,7 @@ pub fn late_way_home(conditions: Conditions, start: Start) -> Route? {
     else panic("the planner made a late way home that breaks a rule")
 }
 
-fn checked(start: Start, steps: [Step], conditions: Conditions) -> Route {
+fn route_or_panic(start: Start, steps: [Step], conditions: Conditions) -> Route {
   route.checked(start, steps, conditions) else panic("the planner made a route that breaks a rule")
 }
 
