@@ -11,6 +11,26 @@ pub type Ending =
 pub fn choose(conditions: Conditions, start: Start) -> Ending {
   claim result.is_checked(conditions)
 
+  // The route is the planner's, and the fallback is its own route and not the first one again.
+  claim (result is :route(_, _, _)) == (planner.best_route(conditions, start) is not none)
+  claim if result is :route(best, branch, fallback) {
+    planner.best_route(conditions, start) == best
+      and branch == best.branch_at(planner.mainstay(best, conditions))
+      and fallback == planner.best_plan(conditions, branch)
+  }
+
+  // With no route, a guide who's away is given the planner's way home, and a late one only if
+  // there's none in time.
+  claim if planner.best_route(conditions, start) is none {
+    if start.place == conditions.trip.base {
+      result is :stay_at_base
+    } else if planner.way_home(conditions, start) is some(home) {
+      result is :way_home(given) and given == home
+    } else {
+      result is :no_way_back(late) and late == planner.late_way_home(conditions, start)
+    }
+  }
+
   if planner.best_route(conditions, start) is some(best) {
     branch = best.branch_at(planner.mainstay(best, conditions))
     return :route(best, branch, planner.best_plan(conditions, branch))

@@ -63,12 +63,28 @@ fn no_route(skies: Outlook) -> Failure {
 
 // Returns what the guide has to be told after the page.
 fn failures_of(chosen: Ending, words: Report) -> List<Failure> {
+  spec shortfall = if words.conditions.skies is :no_forecast(_) {
+    Problem.no_answer
+  } else {
+    Problem.no_route
+  }
+
+  // Only a route is a success, and a guide who can't be back in time is told so last.
+  claim result.is_empty() == (chosen is :route(_, _, _))
+  claim if chosen is :stay_at_base | :way_home(_) { result is [only] and only.problem == shortfall }
+  claim if chosen is :no_way_back(late) {
+    result.last() is some(Failure { problem: :no_way_back, message })
+      and message == system.unquoted_line(words.no_way_back(late))
+  }
+
   skies = words.conditions.skies
   match chosen {
     :route(_, _, _) => []
     :stay_at_base | :way_home(_) => [no_route(skies)]
     :no_way_back(late) => {
       cut_off = failure(:no_way_back, system.unquoted_line(words.no_way_back(late)))
+
+      // The page only says "No forecast.", so the reason is given too.
       if skies is :no_forecast(_) { [no_route(skies), cut_off] } else { [cut_off] }
     }
   }
@@ -240,45 +256,22 @@ fn run(options: Options) -> List<Failure> {
 }
 
 fn print_plan(conditions: Conditions, start: Start, local: Zone) -> List<Failure> {
-  spec words = Report { conditions, local }
-  spec top = words.overview(start)
-  spec shortfall = if conditions.skies is :no_forecast(_) {
-    Problem.no_answer
-  } else {
-    Problem.no_route
+  // The page and the failures are made from the same ending.
+  spec the_ending = ending.choose(conditions, start)
+  spec the_words = Report { conditions, local }
+  claim any Report.page(writer, from, shown) returned page {
+    io.printed() == "{page}\n"
+      and identical(writer, the_words)
+      and from == start
+      and shown == the_ending
   }
 
-  // The route is the planner's, and the fallback is its own route and not the first one again.
-  claim result.is_empty() == (planner.best_route(conditions, start) is not none)
-  claim if planner.best_route(conditions, start) is some(best) {
-    rest = best.branch_at(planner.mainstay(best, conditions))
-    fallback = words.fallback(rest, planner.best_plan(conditions, rest))
-    io.printed() == "{top}\n\n{words.itinerary("Route", best)}\n\n{fallback}\n"
-  }
-
-  // With no route, a guide who's away is given the planner's way home. If there's none in time,
-  // the command says so, and only then gives a late one.
-  claim if planner.best_route(conditions, start) is none {
-    if start.place == conditions.trip.base {
-      io.printed() == "{top}\n" and result is [only] and only.problem == shortfall
-    } else if planner.way_home(conditions, start) is some(home) {
-      io.printed() == "{top}\n\n{words.timed_lines("Way home", home)}\n"
-        and result is [only]
-        and only.problem == shortfall
-    } else if planner.late_way_home(conditions, start) is some(late) {
-      io.printed() == "{words.late_overview(start, late)}\n\n{words.late_way_home(late)}\n"
-        and result.last() is some(Failure { problem: :no_way_back, message })
-        and message == system.unquoted_line(words.no_way_back(late))
-    } else {
-      io.printed() == "{words.late_overview(start, none)}\n"
-        and result.last() is some(Failure { problem: :no_way_back, .. })
-    }
-  }
+  claim result == failures_of(the_ending, the_words)
 
   chosen = ending.choose(conditions, start)
-  writer = Report { conditions, local }
-  Console.print(writer.page(start, chosen))
-  failures_of(chosen, writer)
+  words = Report { conditions, local }
+  Console.print(words.page(start, chosen))
+  failures_of(chosen, words)
 }
 
 // The failures are reported in order, and the last one gives the exit code.

@@ -15,6 +15,23 @@ pub data Report { conditions: read Conditions, local: read Zone }
 pub fn Report.page(self, start: Start, chosen: Ending) -> Text {
   proved require chosen.is_checked(@conditions)
 
+  // The page has each of the ending's plans, in order, and nothing else.
+  spec top = @overview(start)
+  claim if chosen is :route(best, branch, fallback) {
+    result == "{top}\n\n{@itinerary("Route", best)}\n\n{@fallback(branch, fallback)}"
+  }
+
+  claim if chosen is :stay_at_base { result == top }
+  claim if chosen is :way_home(home) { result == "{top}\n\n{@timed_lines("Way home", home)}" }
+  claim if chosen is :no_way_back(late) {
+    late_top = @late_overview(start, late)
+    if late is some(home) {
+      result == "{late_top}\n\n{@late_way_home(home)}"
+    } else {
+      result == late_top
+    }
+  }
+
   match chosen {
     :route(best, branch, fallback) => {
       "{@overview(start)}\n\n{@itinerary("Route", best)}\n\n{@fallback(branch, fallback)}"
@@ -38,11 +55,9 @@ fn Report.overtime(self, late: Route?) -> Period {
 }
 
 // Says what the plan is based on.
-pub fn Report.overview(self, start: Start) -> Text {
-  @heading_and_sky(start) + @closures(@evening())
-}
+fn Report.overview(self, start: Start) -> Text { @heading_and_sky(start) + @closures(@evening()) }
 
-pub fn Report.late_overview(self, start: Start, late: Route?) -> Text {
+fn Report.late_overview(self, start: Start, late: Route?) -> Text {
   @heading_and_sky(start) + @closures(@overtime(late))
 }
 
@@ -131,7 +146,7 @@ fn Report.closures(self, period: Period) -> Text {
   if rows.is_empty() { "No roads are closed." } else { section("Closed roads", rows) }
 }
 
-pub fn Report.itinerary(self, title: Str, plan: Route) -> Text {
+fn Report.itinerary(self, title: Str, plan: Route) -> Text {
   proved require plan.is_checked(@conditions)
 
   total = plan.visits().sum(visit => visit.photo_minutes)
@@ -139,7 +154,7 @@ pub fn Report.itinerary(self, title: Str, plan: Route) -> Text {
   @timed_lines("{title}: {total} min of photography, about {clear} of them clear", plan)
 }
 
-pub fn Report.fallback(self, branch: Start, plan: Route?) -> Text {
+fn Report.fallback(self, branch: Start, plan: Route?) -> Text {
   proved require if plan is some(found) {
     found.start == branch
       and found.is_checked(@conditions)
@@ -166,14 +181,14 @@ pub fn Report.no_way_back(self, late: Route?) -> Text {
   "no way back to {trip.base} by {period.time(night.back_by)}{earliest}"
 }
 
-pub fn Report.late_way_home(self, late: Route) -> Text {
+fn Report.late_way_home(self, late: Route) -> Text {
   proved require late.is_checked_as_late(@conditions)
 
   title = "Late way home: {late.minutes_late(@conditions)} min late"
   @lines(title, timetable.of_late(late, @conditions), @overtime(late))
 }
 
-pub fn Report.timed_lines(self, title: Str, plan: Route) -> Text {
+fn Report.timed_lines(self, title: Str, plan: Route) -> Text {
   proved require plan.is_checked(@conditions)
 
   @lines(title, timetable.of(plan, @conditions), @evening())
