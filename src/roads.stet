@@ -46,6 +46,8 @@ type RoadKey = (Text, (Text, Text))
 
 // The blanks go first, since one could keep a letter apart from its accent.
 fn spelling(name: Str) -> Text {
+  claim result == unicode.name_key(visible_part(name))
+
   unicode.name_key(Text.from_chars(name.char_list().filter(c => not is_blank(c))))
 }
 
@@ -68,9 +70,26 @@ fn in_order(take one: Text, take other: Text) -> (Text, Text) {
 claim every one: Road, other: Road { (one.key() == other.key()) == one.reads_like(other) }
 
 spec fn Road.reads_like(self, other: Road) -> Bool {
-  spelling(@name) == spelling(other.name)
-    and ((spelling(@from) == spelling(other.from) and spelling(@to) == spelling(other.to))
-      or (spelling(@from) == spelling(other.to) and spelling(@to) == spelling(other.from)))
+  reads_the_same(@name, other.name)
+    and ((reads_the_same(@from, other.from) and reads_the_same(@to, other.to))
+      or (reads_the_same(@from, other.to) and reads_the_same(@to, other.from)))
+}
+
+// These three say again what `spelling` and `is_blank` do, and mustn't call them, or a slip in
+// those would still be proved. It's `name_key` that overlooks case and the encoding of accents.
+spec fn reads_the_same(one: Str, other: Str) -> Bool {
+  unicode.name_key(visible_part(one)) == unicode.name_key(visible_part(other))
+}
+
+spec fn visible_part(name: Str) -> Text {
+  Text.from_chars(name.char_list().filter(c => is_visible(c)))
+}
+
+spec fn is_visible(c: Char) -> Bool {
+  not c.is_space()
+    and c != '\u{2800}'
+    and not unicode.is_default_ignorable(c)
+    and unicode.category(c) is not :control | :format
 }
 
 spec fn Road.joins_the_places_of(self, other: Road) -> Bool {
