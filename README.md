@@ -1,55 +1,30 @@
 # A Gap in the Clouds
 
-Plans an aurora tour's evening. It fetches low, middle and high cloud grids from a forecast server,
-and driving times and closures from a road server. It scores the sight line from each stop through
-the dark hours, and prints the route with the most clear sky to photograph, and a fallback that
-branches off it.
+This command plans an aurora tour's evening for its guide. The cloud that hides the aurora may be many
+miles from the viewpoint, so it checks the forecast along the direction that you'll look in from each of your
+stops. It then prints the route with the most clear, dark sky to photograph, and a fallback in case the main
+stop is clouded over. Both keep off closed roads, leave time to set up and pack, and are back when you promised.
+
+## Planning an evening
+
+You give it a [tour file](#the-tour-file) that lists your stops, the earliest time that you can leave, and the
+time that you've promised to be back. The environment variables `FORECAST_URL` and `ROADS_URL` say where the
+[forecast server and the road server](#the-servers) are.
 
     gap-in-the-clouds TOUR --leave HH:MM --back-by HH:MM [--date YYYY-MM-DD]
       [--from PLACE [--cameras-out]] [--skip PLACE]...
 
-`--date` is the day of leaving. Without it, the plan is for what's left of the evening that's under
-way, even after midnight, or else for today's. A `--back-by` that the clocks skip in spring means the
-moment when they skip it.
+`--date` is the day of leaving. Without it, the plan is for what's left of the evening that's under way, even
+after midnight, or else for today's. A `--back-by` that the clocks skip in spring means the moment when they
+skip it.
 
-To plan again during the evening:
-
-| Option | Meaning |
-|-|-|
-| `--from PLACE` | Start at any place on the road server's roads. If no photography fits, you get the way home. An evening that's still to come needs a `--date`. `--back-by` may be at most 20 hours after `--leave`, on the clock, so give a new one if it has passed |
-| `--cameras-out` | The cameras are already set up at the `--from` place |
-| `--skip PLACE` | Plan no photography there, as when you see cloud that wasn't forecast. It may be repeated |
-
-`FORECAST_URL` and `ROADS_URL` say where the servers are. It exits with 0 if it found a route, 1 if
-there's none, 2 for a mistake in the command line, the settings or the tour, 3 if a server failed,
-and 4 if there's no way back to the base in time.
-
-With no way back in time, the page ends with the way that gets you back soonest, if that's at most 12
-hours late, and the message is like "no way back to Ivalo by 01:30: the earliest is 01:31". "Closed
-roads" then goes on until that return, or for 12 hours after `--back-by` if there's none. A time that's
-24 hours or more after the start has its weekday in front, as in "Mon 17:20".
+To try it, run `stet build`, which builds the program as tmp/main. The script in these examples runs it against
+made-up servers. Their date is far ahead, so that you get the same pages whenever you try them.
 
 ```
-Late way home: 1 min late
-  00:46-00:56  Pack
-  00:56-01:31  Drive to Ivalo by E75
-  01:31        Back at Ivalo
-```
-
-If the forecast server fails while you're away from the base, the page has "No forecast." in place of the
-table, and ends with the way home. The failure is reported, and it exits with 3. If there's no way back
-in time, that message follows, and it exits with 4. From the base, or without the roads, there's no page.
-
-## Try it
-
-This builds the program as tmp/main, and runs it against made-up servers. Between March and
-November, add a `--date` in the coming winter.
-
-    stet build
-    python3 demo/servers.py tmp/main demo/tour.json --leave 19:00 --back-by 01:30
-
-```
-From Ivalo, Sat 9 Jan 2027 19:00 EET, back by Sun 01:30 EET
+$ python3 demo/servers.py tmp/main demo/tour.json \
+    --date 2099-01-09 --leave 19:00 --back-by 01:30
+From Ivalo, Fri 9 Jan 2099 19:00 EET, back by Sat 01:30 EET
 
 Chance of a clear sight line (L, M, H: the thickest layer; ?: cells missing)
                             19:00      20:00      21:00      22:00      23:00      00:00      01:00
@@ -57,7 +32,7 @@ Chance of a clear sight line (L, M, H: the thickest layer; ?: cells missing)
   Nellim (N 340°, 15° up)   55% L      55% L      55% L      55% L      55% L      24% H      2% H
   Kaunispää (N, 10° up)     71% M      71% M      71% M      71% M      71% M      28% H      3% H
   Kaamanen (N 20°, 20° up)  95% L      95% L      95% L      95% L      6% H       4% H       4% H
-  Forecast run              Sat 10:00  Sat 10:00  Sat 10:00  Sat 10:00  Sat 10:00  Sat 04:00  Sat 04:00
+  Forecast run              Fri 14:00  Fri 14:00  Fri 14:00  Fri 14:00  Fri 14:00  Fri 08:00  Fri 08:00
 
 Closed roads
   19:00-22:30  the fell road, Saariselkä to Kaunispää  drifting snow
@@ -80,9 +55,103 @@ Fallback if Inari is clouded over at 19:35: 165 min of photography, about 156 of
   00:10        Back at Ivalo
 ```
 
+The table gives your chance of a clear view from each stop in each dark hour, and says whether the low, middle
+or high cloud is thickest. Its last row says when the forecast for that hour was issued. Follow the route, and
+if Inari is clouded over when you get there at 19:35, follow the fallback from then on.
+
+## Planning again from the roadside
+
+When the evening doesn't go as planned, run the command again, and say how things stand. On a real evening,
+leave out `--date`, and keep your first `--leave`, since a plan never starts in the past.
+
+| Option | Meaning |
+|-|-|
+| `--from PLACE` | The van is at this place, which may be any on the road server's roads. |
+| `--cameras-out` | The cameras are already set up at the `--from` place. |
+| `--skip PLACE` | No photography is planned there, as when you see cloud that wasn't forecast. It may be repeated. |
+
+With `--from`, an evening that's still to come needs a `--date`, and `--back-by` may be at most 20 hours after
+`--leave`. If the promised time has already passed, give a new one.
+
+Here it's 20:30, the cameras are out at Inari, and cloud has come in.
+
+```
+$ python3 demo/servers.py tmp/main demo/tour.json \
+    --date 2099-01-09 --leave 20:30 --back-by 01:30 --from Inari --cameras-out --skip Inari
+From Inari, Fri 9 Jan 2099 20:30 EET, back at Ivalo by Sat 01:30 EET
+Skipping Inari
+
+Chance of a clear sight line (L, M, H: the thickest layer; ?: cells missing)
+                            20:00      21:00      22:00      23:00      00:00      01:00
+  Inari (N, 15° up)         95% L      95% L      57% H      4% H       4% H       4% H
+  Nellim (N 340°, 15° up)   55% L      55% L      55% L      55% L      24% H      2% H
+  Kaunispää (N, 10° up)     71% M      71% M      71% M      71% M      28% H      3% H
+  Kaamanen (N 20°, 20° up)  95% L      95% L      95% L      6% H       4% H       4% H
+  Forecast run              Fri 14:00  Fri 14:00  Fri 14:00  Fri 14:00  Fri 08:00  Fri 08:00
+
+Closed roads
+  20:30-22:30  the fell road, Saariselkä to Kaunispää  drifting snow
+
+Route: 100 min of photography, about 95 of them clear
+  20:30-20:40  Pack
+  20:40-21:05  Drive to Kaamanen by E75
+  21:05-21:20  Set up at Kaamanen
+  21:20-23:00  Photograph (N 20°, 20° up) for 100 min, 95% clear
+  23:00-23:10  Pack
+  23:10-23:35  Drive to Inari by E75
+  23:35-00:10  Drive to Ivalo by E75
+  00:10        Back at Ivalo
+
+Fallback if Kaamanen is clouded over at 21:05: 70 min of photography, about 49 of them clear
+  21:05-21:30  Drive to Inari by E75
+  21:30-22:05  Drive to Ivalo by E75
+  22:05-22:30  Drive to Saariselkä by E75
+  22:30-22:35  Drive to Kaunispää by the fell road
+  22:35-22:50  Set up at Kaunispää
+  22:50-00:00  Photograph (N, 10° up) for 70 min, 71% clear
+  00:00-00:10  Pack
+  00:10-00:15  Drive to Saariselkä by the fell road
+  00:15-00:40  Drive to Ivalo by E75
+  00:40        Back at Ivalo
+```
+
+If no more photography fits, the page ends with "Way home". If you can't be back in time, it ends with the way
+that gets you back soonest, as long as that's at most 12 hours late.
+
+```
+$ python3 demo/servers.py tmp/main demo/tour.json \
+    --date 2099-01-10 --leave 00:46 --back-by 01:30 --from Inari --cameras-out
+From Inari, Sat 10 Jan 2099 00:46 EET, back at Ivalo by Sat 01:30 EET
+
+Chance of a clear sight line (L, M, H: the thickest layer; ?: cells missing)
+                            00:00      01:00
+  Inari (N, 15° up)         4% H       4% H
+  Nellim (N 340°, 15° up)   24% H      2% H
+  Kaunispää (N, 10° up)     28% H      3% H
+  Kaamanen (N 20°, 20° up)  4% H       4% H
+  Forecast run              Fri 08:00  Fri 08:00
+
+No roads are closed.
+
+Late way home: 1 min late
+  00:46-00:56  Pack
+  00:56-01:31  Drive to Ivalo by E75
+  01:31        Back at Ivalo
+gap-in-the-clouds: no way back to Ivalo by 01:30: the earliest is 01:31
+```
+
+If the forecast server fails while you're away from the base, you still get the way home. The page has "No
+forecast." in place of the table, and the failure is reported after it, before any "no way back". From the base,
+or without the road server, there's no page.
+
+The command exits with 0 if it found a route, 1 if there's none, 2 for a mistake in the command line, the
+settings or the tour, and 3 if a server failed. It exits with 4 if there's no way back in time, even if the
+forecast failed too.
+
 ## The tour file
 
-It's JSON, like [demo/tour.json](demo/tour.json).
+The tour file has what stays the same from one evening to the next. It's JSON, like
+[demo/tour.json](demo/tour.json).
 
 | Field | Meaning |
 |-|-|

@@ -2,7 +2,8 @@
 """Runs a command against a made-up forecast server and road server: servers.py COMMAND [ARGUMENT...]
 
 Every night has the same weather. A bank of high cloud drifts in from the north-west, and the newest
-run has only published its high layer as far as 21:00 UTC.
+run has only published its high layer as far as 21:00 UTC. The runs are dated for the evening in
+README.md's examples, which is far ahead, so that those never depend on the clock.
 """
 import http.server
 import json
@@ -14,7 +15,7 @@ import threading
 import urllib.parse
 from datetime import datetime, timedelta, timezone
 
-NEWEST = datetime.now(timezone.utc).replace(minute=0, second=0, microsecond=0) - timedelta(hours=1)
+NEWEST = datetime(2099, 1, 9, 12, tzinfo=timezone.utc)
 ROADS = [
     ("E75", "Ivalo", "Inari", 35),
     ("E75", "Inari", "Kaamanen", 25),

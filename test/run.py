@@ -1,33 +1,32 @@
 #!/usr/bin/env python3
-# Runs the built program over real sockets: on the demo, and then on a very large evening.
+# Runs the built program over real sockets: on README.md's examples, and then on a very large evening.
 import datetime
 import json
 import os
 import pathlib
+import re
+import subprocess
 import sys
 
-demo = pathlib.Path(__file__).resolve().parent.parent / "demo"
+project = pathlib.Path(__file__).resolve().parent.parent
 sys.dont_write_bytecode = True
-sys.path.insert(0, str(demo))
+sys.path.insert(0, str(project / "demo"))
 import servers
 
-date = datetime.date(datetime.date.today().year + 1, 1, 9)
+date = servers.NEWEST.date()
 next_day = date + datetime.timedelta(days=1)
 
 
-def plan(tour, leave, back_by, routes, options=(), exit_code=0):
-    command = [os.environ["PROGRAM"], str(tour), "--date", str(date), "--leave", leave, "--back-by", back_by]
-    result = servers.run(command + list(options), routes, capture_output=True, encoding="utf-8", timeout=300)
-    assert result.returncode == exit_code and (result.stderr == "") == (exit_code == 0), result
-    return result.stdout
-
-
-def check_demo():
-    output = plan(demo / "tour.json", "19:00", "01:30", servers.ROUTES)
-    # README.md shows this output, apart from the lines that depend on the day.
-    readme = (demo.parent / "README.md").read_text(encoding="utf-8")
-    for part in output.split("\n\n")[2:]:
-        assert part in readme, output
+def check_examples():
+    """Runs each command in README.md as it's shown, and compares all that it prints."""
+    readme = (project / "README.md").read_text(encoding="utf-8")
+    examples = re.findall(r"^```\n\$ (.*?[^\\])\n(.*?)^```", readme, re.MULTILINE | re.DOTALL)
+    for (command, shown), exit_code in zip(examples, [0, 0, 4], strict=True):
+        result = subprocess.run(
+            command.replace("tmp/main", '"$PROGRAM"'), shell=True, cwd=project,
+            stdout=subprocess.PIPE, stderr=subprocess.STDOUT, encoding="utf-8", timeout=300,
+        )
+        assert (result.returncode, result.stdout) == (exit_code, shown), result
 
 
 # The large evening has 4,900 junctions a minute apart, 9,660 roads, 100 stops and 24 hours, or the 20 that --from allows.
@@ -60,7 +59,10 @@ def plan_large(roads, back_by, options=(), exit_code=0, has_forecast=True):
     tour = pathlib.Path("large.json")
     tour.write_text(json.dumps({"base": "0,0", "set_up_minutes": 15, "pack_minutes": 10, "stops": STOPS}))
     routes = {**(servers.ROUTES if has_forecast else {}), "/roads": lambda _: {"roads": roads}}
-    return plan(tour, "12:00", back_by, routes, options, exit_code)
+    command = [os.environ["PROGRAM"], str(tour), "--date", str(date), "--leave", "12:00", "--back-by", back_by, *options]
+    result = servers.run(command, routes, capture_output=True, encoding="utf-8", timeout=300)
+    assert result.returncode == exit_code and (result.stderr == "") == (exit_code == 0), result
+    return result.stdout
 
 
 def skipping(stops):
@@ -102,7 +104,7 @@ def check_large_with_no_forecast():
 
 
 if __name__ == "__main__":
-    check_demo()
+    check_examples()
     check_large_route()
     check_large_fallback_that_goes_home()
     check_large_way_home()
