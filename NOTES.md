@@ -22,6 +22,7 @@
 12. Every closure that could have delayed my late way home is on the page.
 
 ## Other rules
+These are the ones that neither SPEC.md nor README.md gives.
 
 ### The command line
 - With no `--date`, yesterday's evening is under way until the tour's clock first shows or skips past its
@@ -91,7 +92,7 @@
   packing cameras that are out.
 
 ### The page
-- The line under the heading has each skipped place once, in the tour's order. It keeps its row in the table.
+- The line under the heading has each skipped place once, in the tour's order. Its scores stay in the table.
 - A direction is printed unrounded. A compass point with no degrees after it is exact.
 - A run's time is printed with the full date unless it's from the day of leaving or the day before.
 - A plan that starts away from the base prints its first wait. One that starts at the base doesn't, even
@@ -103,10 +104,3 @@
   the clock. The table goes by the evening alone, and the title counts the minutes that really pass.
 - If there's no late way home either, the page ends with "Closed roads", whose period goes on for 12 hours
   after `--back-by`. The message has no earliest time, and goes by the evening alone.
-
-### Limits
-- The guide gives each stop's viewing direction. There's no aurora forecast, and the moon is ignored.
-- A route has no margin, and may be back at exactly the promised minute.
-- A base, a stop or a `--from` that's on none of the server's roads is a mistake, with no page.
-- Skipping a place doesn't change the choice of runs.
-- If the evening runs out while a server is slow or failing, the answer is "no time is left".

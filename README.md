@@ -162,6 +162,78 @@ The tour file has what stays the same from one evening to the next. It's JSON, l
 | `time_zone` | The zone of the times that you give and read. The default is Europe/Helsinki |
 | `stops` | Each has a `place`, by the road server's name, a `latitude` and `longitude`, and the direction to look in: a `bearing` clockwise from true north and an `elevation` above the horizon. All are in degrees |
 
+## Limits
+
+**The sky**
+- There's no aurora forecast, so you choose each stop's direction. The moon and town lights are ignored, and
+  thin high cloud counts as much as low cloud.
+- If no forecast has been published, every score is "?", but the message is the same as for a cloudy night.
+- If the newest forecast run has cells missing, even just for a stop that you've skipped, a run up to 12 hours
+  older may be used for that hour. The page doesn't say if the newer one showed your stop to be overcast.
+
+**The plan**
+- A route has no margin, and may be back at exactly the promised minute.
+- Turning to another view from the same place costs a whole new visit, with packing and setting up.
+- If the base, the `--from` place or any stop is on none of the server's roads, there's no page, and so no way
+  home, even if you've skipped that stop. A place that the server misspells can look cut off.
+
+**The clock**
+- Before midnight, a `--leave` just after midnight needs tomorrow's `--date`. Without that, the answer is "no
+  time is left".
+- An evening that both starts and ends in the hour that the autumn clocks repeat gets the same answer.
+- If the evening runs out while a server is slow or failing, the answer is also "no time is left". Give a new
+  `--back-by`.
+
+**The servers**
+- A server that's slow or briefly away can count as failed. A call times out after 10 seconds, even if it's
+  queued behind the command's others, and three quick errors use up its tries in well under a second. A server
+  that limits its rate is waited on for at most 30 seconds a call.
+- There's no limit on the whole wait for older forecast runs. If their grids hang, the page can take many minutes.
+- A reply that has no length and breaks off isn't tried again.
+- A forecast run whose time has more than six decimals is asked for with only six, so it may look unpublished.
+
+## What's proved, and what's only tested
+
+A proof covers every possible input, while a test covers the cases that it tries.
+
+**These are proved.**
+- In any one hour, every stop is scored from the same three cloud grids of one forecast run. That run is at most
+  12 hours older than any other that was fetched for the hour and gave a stop a score.
+- A sight line is followed as a row of points. It gets no score if the forecast is missing over any of them,
+  and it's never scored clearer than the cloud over any of them.
+- The plan is made from your tour and the servers' answers. It starts where you said, with the cameras and the
+  skipped places as you said.
+- No closure in the road server's reply is lost. A road that's listed twice keeps all of its closures, even if
+  the entries differ in direction or in case.
+- You can follow the route until the fallback's minute, and then the fallback, with no gap.
+- With `--from`, a `--leave` that's under four hours past `--back-by` never gets you a plan for the next night.
+- You're given a late way home only if the planner found no way back in time.
+- Away from the base, the command only gives up on the servers, with no page, if the road server failed.
+
+**These are checked on every call.** The program stops sooner than print a plan that fails its check, and it's
+proved that a plan which passes:
+- goes from where the van is to the base, and is back by the promised time, or at most 12 hours after it if
+  it's the late way home;
+- is never on a road during a closure that the server reported, though for the late way home it's only tested
+  that the check is given every closure;
+- has the full time for every drive, and for setting up and packing;
+- only photographs in minutes that were found to be dark and at least as clear as your minimum, never at a
+  skipped place, and never without a forecast.
+
+**These are only tested.**
+- The page's words, numbers and local times, the messages and the exit codes are tested, partly by reading
+  pages back. So is that a late page lists every closure that could have delayed you.
+- That a route or a way home is found if there is one, and that it's the best, is tested against a model that
+  tries every route in small worlds. Which place the fallback replaces is only tested too.
+- So are where a sight line goes, when it's dark, that the best forecast run is chosen, and that each score is
+  used for the right stop and hour.
+- So is working out the start and the promised time from the command line and the clock.
+- So are what's asked of the servers, reading their replies, trying a call again, and which other spellings
+  count as the same road.
+
+A script also runs the built program on 9,660 roads, 100 stops and 24 hours, or 20 with `--from`. That takes
+about a second and 80 MB, or 100 MB for a late way home.
+
 ## The servers
 
 Times are in RFC 3339, and replies are JSON of up to 16 MB.
@@ -184,78 +256,3 @@ Entries with the same name and the same two ends, in either order, are one road,
 of them is. Case, the encoding of accents, and every space and invisible mark are overlooked for that.
 Different letters that look alike, such as a Latin and a Cyrillic "o", stay different. For all else, a
 place's name has to match exactly.
-
-## What's proved, and what isn't
-
-**Proved, of the clouds**
-- In any one hour, every stop is scored from the same three grids, just as the server sent them, all
-  labeled with that hour and with one run.
-- An hour is never taken from a run more than 12 hours older than its *leading run*, and nothing older
-  is fetched. The leading run is the newest one that has all three layers and gives some stop a score.
-- Within that limit, runs are tried from the newest until one has no cell missing on any sight line. If
-  none is whole, the one with the fewest such lines is used. Counting those lines is only tested.
-- A run that can't be fetched is passed over once the hour has its leading run. Before that, fetching the
-  forecast fails.
-- A sight line is followed as a row of points. It has no score if the cell under any point is missing,
-  and is never scored clearer than any of those cells.
-- If none of the cells found on a line is missing, it has a score: the clear shares of each layer's
-  cloudiest cell, multiplied together and rounded down.
-
-**Proved, of the plan**
-- The plan is made from your tour, its time zone and the two servers' answers, or just the road
-  server's if you're away and the forecast failed. It starts at the `--from` place or else the base, has
-  the cameras out just if you said so, and skips just the places that you gave.
-- It starts no earlier than the evening that was worked out from the command line, and has that evening's
-  promised time.
-- With `--from`, you get no plan if `--leave` is under four hours past `--back-by`, which would make it
-  an evening of over 20 hours. That a shorter one is allowed is only tested.
-- The planner gets every closure in the road server's reply. A road that's listed twice keeps all of its
-  closures and its longest time, even if the entries differ in direction. Which spellings count as the
-  same name is only tested, with every space and invisible mark.
-- The page has the route and then its fallback. With no route, away from the base, it has the way home,
-  if the planner found one.
-- Away from the base, a failing server only costs you the page if the call to the road server failed. With
-  no forecast, no plan with photography passes the check below.
-- You're given the late way home only if the planner found no route and no way home in time. The page
-  and the message are made from the same one. Its minutes late are worked out exactly, from the promised
-  time to its return.
-- The fallback starts when the route's first visit to the place that it replaces would begin. If you've
-  followed the route until then, you're at that place, with the cameras as the fallback expects. It
-  skips that place, and all that the route skips.
-
-**Checked on every call.** Every route, fallback and way home is checked before it's printed, and the
-program panics sooner than print one that fails. It's proved that a plan which passes:
-- goes from where the van is to the base, with no gap or overlap;
-- is back by the promised time. The late way home alone is back after it, by 12 hours at most, and it has
-  no photography;
-- accounts for every minute from its start, except for a first wait at the base with the cameras packed;
-- has the full time for each drive, and is never on a road during a closure that the server reported;
-- has the full time to set up before each spell of photography, and to pack after it. If the cameras are
-  already out, it begins instead by photographing, or with the full time to pack;
-- only photographs in minutes that were found to be dark, with a score of at least your minimum, and
-  never at a skipped place.
-
-The late way home is checked against a copy of the roads and the tour. That the copy is faithful, with
-every closure, is only tested.
-
-**Only tested**
-- All of the page's words, numbers and local times, the messages and the exit codes. On made-up nights,
-  the page is read back, and has to give exactly the checked plan, each stop's direction, the scores and
-  the evening's closures. A late way home's title and message have to agree with its "Back at" line.
-- That every closure that could have delayed the late way home is listed. Planning again with just the
-  closures on the page has to give the same return.
-- That a route or a way home is found if there is one, so that you aren't called late when you could be
-  in time, and that it's the best. The test is a model that tries every route in small worlds, from any
-  start. Which place the fallback replaces is only tested too.
-- Where a sight line's points are, against a model in three dimensions, and when it's dark. So is that a
-  stop is scored in the direction that's printed, and that the grids asked for cover its line.
-- That no run in the server's list is overlooked, that only a 404 counts as unpublished, that the newest
-  run wins a tie, and that a score is used for the right hour and stop.
-- Working out the start and the promised time from the command line and the clock, in several time zones,
-  after midnight and on the nights when the clocks change. So is which command lines are refused.
-- What's asked of the servers, including that the roads are asked about all of the time that a plan may
-  take. So is reading their replies, against fake servers that fail in many ways, when a call is tried
-  again or given up, and that a rate limit doesn't change the page.
-
-A script runs the built program on 9,660 roads, 100 stops and 24 hours, or 20 with `--from`. That takes
-about a second and 80 MB, or 100 MB for a late way home.
