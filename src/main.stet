@@ -15,7 +15,6 @@ import ./ending { Ending }
 import ./evening { Evening }
 import ./forecast
 import ./outlook { Outlook }
-import ./planner
 import ./report { Report }
 import ./roads { Road }
 import ./route { Conditions, Start }

@@ -8,8 +8,8 @@ import ../page_reader { row }
 import ../roads { Closure }
 import ../sight { Layer }
 import ./scene {
-  Servers, e75, eight_to_eleven, eight_to_nine, march, run_at, today_utc, seven_to_ten, two_runs,
-  all_evening, on_every_grid,
+  Servers, all_evening, e75, eight_to_eleven, eight_to_nine, march, on_every_grid, run_at,
+  seven_to_ten, today_utc, two_runs,
 }
 
 with scenarios

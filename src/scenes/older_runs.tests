@@ -9,7 +9,7 @@ import ../page_reader { row }
 import ../random_runs
 import ../sight { Layer }
 import ./scene {
-  Scene, Servers, asked_time, march, today_utc, seven_to_ten, two_runs, all_evening, on_every_grid,
+  Scene, Servers, all_evening, asked_time, march, on_every_grid, seven_to_ten, today_utc, two_runs,
 }
 
 with scenarios
