@@ -174,8 +174,9 @@ The tour file has what stays the same from one evening to the next. It's JSON, l
 **The plan**
 - A route has no margin, and may be back at exactly the promised minute.
 - Turning to another view from the same place costs a whole new visit, with packing and setting up.
-- If the base, the `--from` place or any stop is on none of the server's roads, there's no page, and so no way
-  home, even if you've skipped that stop. A place that the server misspells can look cut off.
+- If the base, the `--from` place or any stop is on none of the server's roads, that counts as a mistake, even
+  if you've skipped that stop. There's then no page, and so no way home. A place that the server misspells can
+  look cut off.
 
 **The clock**
 - Before midnight, a `--leave` just after midnight needs tomorrow's `--date`. Without that, the answer is "no
@@ -210,7 +211,7 @@ A proof covers every possible input, while a test covers the cases that it tries
 - You're given a late way home only if the planner found no way back in time.
 - Away from the base, the command only gives up on the servers, with no page, if the road server failed.
 
-**These are checked on every call.** The program stops sooner than print a plan that fails its check, and it's
+**These are checked on every call.** The program stops rather than print a plan that fails its check, and it's
 proved that a plan which passes:
 - goes from where the van is to the base, and is back by the promised time, or at most 12 hours after it if
   it's the late way home;
